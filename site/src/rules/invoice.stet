@@ -1,0 +1,195 @@
+// One overdue invoice. Other files can read it, but only the functions here can change it, so its
+// claims hold whatever clauses and customers drive it.
+import ./clause { Action }
+import ./terms { Reason }
+
+// Cards are numbered from 1, in the order in which the customer first used them.
+pub const first_card = 1
+
+pub type Event =
+  | declined(card: Int, reason: Reason)
+  | charged(card: Int)
+  | transferred
+  | retry_blocked(card: Int)
+  | card_changed(card: Int)
+  | reminded
+  | asked_for_card
+  | warned
+  | suspended
+  | written_off
+
+// `clause` is the position in the policy of the clause that was behind this, if any was.
+pub data Entry { day: Int, event: Event, clause: Size? = none }
+
+// An action that a clause has asked for, and that hasn't happened yet.
+pub data Booking { day: Int, action: Action, clause: Size }
+
+pub type Status = overdue | paid | written_off
+
+pub fn Event.is_payment(self) -> Bool { self is :charged(_) | :transferred }
+
+// The card that went to the bank, if this was an attempt.
+pub fn Event.card_tried(self) -> Int? {
+  match self {
+    :declined(card, _) | :charged(card) => card
+    else => none
+  }
+}
+
+pub type Invoice {
+  pub readonly days_overdue: Int,
+  pub readonly status: Status = :overdue,
+  pub readonly is_suspended: Bool = false,
+  pub readonly card: Int = first_card,
+  // Why the latest attempt failed.
+  pub readonly reason: Reason,
+  pub readonly log: List<Entry>,
+  pub readonly pending: List<Booking> = [],
+  // What was still pending when the invoice was paid or written off.
+  pub readonly canceled: List<Booking> = [],
+}
+  // A payment is the last thing that ever happens to an invoice, so there can't be two.
+  claim every i, entry in @log {
+    if entry.event.is_payment() { i == @log.size - 1 }
+  }
+  claim (@status is :paid) == @log.any(entry => entry.event.is_payment())
+  claim @status is :overdue or @pending.is_empty()
+  // Once a card has been reported as closed, it never goes to the bank again.
+  claim every later in 0..@log.size {
+    every earlier in 0..later {
+      if @log[earlier].event is :declined(card, :closed) { @log[later].event.card_tried() != card }
+    }
+  }
+  // The count of days overdue never goes back.
+  claim every entry in @log { 0 <= entry.day <= @days_overdue }
+  claim every i in 1..@log.size { @log[i - 1].day <= @log[i].day }
+  claim @days_overdue >= 0
+
+// An invoice begins on day 0, with its renewal failing.
+pub fn Invoice.new(reason: Reason) -> Invoice {
+  Invoice { days_overdue: 0, reason, log: [Entry { day: 0, event: :declined(first_card, reason) }] }
+}
+
+pub fn Invoice.attempts(self) -> Int { @log.count(entry => entry.event.card_tried() is not none) }
+
+pub fn Invoice.is_reported_closed(self, card: Int) -> Bool {
+  @log.any(entry => entry.event == :declined(card, :closed))
+}
+
+pub fn Invoice.next_day(edit self) {
+  claim @days_overdue == old @days_overdue + if old @status is :overdue { 1 } else { 0 }
+
+  if @status is :overdue { @days_overdue += 1 }
+}
+
+// Ignores a booking that could never be carried out.
+pub fn Invoice.book(edit self, booking: Booking) {
+  if @status is not :overdue or booking.day < @days_overdue { return }
+  if booking.action is :suspend and @is_suspended { return }
+  if not @pending.has(booking) { @pending.push(booking) }
+}
+
+// Takes back whatever one clause has booked.
+pub fn Invoice.withdraw(edit self, clause: Size) {
+  @pending.retain(booking => booking.clause != clause)
+}
+
+pub fn Invoice.change_card(edit self, card: Int) {
+  // The days overdue and everything that's scheduled stay as they were.
+  claim identical(self, Invoice { ..old self, card: @card, log: @log })
+  claim @attempts() == old @attempts()
+  claim if old @status is :overdue { @card == card }
+
+  if @status is not :overdue or card == @card { return }
+  @card = card
+  @log.push(Entry { day: @days_overdue, event: :card_changed(card) })
+}
+
+pub fn Invoice.receive_transfer(edit self) {
+  claim if old @status is :overdue {
+    @status is :paid and @canceled == old @pending
+  } else {
+    identical(self, old self)
+  }
+
+  if @status is :overdue {
+    @settle(:paid, Entry { day: @days_overdue, event: :transferred })
+  }
+}
+
+// Carries out this action if it's booked for today, and just once, however many clauses booked it.
+// `refusal` is why the bank would turn the card down today, if it would.
+pub fn Invoice.carry_out(edit self, action: Action, refusal: Reason?) {
+  spec is_due = any booking in old @pending {
+    booking.day == old @days_overdue and booking.action == action
+  }
+
+  claim if not is_due { identical(self, old self) }
+  claim @days_overdue == old @days_overdue
+
+  // A retry that's due does collect from a good card, unless that was reported as closed.
+  claim if is_due and action is :retry and refusal is none {
+    (@status is :paid) == not (old self).is_reported_closed(old @card)
+  }
+
+  day = @days_overdue
+  clause = @pending.first_where(it => it.day == day and it.action == action)?.clause else return
+  @pending.retain(it => it.day != day or it.action != action)
+
+  match action {
+    :retry => @retry(refusal, clause)
+    :remind => @log.push(Entry { day, event: :reminded, clause })
+    :ask_for_card => @log.push(Entry { day, event: :asked_for_card, clause })
+    :warn => @log.push(Entry { day, event: :warned, clause })
+    :suspend => @suspend(clause)
+    :write_off => @settle(:written_off, Entry { day, event: :written_off, clause })
+  }
+}
+
+fn Invoice.retry(edit self, refusal: Reason?, clause: Size) {
+  require @status is :overdue
+
+  day = @days_overdue
+  if @is_reported_closed(@card) {
+    @log.push(Entry { day, event: :retry_blocked(@card), clause })
+  } else if refusal is some(reason) {
+    @reason = reason
+    @log.push(Entry { day, event: :declined(@card, reason), clause })
+  } else {
+    @settle(:paid, Entry { day, event: :charged(@card), clause })
+  }
+}
+
+fn Invoice.suspend(edit self, clause: Size) {
+  require @status is :overdue
+
+  @is_suspended = true
+  @pending.retain(booking => booking.action is not :suspend)
+  @log.push(Entry { day: @days_overdue, event: :suspended, clause })
+}
+
+fn Invoice.settle(edit self, status: Status, entry: Entry) {
+  require @status is :overdue and entry.day == @days_overdue
+  require (status is :paid) == entry.event.is_payment()
+  require if entry.event.card_tried() is some(card) { not @is_reported_closed(card) }
+
+  @status = status
+  @canceled = replace(edit @pending, [])
+  @log.push(entry)
+}
+
+// The harm that the claims above are there to prevent.
+pub proof fn is_never_collected_twice(invoice: Invoice) {
+  claim every i, a in invoice.log {
+    every j, b in invoice.log {
+      if a.event.is_payment() and b.event.is_payment() { i == j }
+    }
+  }
+}
+
+// The claims lean on these two helpers, so this pins down what they mean.
+pub proof fn payments_and_attempts(card: Int, reason: Reason) {
+  claim Event.charged(card).is_payment() and Event.transferred.is_payment()
+  claim Event.charged(card).card_tried() == card
+  claim Event.declined(card, reason).card_tried() == card
+}
