@@ -1,0 +1,115 @@
+// Plays a policy against one customer, a day at a time.
+import ./clause { Action, Clause, Facts, Trigger }
+import ./customer { Customer, Move, Wallet, is_cue }
+import ./invoice { Booking, Invoice, first_card }
+
+// An invoice that's still open after this many days counts as overdue forever.
+pub const horizon = 365
+
+// A move that the vendor doesn't hear of, so that it isn't in the invoice's log.
+pub data PrivateMove { day: Int, move: Move }
+
+pub type Story {
+  pub readonly customer: Customer,
+  pub readonly invoice: Invoice,
+  wallet: Wallet,
+  pub readonly private_moves: List<PrivateMove> = [],
+  // The days on which the bank would have accepted the card on file.
+  pub readonly good_days: List<Int> = [],
+}
+
+// The story as it stands at the end of `last_day`, or when the invoice was settled.
+pub fn play(clauses: [Clause], customer: Customer, last_day: Size = horizon) -> Story {
+  // However often the card changes, an open invoice is as many days overdue as have gone by.
+  claim if result.invoice.status is :overdue { result.invoice.days_overdue == last_day }
+
+  var story = Story { customer, invoice: Invoice(customer.reason), wallet: Wallet(customer.reason) }
+  story.book_after_failure(clauses)
+  story.run_bookings(clauses)
+  for day in 0..last_day {
+    invariant if story.invoice.status is :overdue { story.invoice.days_overdue == day }
+
+    if story.invoice.status is not :overdue { break }
+    story.invoice.next_day()
+    story.run_script(clauses)
+    story.run_bookings(clauses)
+  }
+
+  story
+}
+
+// Customers act in the morning, before anything that the vendor has booked for that day.
+fn Story.run_script(edit self, clauses: [Clause]) {
+  for i in 0..@customer.steps.size {
+    step = @customer.steps[i]
+    cue = @invoice.log.first_where(entry => is_cue(step.after, entry.event)) else continue
+    is_due = cue.day + step.days == @invoice.days_overdue
+    if is_due and @invoice.status is :overdue { @make_move(step.move, clauses) }
+  }
+}
+
+fn Story.make_move(edit self, move: Move, clauses: [Clause]) {
+  private_move = PrivateMove { day: @invoice.days_overdue, move }
+  match move {
+    :good_card => @change_card(@wallet.add(none), clauses)
+    :empty_card => @change_card(@wallet.add(:no_funds), clauses)
+    :first_card => @change_card(first_card, clauses)
+    :transfer => @invoice.receive_transfer()
+    :call_bank => if @wallet.mend(@invoice.card) { @private_moves.push(private_move) }
+    :close_card => if @wallet.close(@invoice.card) { @private_moves.push(private_move) }
+  }
+}
+
+fn Story.change_card(edit self, card: Int, clauses: [Clause]) {
+  if card == @invoice.card { return }
+  @invoice.change_card(card)
+  @book(clauses, :new_card)
+}
+
+fn Story.run_bookings(edit self, clauses: [Clause]) {
+  day = @invoice.days_overdue
+  refusal = @wallet.refusal(@invoice.card, @customer.has_wages(day))
+  if refusal is none and @invoice.status is :overdue { @good_days.push(day) }
+  if not @invoice.pending.any(booking => booking.day == day) { return }
+
+  for action in Action.all {
+    entries = @invoice.log.size
+    @invoice.carry_out(action, refusal)
+    if @invoice.log.get(entries)?.event is some(:declined(_, _)) { @book_after_failure(clauses) }
+  }
+}
+
+// Only a failure changes the reason and the attempts, so booking the calendar clauses afresh at
+// each one comes to the same as testing them on their day. It also lets a payment show what it
+// has spared the customer.
+fn Story.book_after_failure(edit self, clauses: [Clause]) {
+  for i, clause in clauses {
+    if clause.trigger is :calendar { @invoice.withdraw(i) }
+  }
+
+  @book(clauses, :failure)
+  @book(clauses, :calendar)
+}
+
+fn Story.book(edit self, clauses: [Clause], trigger: Trigger) {
+  facts = @facts()
+  for i, clause in clauses {
+    if clause.trigger != trigger or not clause.applies(facts) { continue }
+    day = clause.due_day(facts)
+
+    // Unless the card has just changed, today's one attempt is the failure that led here.
+    is_second_attempt = clause.action is :retry and day == facts.days_overdue
+    if is_second_attempt and trigger is not :new_card { continue }
+    @invoice.book(Booking { day, action: clause.action, clause: i })
+  }
+}
+
+fn Story.facts(self) -> Facts {
+  Facts {
+    plan: @customer.plan,
+    reason: @invoice.reason,
+    attempts: @invoice.attempts(),
+    days_overdue: @invoice.days_overdue,
+    due_on: @customer.due_on,
+  }
+}

@@ -1,0 +1,93 @@
+import ./clause { Span }
+import ./customer { Step }
+import ./invoice { Event }
+
+const silent = Customer { name: "Nell", plan: :team, reason: :declined }
+const paid_on_friday = Customer { ..silent, reason: :no_funds, payday: :weekly }
+const retry_in_3_days = Clause { action: :retry, trigger: :failure, days: 3 }
+const retry_new_card = Clause { action: :retry, trigger: :new_card, days: 0 }
+
+fn on_day(days: Int, action: Action) -> Clause { Clause { action, trigger: :calendar, days } }
+
+// Everything after the renewal itself.
+fn events(story: Story) -> List<(Int, Event)> {
+  story.invoice.log[1..].map(entry => (entry.day, entry.event))
+}
+
+test "retries go on until one lands on a payday" {
+  // From a Monday, every third day is a Thursday, a Sunday, a Wednesday and then a Saturday.
+  story = play([retry_in_3_days, on_day(14, :suspend)], paid_on_friday)
+  expect events(story) == [
+    (3, :declined(1, :no_funds)),
+    (6, :declined(1, :no_funds)),
+    (9, :declined(1, :no_funds)),
+    (12, :charged(1)),
+  ]
+  expect story.good_days == [4, 5, 11, 12]
+  expect story.invoice.canceled == [Booking { day: 14, action: :suspend, clause: 1 }]
+}
+
+test "wages come on the first Friday after the renewal, and last as long as the script says" {
+  fortnightly = Customer { ..paid_on_friday, due_on: :friday, payday: :every_second, money_days: 1 }
+  expect play([], fortnightly, last_day: 35).good_days == [7, 21, 35]
+}
+
+test "a retry that works cancels a suspension on the same day" {
+  story = play([on_day(4, :suspend), on_day(4, :warn), on_day(4, :retry)], paid_on_friday)
+  expect events(story) == [(4, :charged(1))]
+}
+
+test "a transfer in the morning stops that day's retry, though the card would have worked" {
+  payer = Customer { ..paid_on_friday, steps: [Step { move: :transfer, days: 4, after: :renewal }] }
+  expect events(play([on_day(4, :retry)], payer)) == [(4, :transferred)]
+}
+
+test "changing cards doesn't put off a suspension" {
+  hopper = Customer {
+    ..silent,
+    steps: [
+      Step { move: :empty_card, days: 5, after: :renewal },
+      Step { move: :empty_card, days: 9, after: :renewal },
+    ],
+  }
+
+  expect events(play([retry_new_card, on_day(10, :suspend)], hopper)) == [
+    (5, :card_changed(2)),
+    (5, :declined(2, :no_funds)),
+    (9, :card_changed(3)),
+    (9, :declined(3, :no_funds)),
+    (10, :suspended),
+  ]
+}
+
+test "a card that's closed later is tried once more, since that's how the vendor finds out" {
+  closer = Customer { ..silent, steps: [Step { move: :close_card, days: 1, after: :renewal }] }
+  story = play([retry_in_3_days], closer)
+  expect events(story) == [(3, :declined(1, :closed)), (6, :retry_blocked(1))]
+  expect story.private_moves == [PrivateMove { day: 1, move: :close_card }]
+}
+
+test "a customer only answers the notice that they're waiting for" {
+  step = Step { move: :good_card, days: 2, after: :card_request }
+  clauses = [on_day(1, :remind), on_day(5, :ask_for_card), retry_new_card]
+  expect events(play(clauses, Customer { ..silent, steps: [step] })) == [
+    (1, :reminded),
+    (5, :asked_for_card),
+    (7, :card_changed(2)),
+    (7, :charged(2)),
+  ]
+}
+
+test "a bank can lift a block, but can't mend an expired card" {
+  caller = Customer { ..silent, steps: [Step { move: :call_bank, days: 2, after: :renewal }] }
+  expect events(play([on_day(3, :retry)], caller)) == [(3, :charged(1))]
+  expect events(play([on_day(3, :retry)], Customer { ..caller, reason: :expired }))
+    == [(3, :declined(1, :expired))]
+}
+
+test "a calendar clause goes by the attempts made by its day" {
+  few = Clause { ..on_day(7, :remind), attempts: Span { from: 1, to: 2 } }
+  many = Clause { ..on_day(7, :warn), attempts: Span { from: 3 } }
+  story = play([retry_in_3_days, few, many], silent, last_day: 7)
+  expect events(story)[2..] == [(7, :warned)]
+}
