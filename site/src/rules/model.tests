@@ -1,0 +1,200 @@
+// Compares `play` with a slow model that has no queue. Each day the model looks back over all that
+// has happened, and asks of every clause whether it comes due. It shares no code with `play`.
+import ./clause { Action, Clause, Span, Trigger }
+import ./customer { Cue, Customer, Move, MoneyDays, Payday, Step }
+import ./invoice { Event }
+import ./story { play }
+import ./terms { Plan, Reason, Weekday }
+
+const last_day = 40
+
+// The numbers are small, so that things often fall on the same day.
+type Few = Int where 0 <= it <= 9
+
+data Sketch {
+  action: Action,
+  trigger: Trigger,
+  days: Few,
+  weekday: Weekday?,
+  left_out: (Reason?, Plan?),
+  attempts: (Few, Few)?,
+  overdue: (Few, Few)?,
+}
+
+fn span(bounds: (Few, Few)?) -> Span {
+  (from, more) = bounds else return Span { from: 0 }
+  Span { from: from / 2, to: from / 2 + more }
+}
+
+fn Sketch.clause(self) -> Clause {
+  Clause {
+    action: @action,
+    trigger: @trigger,
+    days: @days,
+    weekday: @weekday,
+    reasons: Reason.all.filter(reason => reason != @left_out.0),
+    plans: Plan.all.filter(plan => plan != @left_out.1),
+    attempts: span(@attempts),
+    overdue: span(@overdue),
+  }
+}
+
+// The state of things when a clause might have been set off.
+data Occasion { trigger: Trigger, day: Int, reason: Reason, attempts: Int }
+
+data Model {
+  customer: Customer,
+  faults: List<Reason?>,
+  reason: Reason,
+  card: Int = 1,
+  attempts: Int = 0,
+  is_over: Bool = false,
+  occasions: List<Occasion> = [],
+  events: List<(Int, Event)> = [],
+}
+
+fn within(limits: Span, n: Int) -> Bool {
+  n >= limits.from and not (limits.to is some(to) and n > to)
+}
+
+fn Model.weekday(self, day: Int) -> Int { (Int(@customer.due_on) + day) % 7 }
+
+fn Model.occasion(self, trigger: Trigger, day: Int) -> Occasion {
+  Occasion { trigger, day, reason: @reason, attempts: @attempts }
+}
+
+fn Model.is_due(self, clause: Clause, occasion: Occasion, today: Int) -> Bool {
+  if clause.trigger != occasion.trigger or not clause.plans.has(@customer.plan) { return false }
+  if not clause.reasons.has(occasion.reason) { return false }
+  if not within(clause.attempts, occasion.attempts) { return false }
+  if clause.trigger != :calendar and not within(clause.overdue, occasion.day) { return false }
+
+  var day = occasion.day + clause.days
+  if clause.days == 0 and clause.action == :retry and clause.trigger != :new_card { day += 1 }
+  while clause.weekday is some(weekday) and @weekday(day) != Int(weekday) { day += 1 }
+  day == today
+}
+
+fn Model.has_money(self, today: Int) -> Bool {
+  var fridays = 0, found = false
+  for day in 1..=today {
+    if @weekday(day) != 4 { continue }
+    fridays += 1
+    is_payday =
+      @customer.payday == :weekly or (@customer.payday == :every_second and fridays % 2 == 1)
+    if is_payday and today - day < @customer.money_days { found = true }
+  }
+
+  found
+}
+
+fn Model.decline(edit self, day: Int, reason: Reason) {
+  @reason = reason
+  @attempts += 1
+  @events.push((day, :declined(@card, reason)))
+  @occasions.push(@occasion(:failure, day))
+}
+
+fn Model.end(edit self, day: Int, event: Event) {
+  @events.push((day, event))
+  @is_over = true
+}
+
+fn Model.use_card(edit self, day: Int, card: Int) {
+  if card == @card { return }
+  @card = card
+  @events.push((day, :card_changed(card)))
+  @occasions.push(@occasion(:new_card, day))
+}
+
+fn Model.cue_day(self, cue: Cue) -> Int? {
+  wanted: List<Event> = match cue {
+    :renewal => return 0
+    :any_notice => [:reminded, :asked_for_card, :warned]
+    :card_request => [:asked_for_card]
+    :warning => [:warned]
+    :suspension => [:suspended]
+  }
+
+  @events.first_where(((_, event)) => wanted.has(event))?.0
+}
+
+fn Model.make_move(edit self, day: Int, move: Move) {
+  match move {
+    :good_card | :empty_card => {
+      @faults.push(if move == :empty_card { :no_funds } else { none })
+      @use_card(day, @faults.size)
+    }
+    :first_card => @use_card(day, 1)
+    :transfer => @end(day, :transferred)
+    :call_bank => if @faults[@card - 1] is some(:no_funds | :declined) { @faults[@card - 1] = none }
+    :close_card => @faults[@card - 1] = :closed
+  }
+}
+
+fn Model.retry(edit self, day: Int) {
+  if @events.any(((_, event)) => event == :declined(@card, :closed)) {
+    return @events.push((day, :retry_blocked(@card)))
+  }
+
+  match @faults[@card - 1] {
+    none => @end(day, :charged(@card))
+    some(:no_funds) if @has_money(day) => @end(day, :charged(@card))
+    some(reason) => @decline(day, reason)
+  }
+}
+
+fn Model.act(edit self, day: Int, action: Action) {
+  match action {
+    :retry => @retry(day)
+    :remind => @events.push((day, :reminded))
+    :ask_for_card => @events.push((day, :asked_for_card))
+    :warn => @events.push((day, :warned))
+    :suspend => if @cue_day(:suspension) is none { @events.push((day, :suspended)) }
+    :write_off => @end(day, :written_off)
+  }
+}
+
+fn modeled(clauses: [Clause], customer: Customer) -> List<(Int, Event)> {
+  var model = Model { customer, faults: [customer.reason], reason: customer.reason }
+  model.decline(0, customer.reason)
+  for day in 0..=last_day {
+    for step in customer.steps {
+      if not model.is_over and model.cue_day(step.after) == day - step.days {
+        model.make_move(day, step.move)
+      }
+    }
+
+    for action in Action.all {
+      occasions = model.occasions + [model.occasion(:calendar, 0)]
+      is_due = clauses.any(
+        clause => clause.action == action
+          and occasions.any(occasion => model.is_due(clause, occasion, day))
+      )
+      if is_due and not model.is_over { model.act(day, action) }
+    }
+  }
+
+  model.events
+}
+
+test "a story is what the slow model says" (
+  sketches: List<Sketch>,
+  retry_gap: Few?,
+  who: (Plan, Reason, Weekday, Payday, MoneyDays),
+  script: List<(Move, Few, Cue)>,
+) {
+  var clauses = sketches.map(sketch => sketch.clause())
+
+  // Random clauses seldom keep a story going for long.
+  if retry_gap is some(days) {
+    clauses.push(Clause { action: :retry, trigger: :failure, days })
+  }
+
+  (plan, reason, due_on, payday, money_days) = who
+  steps = script.map(((move, days, after)) => Step { move, days: days + 1, after })
+  customer = Customer { name: "Sam", plan, reason, due_on, payday, money_days, steps }
+
+  log = play(clauses, customer, last_day: last_day).invoice.log
+  expect log.map(entry => (entry.day, entry.event)) == modeled(clauses, customer)
+}
