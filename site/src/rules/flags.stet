@@ -1,0 +1,43 @@
+// Reads a finished story for the ways in which a policy has let a customer down.
+import ./invoice { Entry, Invoice }
+
+pub type WarningDays = Int where 1 <= it <= 14, "Enter a number of days from 1 to 14."
+
+pub type Flag =
+  // `warned_on` is the day of a warning that came first, but too late to be fair.
+  | unwarned(cut_off_on: Int, warned_on: Int?)
+  | overdue_forever
+  | card_never_tried(changed_on: Int)
+
+// A write-off ends the subscription, so it cuts off anyone who wasn't suspended already.
+fn is_cut_off(entry: Entry) -> Bool { entry.event is :suspended | :written_off }
+
+// `invoice` has to have been played to the horizon.
+pub fn flags(invoice: Invoice, warning_days: WarningDays) -> List<Flag> {
+  claim result.any(flag => flag is :unwarned(_, _)) == any cut in invoice.log {
+    cut.event is :suspended | :written_off
+      and not invoice.log.any(it => it.event is :warned and it.day + warning_days <= cut.day)
+  }
+
+  claim result.has(:overdue_forever) == (invoice.status is :overdue)
+
+  var found = List<Flag>()
+  if unwarned(invoice, warning_days) is some(flag) { found.push(flag) }
+  if invoice.status is :overdue { found.push(:overdue_forever) }
+  if untried_card(invoice) is some(day) { found.push(:card_never_tried(day)) }
+  found
+}
+
+fn unwarned(invoice: Invoice, warning_days: WarningDays) -> Flag? {
+  cut_off = try invoice.log.first_where(is_cut_off)
+  warning = invoice.log.first_where(entry => entry.event is :warned and entry.day <= cut_off.day)
+  if warning is some(entry) and cut_off.day - entry.day >= warning_days { return none }
+  :unwarned(cut_off.day, warning?.day)
+}
+
+// The day on which an unpaid customer last changed their card, if nothing was charged to it after.
+fn untried_card(invoice: Invoice) -> Int? {
+  if invoice.status is :paid or invoice.is_reported_closed(invoice.card) { return none }
+  latest = try invoice.log.last_where(entry => entry.event is :card_changed(_) | :declined(_, _))
+  if latest.event is :card_changed(_) { latest.day } else { none }
+}

@@ -1,0 +1,46 @@
+import ./clause { Action, Clause, Days }
+import ./customer { Customer, Step }
+import ./story { play }
+
+const silent = Customer { name: "Nell", plan: :team, reason: :expired }
+
+fn on_day(days: Days, action: Action) -> Clause { Clause { action, trigger: :calendar, days } }
+
+fn flags_for(clauses: [Clause], customer: Customer = silent) -> List<Flag> {
+  flags(play(clauses, customer).invoice, 3)
+}
+
+test "a warning has to come the full number of days ahead" {
+  ending = [on_day(10, :suspend), on_day(20, :write_off)]
+  expect flags_for(ending + [on_day(7, :warn)]) == []
+  expect flags_for(ending + [on_day(8, :warn)]) == [:unwarned(10, 8)]
+  expect flags_for(ending + [on_day(10, :warn)]) == [:unwarned(10, 10)]
+  expect flags_for(ending + [on_day(11, :warn)]) == [:unwarned(10, none)]
+}
+
+test "a reminder isn't a warning, and a write-off needs one too" {
+  expect flags_for([on_day(1, :remind), on_day(20, :write_off)]) == [:unwarned(20, none)]
+}
+
+test "paying later doesn't excuse a suspension that came without warning" {
+  payer = Customer { ..silent, steps: [Step { move: :transfer, days: 1, after: :suspension }] }
+  expect flags_for([on_day(5, :suspend)], customer: payer) == [:unwarned(5, none)]
+}
+
+test "silence, a suspension and endless retries all leave an invoice overdue forever" {
+  expect flags_for([]) == [:overdue_forever]
+  expect flags_for([on_day(1, :warn), on_day(9, :suspend)]) == [:overdue_forever]
+  expect flags_for([Clause { action: :retry, trigger: :failure, days: 7 }]) == [:overdue_forever]
+}
+
+test "a new card that's never tried is flagged, unless it's a closed one put back" {
+  ending = [on_day(1, :warn), on_day(20, :write_off)]
+  swap = Step { move: :empty_card, days: 4, after: :renewal }
+  swapper = Customer { ..silent, steps: [swap] }
+  expect flags_for(ending, customer: swapper) == [:card_never_tried(4)]
+  expect flags_for(ending + [on_day(4, :retry)], customer: swapper) == []
+
+  back = Step { move: :first_card, days: 6, after: :renewal }
+  expect flags_for(ending, customer: Customer { ..silent, reason: :closed, steps: [swap, back] })
+    == []
+}
