@@ -1,0 +1,61 @@
+// Puts a clause into a billing manager's words.
+import ../rules/clause { Clause, Span }
+import ../rules/terms { Plan, Reason }
+
+pub fn days(count: Int) -> Text { count.with_noun("day", "days") }
+
+// As in "Retry the card 3 days after a failed attempt".
+pub fn sentence(clause: Clause) -> Text { "{clause.action.label} {timing(clause)}" }
+
+pub fn timing(clause: Clause) -> Text {
+  delay = clause.delay()
+  event = if clause.trigger is :failure { "a failed attempt" } else { "a card change" }
+  match (clause.trigger, clause.weekday) {
+    (:calendar, none) => "on day {delay}"
+    (:calendar, some(weekday)) => "on the first {weekday.label} from day {delay}"
+    (_, none) if delay == 0 => "on the day of {event}"
+    (_, none) => "{days(delay)} after {event}"
+    (_, some(weekday)) if delay == 0 => "on the first {weekday.label} from {event}"
+    (_, some(weekday)) if delay == 1 => "on the {weekday.label} after {event}"
+    (_, some(weekday)) => "on the first {weekday.label} at least {days(delay)} after {event}"
+  }
+}
+
+// A few words for each condition that leaves somebody out.
+pub fn conditions(clause: Clause) -> List<Text> {
+  var found = List<Text>()
+  reasons = Reason.all.filter(reason => clause.reasons.has(reason))
+  if reasons.size < Reason.all.size {
+    found.push(either(reasons.map(reason => "{reason.label}"), "No reason chosen"))
+  }
+
+  plans = Plan.all.filter(plan => clause.plans.has(plan))
+  if plans.size < Plan.all.size {
+    found.push(either(plans.map(plan => "{plan.label}"), "No plan chosen"))
+  }
+
+  if not is_any(clause.attempts, 1) { found.push(attempts(clause.attempts)) }
+  if clause.trigger is not :calendar and not is_any(clause.overdue, 0) {
+    found.push(overdue(clause.overdue))
+  }
+
+  found
+}
+
+fn either(choices: [Text], if_empty: Str) -> Text {
+  if choices.is_empty() { if_empty } else { choices.join(" or ") }
+}
+
+fn is_any(span: Span, least: Int) -> Bool { span.from <= least and span.to is none }
+
+pub fn attempts(span: Span) -> Text {
+  if is_any(span, 1) { return "Any attempt" }
+  to = span.to else return "Attempt {span.from} or later"
+  if to == span.from { "Attempt {to}" } else { "Attempts {span.from} to {to}" }
+}
+
+pub fn overdue(span: Span) -> Text {
+  if is_any(span, 0) { return "Any day" }
+  to = span.to else return "{days(span.from)} overdue or more"
+  if to == span.from { "{days(to)} overdue" } else { "{span.from} to {days(to)} overdue" }
+}
