@@ -35,6 +35,7 @@ body { background: var(--paper) }
 .policy { display: grid; gap: 1rem; align-content: start; padding: 1.25rem }
 .policy > header { display: flex; gap: 0.5rem; align-items: center; justify-content: space-between }
 .policy h2 { margin: 0; font-size: 1.125rem }
+.results > div { display: grid; grid-template-columns: minmax(0, 1fr); gap: 0.75rem; padding: 1rem 1.25rem }
 
 /* On a wide screen the rules and their results scroll separately, so both stay in sight. */
 @media screen and (min-width: 62rem) {

@@ -1,5 +1,6 @@
 import icons { Icon }
 import ./views/clause_list { ClauseList }
+import ./views/timelines { Timelines }
 
 view Page() {
   <div class="app">
@@ -15,6 +16,7 @@ view Page() {
         <header><h2>"When a renewal fails…"</h2></header>
         <ClauseList/>
       </aside>
+      <section class="results" aria-label="Results"><div><Timelines/></div></section>
     </main>
   </div>
 }

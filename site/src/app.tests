@@ -4,7 +4,7 @@ with test_tabs
 
 test "the first draft is listed in words, under its three headings" {
   tab = open_tab("/")
-  expect tab.texts(css("h3")) == ["Retries", "Notices", "Cut-offs"]
+  expect tab.texts(css(".policy h3")) == ["Retries", "Notices", "Cut-offs"]
   expect tab.texts(css(".clause .tag")) == ["R1", "N1", "N2", "N3", "C1", "C2"]
   expect tab.texts(css(".clause .sentence")) == [
     "Retry the card 3 days after a failed attempt",

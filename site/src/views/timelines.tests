@@ -1,0 +1,38 @@
+import test_tabs { css, open_tab }
+
+with test_tabs
+
+test "the first draft's outcomes, flags and totals are those worked out by hand" {
+  tab = open_tab("/")
+  expect tab.texts(css(".lane h3")) == ["Maya", "Omar", "Nell", "Viktor", "Priya", "Theo"]
+  expect tab.texts(css(".outcome")) == [
+    "Written off on day 25",
+    "Paid on day 6",
+    "Written off on day 25",
+    "Never settled",
+    "Paid on day 11",
+    "Written off on day 25",
+  ]
+  expect tab.texts(css(".flag p")) == [
+    "Suspended without warning. Service stops on day 14, and no warning came first.",
+    "Overdue forever. Nothing happens after day 10, and service stays on for free.",
+    "New card never tried. The card changes on day 16, and no retry follows.",
+  ]
+
+  // Omar's $99 and Priya's $1,200, out of $19, three times $99 and twice $1,200.
+  expect tab.texts(css(".scorecard dd"))
+    == ["$1,299", "of $2,716, from 2 of 6", "1", "customer", "1", "customer", "1", "customer"]
+}
+
+test "each script is given in words" {
+  tab = open_tab("/")
+  expect tab.texts(css(".case"))[0] == "Starter · No funds on a Monday"
+  expect tab.texts(css(".script")) == [
+    "Gets paid on Fridays, and it lasts 2 days.",
+    "Adds a working card 4 days after being asked for a card.",
+    "Never responds.",
+    "Never responds.",
+    "Pays by bank transfer 1 day after a warning.",
+    "Adds a card with no funds on day 5. Adds a working card 2 days after being suspended.",
+  ]
+}
