@@ -10,6 +10,7 @@
   --retry: light-dark(#4b45c6, #aaa6ff);
   --notice: light-dark(#0b6e8c, #6cc8e6);
   --cut-off: light-dark(#44403c, #d6d3d1);
+  --customer: light-dark(#a1308f, #f09be2);
   --good: light-dark(#15784a, #5fd39a);
   --caution: light-dark(#9a5b00, #f2b755);
   --bad: light-dark(#bf2f38, #ff8f94);

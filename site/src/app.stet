@@ -1,4 +1,5 @@
 import icons { Icon }
+import widgets/tooltips
 import ./views/clause_list { ClauseList }
 import ./views/timelines { Timelines }
 
@@ -18,5 +19,6 @@ view Page() {
       </aside>
       <section class="results" aria-label="Results"><div><Timelines/></div></section>
     </main>
+    <tooltips.Tooltips/>
   </div>
 }

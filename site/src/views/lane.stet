@@ -1,10 +1,13 @@
 // One customer, and how things turned out for them.
 import icons { Icon }
+import ../desk
 import ../rules/flags { Flag }
 import ../rules/run { Run }
+import ../words/chart { Axis }
 import ../words/story_words
+import ./track { Track }
 
-pub view Lane(run: Run) {
+pub view Lane(run: Run, axis: Axis) {
   customer = run.story.customer
   invoice = run.story.invoice
 
@@ -18,6 +21,7 @@ pub view Lane(run: Run) {
       <p class="script">{story_words.script(customer)}</p>
     </header>
     <div class="happenings">
+      <Track story={run.story} axis={axis} clauses={desk.clauses}/>
       for i, flag in run.flags key i { <FlagNote flag={flag} run={run}/> }
     </div>
   </article>

@@ -1,0 +1,56 @@
+import test_tabs { BoundingBox, BrowserTab, css, open_tab }
+import ./page_helpers { in_lane, marks }
+
+with test_tabs
+
+test "a payment shows what it canceled" {
+  expect marks(open_tab("/"), "Omar") == [
+    "Day 0, Wednesday. The renewal fails: an expired card",
+    "Day 0, Wednesday. A new card is asked for (N2)",
+    "Day 3, Saturday. Attempt 2 fails on card 1: an expired card (R1)",
+    "Day 4, Sunday. The customer changes to card 2",
+    "Day 6, Tuesday. Attempt 3 collects the payment from card 2 (R1)",
+    "Day 14, Wednesday. The payment canceled this suspension (C1)",
+    "Day 25, Sunday. The payment canceled this write-off (C2)",
+  ]
+}
+
+test "a closed card's retry is drawn as blocked" {
+  tab = open_tab("/")
+  expect marks(tab, "Nell")[2]
+    == "Day 3, Friday. No retry, since card 1 was reported as closed (R1)"
+  expect tab.count(in_lane("Nell", ".is-blocked")) == 1
+  expect tab.count(in_lane("Nell", ".is-declined")) == 1
+}
+
+fn middle(box: BoundingBox) -> F64 { box.x + box.width / 2.0 }
+
+// The day that's above this point, going by the ruler's own labels.
+fn day_at(tab: BrowserTab, x: F64) -> Int {
+  zero = middle(tab.bounding_box(css(".ticks > span", text: "0")))
+  week = middle(tab.bounding_box(css(".ticks > span", text: "7"))) - zero
+  ((x - zero) / week * 7.0).round().to_int_clamped(-99, 99)
+}
+
+fn days_of(tab: BrowserTab, target: Str) -> List<Int> {
+  tab.bounding_boxes(target).map(box => day_at(tab, middle(box)))
+}
+
+fn ends_of(tab: BrowserTab, target: Str) -> List<(Int, Int)> {
+  tab.bounding_boxes(target).map(box => (day_at(tab, box.x), day_at(tab, box.x + box.width)))
+}
+
+test "everything is drawn under its day on the ruler" {
+  tab = open_tab("/")
+  tab.resize(1440, 900)
+  expect tab.texts(css(".ticks > span")) == ["0", "7", "14", "21", "28"]
+  expect days_of(tab, in_lane("Maya", ".is-declined")) == [0, 3, 6, 9]
+  expect days_of(tab, in_lane("Maya", ".good-day")) == [4, 5, 11, 12, 18, 19, 25]
+  expect days_of(tab, in_lane("Omar", ".friday")) == [2, 9, 16, 23]
+  expect days_of(tab, in_lane("Omar", ".canceled")) == [14, 25]
+  expect ends_of(tab, in_lane("Maya", ".stretch.overdue")) == [(0, 14)]
+  expect ends_of(tab, in_lane("Maya", ".stretch.suspended")) == [(14, 25)]
+  expect ends_of(tab, in_lane("Omar", ".stretch")) == [(0, 6), (6, 28)]
+  expect ends_of(tab, in_lane("Viktor", ".stretch")) == [(0, 28)]
+  expect tab.count(css(".goes-on")) == 1 and tab.count(in_lane("Viktor", ".goes-on")) == 1
+}

@@ -1,0 +1,104 @@
+// Retells a story as a list of beats, which both the timeline and the diary draw.
+import ../rules/clause { Action }
+import ../rules/invoice { Booking, Entry, Event, Invoice }
+import ../rules/story { PrivateMove, Story }
+
+// The three rows of a timeline, from the top.
+pub type Row = vendor | money | customer
+
+pub table Symbol | row: Row  | label: Str {
+  declined       | :money    | "Attempt failed"
+  paid           | :money    | "Paid"
+  blocked        | :money    | "Retry blocked"
+  retry          | :money    | "Retry"
+  remind         | :vendor   | "Reminder"
+  ask_for_card   | :vendor   | "Card request"
+  warn           | :vendor   | "Warning"
+  suspend        | :vendor   | "Suspension"
+  write_off      | :vendor   | "Write-off"
+  new_card       | :customer | "Card changed"
+  call_bank      | :customer | "Bank called"
+  close_card     | :customer | "Card closed"
+}
+
+pub type State = happened | pending | canceled
+
+pub data Beat {
+  day: Int,
+  symbol: Symbol,
+  text: Text,
+  state: State = :happened,
+  clause: Size? = none,
+}
+
+// In order of day. On each, the customer's private moves come first and what never happened last.
+pub fn beats(story: Story) -> List<Beat> {
+  invoice = story.invoice
+  var all = story.private_moves.map(private_beat)
+  var attempts = 0
+  for entry in invoice.log {
+    if entry.event.card_tried() is not none { attempts += 1 }
+    all.push(logged_beat(entry, attempts))
+  }
+
+  all.append(booked_beats(invoice, invoice.pending, :pending))
+  all.append(booked_beats(invoice, invoice.canceled, :canceled))
+  all.sorted_by(beat => beat.day)
+}
+
+fn private_beat(private: PrivateMove) -> Beat {
+  if private.move is :close_card {
+    Beat { day: private.day, symbol: :close_card, text: "The customer closes the card" }
+  } else {
+    Beat { day: private.day, symbol: :call_bank, text: "The customer sorts it out with the bank" }
+  }
+}
+
+fn logged_beat(entry: Entry, attempt: Int) -> Beat {
+  (symbol, text) = describe(entry.event, attempt)
+  Beat { day: entry.day, symbol, text, clause: entry.clause }
+}
+
+fn describe(event: Event, attempt: Int) -> (Symbol, Text) {
+  match event {
+    :declined(_, reason) if attempt == 1 => (:declined, "The renewal fails: {reason.phrase}")
+    :declined(card, reason) =>
+      (:declined, "Attempt {attempt} fails on card {card}: {reason.phrase}")
+    :charged(card) => (:paid, "Attempt {attempt} collects the payment from card {card}")
+    :transferred => (:paid, "The customer pays by bank transfer")
+    :retry_blocked(card) => (:blocked, "No retry, since card {card} was reported as closed")
+    :card_changed(card) => (:new_card, "The customer changes to card {card}")
+    :reminded => (:remind, "A reminder is sent")
+    :asked_for_card => (:ask_for_card, "A new card is asked for")
+    :warned => (:warn, "A warning of suspension is sent")
+    :suspended => (:suspend, "Service is suspended")
+    :written_off => (:write_off, "The subscription is canceled, and the invoice written off")
+  }
+}
+
+// Several clauses may book one action for one day, and it would only happen once.
+fn booked_beats(invoice: Invoice, bookings: [Booking], state: State) -> List<Beat> {
+  var found = List<Beat>()
+  for booking in bookings.sorted_by(it => Int(it.action)) {
+    symbol = symbol_for(booking.action)
+    if found.any(beat => beat.day == booking.day and beat.symbol == symbol) { continue }
+    text = match (state, invoice.status) {
+      (:pending, _) => "A {booking.action.noun} is scheduled"
+      (_, :paid) => "The payment canceled this {booking.action.noun}"
+      else => "The write-off canceled this {booking.action.noun}"
+    }
+
+    found.push(Beat { day: booking.day, symbol, text, state, clause: booking.clause })
+  }
+
+  found
+}
+
+pub table symbol_for(action: Action) -> Symbol {
+  :retry        => :retry
+  :remind       => :remind
+  :ask_for_card => :ask_for_card
+  :warn         => :warn
+  :suspend      => :suspend
+  :write_off    => :write_off
+}

@@ -1,0 +1,76 @@
+// Lays stories out along a shared axis of days overdue.
+import ../rules/invoice { Invoice }
+import ../rules/story { Story }
+import ./beats { Beat }
+
+const shortest_axis = 14
+const longest_axis = 91
+
+// What a timeline shows of an invoice that's chased without end.
+const endless_axis = 35
+
+// The axis runs from day 0 to `last_day`, and each day has the same width.
+pub data Axis { last_day: Size }
+
+// Whole weeks, with room for every story and a day to spare.
+pub fn axis_for(stories: [Story]) -> Axis {
+  needed = stories.map(days_needed).max() else 0
+  Axis { last_day: ((needed + 1).ceil_div(7) * 7).clamp(shortest_axis, longest_axis) }
+}
+
+fn days_needed(story: Story) -> Int {
+  invoice = story.invoice
+  if not invoice.pending.is_empty() { return max(endless_axis - 1, suspended_on(invoice) else 0) }
+  days = invoice.log.map(entry => entry.day)
+    + invoice.canceled.map(booking => booking.day)
+    + story.private_moves.map(move => move.day)
+  days.max() else 0
+}
+
+pub fn suspended_on(invoice: Invoice) -> Int? {
+  invoice.log.first_where(entry => entry.event is :suspended)?.day
+}
+
+// How far along the middle of a day is, in percent.
+pub fn Axis.at(self, day: Int) -> F64 { (F64(day) + 0.5) * @day_width() }
+
+pub fn Axis.day_width(self) -> F64 { 100.0 / F64(@last_day + 1) }
+
+pub fn Axis.ticks(self) -> List<Int> { List.filled_by(@last_day / 7 + 1, week => week * 7) }
+
+// `crowd` marks share this day and row, and `place` of them come before this one.
+pub data Mark { beat: Beat, place: Int, crowd: Int }
+
+pub fn marks(all: [Beat], axis: Axis) -> List<Mark> {
+  shown = all.filter(beat => beat.day <= axis.last_day)
+  List.filled_by(shown.size, i => Mark {
+    beat: shown[i],
+    place: shown[..i].count(other => collide(other, shown[i])),
+    crowd: shown.count(other => collide(other, shown[i])),
+  })
+}
+
+fn collide(a: Beat, b: Beat) -> Bool { a.day == b.day and a.symbol.row == b.symbol.row }
+
+pub table Standing | label: Str {
+  overdue          | "Overdue, service on"
+  suspended        | "Suspended"
+  paid             | "Paid up"
+}
+
+pub data Stretch { standing: Standing, from: Int, to: Int }
+
+// The state of the subscription over time. Nothing follows a write-off.
+pub fn stretches(invoice: Invoice, axis: Axis) -> List<Stretch> {
+  end = invoice.days_overdue
+  suspension = suspended_on(invoice) else end
+  var all: List<Stretch> = [
+    Stretch { standing: :overdue, from: 0, to: suspension },
+    Stretch { standing: :suspended, from: suspension, to: end },
+  ]
+  if invoice.status is :paid {
+    all.push(Stretch { standing: :paid, from: end, to: axis.last_day })
+  }
+
+  all.map(it => Stretch { ..it, to: min(it.to, axis.last_day) }).filter(it => it.from < it.to)
+}

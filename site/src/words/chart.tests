@@ -1,0 +1,28 @@
+import ../rules/clause { Action, Clause, Days }
+import ../rules/customer { Customer }
+import ../rules/story { play }
+
+const silent = Customer { name: "Nell", plan: :team, reason: :declined }
+
+fn on_day(days: Days, action: Action) -> Clause { Clause { action, trigger: :calendar, days } }
+
+fn last_day(clauses: [Clause]) -> Int { axis_for([play(clauses, silent)]).last_day }
+
+test "the axis is whole weeks, and reaches past the last thing that happens" {
+  expect axis_for([]).last_day == 14
+  expect last_day([on_day(20, :write_off)]) == 21
+  expect last_day([on_day(21, :write_off)]) == 28
+}
+
+test "endless retries don't stretch the axis, but a late suspension among them does" {
+  endless = Clause { action: :retry, trigger: :failure, days: 2 }
+  expect last_day([endless]) == 35
+  expect last_day([endless, on_day(50, :suspend)]) == 56
+}
+
+test "marks that would cover each other are numbered, so that they can be fanned out" {
+  story = play([on_day(3, :retry), on_day(3, :remind), on_day(3, :warn)], silent)
+  found = marks(beats.beats(story), Axis { last_day: 14 })
+  expect found.map(mark => (mark.beat.symbol, mark.place, mark.crowd))
+    == [(:declined, 0, 1), (:declined, 0, 1), (:remind, 0, 2), (:warn, 1, 2)]
+}
