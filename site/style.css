@@ -58,3 +58,6 @@ body { background: var(--paper) }
 .tag.retry { color: var(--retry) }
 .tag.notice { color: var(--notice) }
 .tag.cut_off { color: var(--cut-off) }
+
+.tools { display: flex; gap: 0.125rem }
+.two-lines { display: grid; padding-block: 0.25rem; text-align: start }

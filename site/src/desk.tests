@@ -1,0 +1,52 @@
+import test_tabs { BrowserTab, css, open_tab }
+import ./views/page_helpers { outcome }
+
+with test_tabs
+
+fn choose(tab: BrowserTab, preset: Str) {
+  tab.click("Examples")
+  tab.click(preset)
+}
+
+test "an example replaces the rules, and can be undone and redone" {
+  tab = open_tab("/")
+  expect tab.is_disabled("Undo") and tab.is_disabled("Redo")
+  choose(tab, "Patient")
+  expect outcome(tab, "Maya") == "Paid on day 4"
+  expect tab.count(css(".flag")) == 0
+  tab.click("Undo")
+  expect outcome(tab, "Maya") == "Written off on day 25" and tab.is_disabled("Undo")
+  tab.press("ctrl+shift+z")
+  expect outcome(tab, "Maya") == "Paid on day 4"
+  tab.press("ctrl+z")
+  expect outcome(tab, "Maya") == "Written off on day 25"
+}
+
+test "the rules outlast a reload" {
+  tab = open_tab("/")
+  choose(tab, "Strict")
+  tab.reload()
+  expect outcome(tab, "Maya") == "Written off on day 10"
+}
+
+test "another tab's change is shown, and can't be undone from this one" {
+  tab = open_tab("/")
+  choose(tab, "Strict")
+  choose(open_tab("/"), "Patient")
+  expect outcome(tab, "Maya") == "Paid on day 4" and tab.is_disabled("Undo")
+}
+
+test "damaged storage gives the examples, and says so" {
+  tab = open_tab("/")
+  tab.store(:local, "workspace", `{"clauses":[{"action":"retry","trigger":"failure","days":-4}]}`)
+  tab.reload()
+  expect tab.is_visible("Your saved rules couldn't be read, so these are the examples.")
+  expect tab.count(css(".clause")) == 6
+}
+
+test "the page goes on working when storage is full" {
+  tab = open_tab("/")
+  tab.set_storage_full(true)
+  choose(tab, "Strict")
+  expect outcome(tab, "Maya") == "Written off on day 10"
+}

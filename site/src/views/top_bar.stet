@@ -1,0 +1,32 @@
+import icons { Icon }
+import ../desk
+
+pub view TopBar() {
+  <header class="top-bar">
+    <Icon name={icons.calendar_sync}/>
+    <hgroup>
+      <h1>"Failed Payment Retry Rules"</h1>
+      <p class="wide-only">"Write the rules, and see what they do to your customers."</p>
+    </hgroup>
+    <div class="tools">
+      <button
+        class="ghost icon"
+        aria-label="Undo"
+        data-tip="Undo"
+        disabled={not desk.can_undo}
+        on.click={desk.undo()}
+      >
+        <Icon name={icons.undo_2}/>
+      </button>
+      <button
+        class="ghost icon"
+        aria-label="Redo"
+        data-tip="Redo"
+        disabled={not desk.can_redo}
+        on.click={desk.redo()}
+      >
+        <Icon name={icons.redo_2}/>
+      </button>
+    </div>
+  </header>
+}
