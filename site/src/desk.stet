@@ -8,7 +8,14 @@ import ./rules/workspace { Workspace }
 
 live saved = storage.slot("workspace", Workspace.example(), on.outside_change: forget_history())
 
+// The fields that change with every key or every pixel.
+pub type Field = days | attempts | overdue
+
 var history = History<Workspace>.new()
+var last_field: Field? = none
+
+// The position of the clause that's being edited. It's closed whenever positions may have moved.
+pub var open_clause: Size? = none
 
 pub live workspace = @saved.value
 pub live clauses = @workspace.clauses
@@ -19,23 +26,61 @@ pub live can_undo = @history.can_undo()
 pub live can_redo = @history.can_redo()
 pub live is_unreadable = @saved.is_unreadable
 
-fn change(take next: Workspace) {
+// With a `field`, a run of changes to that field is a single step, as when a slider is dragged.
+fn change(take next: Workspace, field: Field? = none) {
   if next == @workspace { return }
-  @history.record(@workspace)
+  if field is none or field != @last_field { @history.record(@workspace) }
+  @last_field = field
   @saved.set(next)
 }
 
 pub fn undo() {
   var restored = copy @workspace
-  if @history.undo(edit restored) { @saved.set(restored) }
+  if @history.undo(edit restored) { restore(restored) }
 }
 
 pub fn redo() {
   var restored = copy @workspace
-  if @history.redo(edit restored) { @saved.set(restored) }
+  if @history.redo(edit restored) { restore(restored) }
+}
+
+fn restore(restored: Workspace) {
+  close_clause()
+  @saved.set(restored)
 }
 
 // Undo would otherwise erase what another tab has done.
-fn forget_history() { @history.clear() }
+fn forget_history() {
+  close_clause()
+  @history.clear()
+}
 
-pub fn replace_clauses(clauses: [Clause]) { change(Workspace { ..@workspace, clauses }) }
+pub fn replace_clauses(clauses: [Clause]) {
+  close_clause()
+  change(Workspace { ..@workspace, clauses })
+}
+
+pub fn open(position: Size) {
+  @open_clause = position
+  @last_field = none
+}
+
+pub fn close_clause() {
+  @open_clause = none
+  @last_field = none
+}
+
+pub fn add_clause(clause: Clause) {
+  replace_clauses(@clauses + [clause])
+  open(@clauses.size - 1)
+}
+
+pub fn set_clause(position: Size, clause: Clause, field: Field? = none) {
+  var next = copy @workspace
+  next.clauses[position] = clause
+  change(next, field: field)
+}
+
+pub fn remove_clause(position: Size) {
+  replace_clauses(@clauses[..position] + @clauses[position + 1..])
+}

@@ -7,10 +7,10 @@ pub const max_attempts = 20
 
 pub type Days = Int where 0 <= it <= max_days, "Enter a number of days from 0 to 60."
 
-pub table Kind | label: Str | letter: Str {
-  retry        | "Retries"  | "R"
-  notice       | "Notices"  | "N"
-  cut_off      | "Cut-offs" | "C"
+pub table Kind | label: Str | noun: Str | letter: Str {
+  retry        | "Retries"  | "retry"   | "R"
+  notice       | "Notices"  | "notice"  | "N"
+  cut_off      | "Cut-offs" | "cut-off" | "C"
 }
 
 // Actions that fall on one day happen in this order, so a retry that works comes in time to cancel

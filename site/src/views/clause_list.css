@@ -37,3 +37,17 @@ h3 {
   color: var(--muted-foreground);
   font-size: 0.75rem;
 }
+
+.clause:hover { border-color: color-mix(in srgb, var(--retry) 45%, var(--border)) }
+.clause.open { border-color: var(--retry); box-shadow: 0 2px 10px rgb(0 0 0 / 8%) }
+.clause.off .clause-summary { opacity: 0.55 }
+.clause-head { display: flex; align-items: start }
+.clause-head > input { flex: none; margin: 0.6875rem 0.625rem 0 0 }
+
+.none-yet {
+  margin: 0;
+  padding: 0.625rem 0.75rem;
+  border: 1px dashed var(--input);
+  border-radius: var(--radius);
+  color: var(--muted-foreground);
+}

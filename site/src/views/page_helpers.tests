@@ -10,6 +10,9 @@ pub fn marks(tab: BrowserTab, name: Str) -> List<Text> {
   })
 }
 
+// Opens or closes a clause, by its tag.
+pub fn click_clause(tab: BrowserTab, tag: Str) { tab.click(css(".clause .tag", text: tag)) }
+
 pub fn outcome(tab: BrowserTab, name: Str) -> Text { tab.texts(in_lane(name, ".outcome"))[0] }
 
 pub fn flag_titles(tab: BrowserTab, name: Str) -> List<Text> {

@@ -1,0 +1,112 @@
+import test_tabs { BrowserTab, css, open_tab }
+import ./page_helpers { click_clause, flag_titles, in_lane, outcome }
+
+with test_tabs
+
+fn sentences(tab: BrowserTab) -> List<Text> { tab.texts(css(".clause .sentence")) }
+
+fn open_conditions(tab: BrowserTab) -> List<Text> {
+  tab.texts(css(".clause.open .conditions > span"))
+}
+
+test "holding a retry until Friday collects from the customer who's paid then" {
+  tab = open_tab("/")
+  click_clause(tab, "R1")
+  tab.type("Then hold until", "Friday")
+  expect sentences(tab)[0]
+    == "Retry the card on the first Friday at least 3 days after a failed attempt"
+  expect outcome(tab, "Maya") == "Paid on day 4"
+  tab.type("Then hold until", "Any day")
+  expect outcome(tab, "Maya") == "Written off on day 25"
+}
+
+test "ticking a plan brings its customers under the clause" {
+  tab = open_tab("/")
+  click_clause(tab, "C2")
+  tab.click("Enterprise")
+  expect outcome(tab, "Viktor") == "Written off on day 25"
+  tab.click("Card closed")
+  expect open_conditions(tab) == ["No funds or Bank block or Card expired"]
+  expect outcome(tab, "Nell") == "Never settled"
+}
+
+test "the sliders limit attempts and days overdue, and their top end means no limit" {
+  tab = open_tab("/")
+  click_clause(tab, "R1")
+  tab.type("Attempts so far, to", "20")
+  expect open_conditions(tab) == [] and outcome(tab, "Maya") == "Paid on day 12"
+  expect tab.texts(in_lane("Viktor", ".flag p"))
+    == ["Overdue forever. It's still being chased a year later, after 122 attempts."]
+  tab.type("Days overdue, to", "8")
+  expect open_conditions(tab) == ["0 to 8 days overdue"]
+  expect outcome(tab, "Maya") == "Written off on day 25"
+  tab.type("Attempts so far, from", "2")
+  expect open_conditions(tab) == ["Attempt 2 or later", "0 to 8 days overdue"]
+  expect tab.count(in_lane("Maya", ".is-declined")) == 1
+}
+
+test "a new notice can be made into a warning" {
+  tab = open_tab("/")
+  tab.click("Add a notice")
+  tab.type("Action", "Warn of suspension")
+  tab.type("Day", "12")
+  expect tab.texts(in_lane("Nell", ".flag p"))
+    == ["Suspended without warning. Service stops on day 14, only 2 days after the warning."]
+  tab.type("Day", "11")
+  tab.click("Done")
+  expect flag_titles(tab, "Nell") == [] and tab.count(css(".editor")) == 0
+  expect sentences(tab)[4] == "Warn of suspension on day 11"
+}
+
+test "a number that's typed a key at a time is one step to undo" {
+  tab = open_tab("/")
+  click_clause(tab, "C2")
+  tab.type("Day", "40")
+  click_clause(tab, "C1")
+  tab.type("Day", "18")
+  tab.click("Undo")
+  expect sentences(tab)[4..] == ["Suspend service on day 14", "Cancel and write off on day 40"]
+  tab.click("Undo")
+  expect sentences(tab)[5] == "Cancel and write off on day 25" and tab.is_disabled("Undo")
+}
+
+test "a day that's blank or out of range is refused, and keeps the form open" {
+  text = each("", "-3", "61")
+  tab = open_tab("/")
+  click_clause(tab, "C1")
+  tab.type("Day", text)
+  tab.click("Done")
+  expect tab.count(css(".editor")) == 1
+  expect sentences(tab)[4] == "Suspend service on day 14"
+}
+
+test "a clause can be switched off, duplicated and deleted" {
+  tab = open_tab("/")
+  tab.click("Follow R1")
+  expect outcome(tab, "Omar") == "Written off on day 25"
+  tab.click("Follow R1")
+  click_clause(tab, "R1")
+  tab.click("Duplicate")
+  tab.type("When", "After a card change")
+  expect sentences(tab)[..2]
+    == ["Retry the card 3 days after a failed attempt", "Retry the card 3 days after a card change"]
+  click_clause(tab, "R1")
+  tab.click("Delete")
+  expect sentences(tab)[0] == "Retry the card 3 days after a card change"
+  expect outcome(tab, "Omar") == "Paid on day 7" and tab.count(css(".editor")) == 0
+}
+
+test "undoing a new clause closes its form" {
+  tab = open_tab("/")
+  tab.click("Add a cut-off")
+  tab.click("Undo")
+  expect tab.count(css(".clause")) == 6 and tab.count(css(".editor")) == 0
+}
+
+test "with no rules, everyone is overdue forever and each heading says why" {
+  tab = open_tab("/")
+  tab.click("Examples")
+  tab.click("No rules")
+  expect tab.count(css(".none-yet")) == 3
+  expect tab.texts(css(".scorecard dt + dd")) == ["$0", "0", "6", "1"]
+}
