@@ -71,9 +71,11 @@ pub fn close_clause() {
 }
 
 pub fn add_clause(clause: Clause) {
-  replace_clauses(@clauses + [clause])
+  add_clauses([clause])
   open(@clauses.size - 1)
 }
+
+pub fn add_clauses(added: [Clause]) { replace_clauses(@clauses + added) }
 
 pub fn set_clause(position: Size, clause: Clause, field: Field? = none) {
   var next = copy @workspace

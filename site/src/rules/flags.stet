@@ -9,8 +9,15 @@ pub type Flag =
   | overdue_forever
   | card_never_tried(changed_on: Int)
 
+pub table is_same_kind(a: Flag, b: Flag) -> Bool {
+  :unwarned(_, _)      | :unwarned(_, _)      => true
+  :overdue_forever     | :overdue_forever     => true
+  :card_never_tried(_) | :card_never_tried(_) => true
+  _                    | _                    => false
+}
+
 // A write-off ends the subscription, so it cuts off anyone who wasn't suspended already.
-fn is_cut_off(entry: Entry) -> Bool { entry.event is :suspended | :written_off }
+pub fn is_cut_off(entry: Entry) -> Bool { entry.event is :suspended | :written_off }
 
 // `invoice` has to have been played to the horizon.
 pub fn flags(invoice: Invoice, warning_days: WarningDays) -> List<Flag> {

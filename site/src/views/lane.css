@@ -32,3 +32,4 @@
 .flag.minor { --tone: var(--caution) }
 .flag > :global(svg), .flag strong { color: var(--tone) }
 .flag p { flex: 1 1 14rem; margin: 0 }
+.fix { height: 1.625rem; min-height: 0; background: var(--card); font-size: 0.75rem }

@@ -1,6 +1,10 @@
 // One customer, and how things turned out for them.
 import icons { Icon }
+import widgets/toasts
 import ../desk
+import ../rules/clause { Clause }
+import ../rules/fixes
+import ../words/clause_words
 import ../rules/flags { Flag }
 import ../rules/run { Run }
 import ../words/chart { Axis }
@@ -11,7 +15,7 @@ pub view Lane(run: Run, axis: Axis) {
   customer = run.story.customer
   invoice = run.story.invoice
 
-  <article class="lane" aria-label={customer.name}>
+  <article class="lane" aria-label={customer.name} tabindex="-1">
     <header class="who">
       <h3>{customer.name}</h3>
       <span class="outcome {invoice.status.name}">{story_words.outcome(invoice)}</span>
@@ -28,11 +32,24 @@ pub view Lane(run: Run, axis: Axis) {
 }
 
 view FlagNote(flag: Flag, run: Run) {
+  live fix = fixes.suggest(desk.clauses, run, flag, desk.warning_days)
+
   <div class="flag" class.minor={flag is :card_never_tried(_)}>
     <Icon name={icons.flag}/>
     <p>
       <strong>"{story_words.flag_title(flag)}."</strong>
       " {story_words.flag_detail(flag, run.story.invoice)}"
     </p>
+    if @fix is some(added) {
+      <button class="small fix" data-tip={clause_words.in_full(added)} on.click={apply(added)}>
+        <Icon name={icons.wand_sparkles}/>
+        "Add a {added.map(clause => clause.action.noun[..]).join(" and a ")}"
+      </button>
+    }
   </div>
+}
+
+fn apply(added: [Clause]) {
+  toasts.show("Added: {clause_words.in_full(added)}", kind: :success)
+  desk.add_clauses(added)
 }

@@ -1,4 +1,5 @@
 import test_tabs { css, open_tab }
+import ./page_helpers { in_lane, outcome }
 
 with test_tabs
 
@@ -35,4 +36,15 @@ test "each script is given in words" {
     "Pays by bank transfer 1 day after a warning.",
     "Adds a card with no funds on day 5. Adds a working card 2 days after being suspended.",
   ]
+}
+
+test "the three suggested fixes clear the first draft's flags" {
+  tab = open_tab("/")
+  tab.click("Add a warning")
+  expect tab.is_visible("Added: Warn of suspension on day 11 (Card closed; Starter or Team).")
+  tab.click("Add a write-off")
+  tab.click(in_lane("Theo", ".fix"))
+  expect tab.count(css(".flag")) == 0 and tab.count(css(".clause")) == 9
+  expect outcome(tab, "Viktor") == "Written off on day 28"
+  expect outcome(tab, "Theo") == "Paid on day 16"
 }

@@ -7,6 +7,20 @@ pub fn days(count: Int) -> Text { count.with_noun("day", "days") }
 // As in "Retry the card 3 days after a failed attempt".
 pub fn sentence(clause: Clause) -> Text { "{clause.action.label} {timing(clause)}" }
 
+// A sentence for each clause, with its conditions in brackets.
+pub fn in_full(clauses: [Clause]) -> Text {
+  sentences = clauses.map(clause => {
+    limits = conditions(clause)
+    if limits.is_empty() {
+      "{sentence(clause)}."
+    } else {
+      "{sentence(clause)} ({limits.join("; ")})."
+    }
+  })
+
+  sentences.join(" ")
+}
+
 pub fn timing(clause: Clause) -> Text {
   delay = clause.delay()
   event = if clause.trigger is :failure { "a failed attempt" } else { "a card change" }

@@ -1,0 +1,28 @@
+import ./clause { Action }
+import ./customer { Customer }
+
+const silent = Customer { name: "Nell", plan: :team, reason: :closed }
+
+fn on_day(days: Days, action: Action) -> Clause { Clause { action, trigger: :calendar, days } }
+
+// What's suggested for the first flag.
+fn suggestion(clauses: [Clause]) -> List<Clause>? {
+  flagged = run(clauses, silent, 3)
+  suggest(clauses, flagged, flagged.flags[0], 3)
+}
+
+test "a missing warning is put just early enough" {
+  suspension = Clause { ..on_day(14, :suspend), plans: [:starter, :team] }
+  expect suggestion([suspension])
+    == [Clause { ..on_day(11, :warn), plans: [:starter, :team], reasons: [:closed] }]
+}
+
+test "nothing is offered when a suspension comes too early for any warning" {
+  expect suggestion([on_day(2, :suspend)]) is none
+}
+
+test "a write-off comes with a warning, unless the customer has had one" {
+  write_off = Clause { ..on_day(28, :write_off), plans: [:team] }
+  expect suggestion([on_day(5, :warn)]) == [write_off]
+  expect suggestion([]) == [Clause { ..on_day(25, :warn), plans: [:team] }, write_off]
+}
