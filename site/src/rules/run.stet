@@ -14,6 +14,13 @@ pub fn run(clauses: [Clause], customer: Customer, warning_days: WarningDays) -> 
 
 pub fn Run.is_paid(self) -> Bool { @story.invoice.status is :paid }
 
+// Whether this clause acted, or was about to when the invoice was settled.
+pub fn Run.involves(self, clause: Size) -> Bool {
+  invoice = @story.invoice
+  invoice.log.any(entry => entry.clause == clause)
+    or invoice.canceled.any(booking => booking.clause == clause)
+}
+
 pub data Totals {
   customers: Int = 0,
   paid: Int = 0,

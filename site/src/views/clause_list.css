@@ -51,3 +51,5 @@ h3 {
   border-radius: var(--radius);
   color: var(--muted-foreground);
 }
+
+.idle { color: var(--caution); font-size: 0.75rem }

@@ -3,6 +3,7 @@ import icons { Icon }
 import ../desk
 import ../rules/clause { Clause, Kind }
 import ../rules/policy
+import ../spotlight
 import ../words/clause_words
 import ./clause_editor { ClauseEditor }
 
@@ -37,6 +38,7 @@ pub view ClauseList() {
 view ClauseCard(position: Size, clause: Clause) {
   live tag = policy.tag(desk.clauses, position)
   live is_open = desk.open_clause == position
+  live is_idle = clause.is_on and not desk.runs.any(run => run.involves(position))
 
   fn close() {
     desk.close_clause()
@@ -44,7 +46,11 @@ view ClauseCard(position: Size, clause: Clause) {
   }
 
   <li class="clause" class.open={@is_open} class.off={not clause.is_on}>
-    <div class="clause-head">
+    <div
+      class="clause-head"
+      on.pointerenter={spotlight.hover(position)}
+      on.pointerleave={spotlight.hover(none)}
+    >
       <button
         id="clause-{position}"
         class="plain clause-summary"
@@ -52,7 +58,7 @@ view ClauseCard(position: Size, clause: Clause) {
         on.click={if @is_open { close() } else { desk.open(position) }}
       >
         <span class="tag {clause.action.kind.name}">{@tag}</span>
-        <ClauseWords clause={clause}/>
+        <ClauseWords clause={clause} is_idle={@is_idle}/>
       </button>
       <input
         type="checkbox"
@@ -68,7 +74,7 @@ view ClauseCard(position: Size, clause: Clause) {
   </li>
 }
 
-view ClauseWords(clause: Clause) {
+view ClauseWords(clause: Clause, is_idle: Bool) {
   <span class="clause-words">
     <span class="sentence">
       <strong>{clause.action.label}</strong>
@@ -77,5 +83,8 @@ view ClauseWords(clause: Clause) {
     <span class="conditions">
       for condition in clause_words.conditions(clause) { <span>{condition}</span> }
     </span>
+    if is_idle {
+      <small class="idle">"Does nothing for the customers on the timelines"</small>
+    }
   </span>
 }

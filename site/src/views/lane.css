@@ -33,3 +33,6 @@
 .flag > :global(svg), .flag strong { color: var(--tone) }
 .flag p { flex: 1 1 14rem; margin: 0 }
 .fix { height: 1.625rem; min-height: 0; background: var(--card); font-size: 0.75rem }
+
+.lane-buttons { display: flex; gap: 0.75rem }
+.lane-buttons button { font-size: 0.75rem }

@@ -9,9 +9,12 @@ import ../rules/flags { Flag }
 import ../rules/run { Run }
 import ../words/chart { Axis }
 import ../words/story_words
+import ./diary { Diary }
 import ./track { Track }
 
 pub view Lane(run: Run, axis: Axis) {
+  var shows_diary = false
+
   customer = run.story.customer
   invoice = run.story.invoice
 
@@ -23,10 +26,20 @@ pub view Lane(run: Run, axis: Axis) {
         "{customer.plan.label} · {customer.reason.label} on a {customer.due_on.label}"
       </p>
       <p class="script">{story_words.script(customer)}</p>
+      <div class="lane-buttons">
+        <button
+          class="link"
+          aria-expanded={@shows_diary}
+          on.click={@shows_diary = not @shows_diary}
+        >
+          "Day by day"
+        </button>
+      </div>
     </header>
     <div class="happenings">
       <Track story={run.story} axis={axis} clauses={desk.clauses}/>
       for i, flag in run.flags key i { <FlagNote flag={flag} run={run}/> }
+      if @shows_diary { <Diary story={run.story}/> }
     </div>
   </article>
 }

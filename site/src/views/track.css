@@ -15,6 +15,18 @@
 
 .mark { display: flex; translate: -50% -50% }
 .mark:hover { z-index: 1 }
+.mark::before {
+  content: "";
+  position: absolute;
+  inset: -0.3125rem;
+  z-index: -1;
+  border-radius: 0.625rem;
+  background: light-dark(#ffe066, #7a6410);
+  opacity: 0;
+  transition: opacity 120ms;
+}
+
+.mark.lit::before { opacity: 1 }
 .vendor-row { top: 17% }
 .money-row { top: 50% }
 .customer-row { top: 83% }

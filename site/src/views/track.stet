@@ -3,6 +3,7 @@ import icons { Icon }
 import ../rules/clause { Clause }
 import ../rules/policy
 import ../rules/story { Story }
+import ../spotlight
 import ../words/beats { Beat, State, Symbol, beats }
 import ../words/chart { Axis, Mark, Standing }
 
@@ -49,6 +50,7 @@ fn tip(beat: Beat, story: Story, clauses: [Clause]) -> Text {
 view PlacedMark(mark: Mark, axis: Axis, tip: Str) {
   <span
     class="mark {mark.beat.symbol.row.name}-row"
+    class.lit={mark.beat.clause is some(clause) and clause == spotlight.clause}
     role="img"
     aria-label={tip}
     data-tip={tip}

@@ -1,0 +1,43 @@
+// A story in words, with the clause that's behind each line.
+import ../desk
+import ../rules/policy
+import ../rules/story { Story }
+import ../words/beats { beats }
+import ./track { Glyph }
+
+// A year of daily retries says no more than its first weeks do.
+const most_lines = 60
+
+pub view Diary(story: Story) {
+  live lines = beats(story)
+
+  <ol class="diary" aria-label="{story.customer.name}, day by day">
+    for i, beat in @lines[..min(@lines.size, most_lines)] key i {
+      <li class.unreal={beat.state is not :happened}>
+        <span class="date">
+          <b>"Day {beat.day}"</b>
+          " {story.customer.due_on.plus(beat.day).label.first_bytes(3)}"
+        </span>
+        <Glyph symbol={beat.symbol} state={beat.state}/>
+        <span class="line">{beat.text}</span>
+        if beat.clause is some(position) { <ClauseLink position={position}/> }
+      </li>
+    }
+    if @lines.size > most_lines {
+      <li class="unreal">"…and {@lines.size - most_lines} more."</li>
+    }
+  </ol>
+}
+
+view ClauseLink(position: Size) {
+  clause = desk.clauses.get(position) else return
+  tag = policy.tag(desk.clauses, position)
+
+  <button
+    class="plain tag {clause.action.kind.name}"
+    aria-label="Edit {tag}"
+    on.click={desk.open(position)}
+  >
+    {tag}
+  </button>
+}
