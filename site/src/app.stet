@@ -3,6 +3,7 @@ import widgets/toasts
 import widgets/tooltips
 import ./desk
 import ./views/clause_list { ClauseList }
+import ./views/customer_editor { CustomerEditor }
 import ./views/presets { PresetMenu }
 import ./views/timelines { Timelines }
 import ./views/top_bar { TopBar }
@@ -37,6 +38,7 @@ view Page() {
       </aside>
       <section class="results" aria-label="Results"><div><Timelines/></div></section>
     </main>
+    if desk.open_customer is some(subject) { <CustomerEditor subject={subject}/> }
     <toasts.ToastList/>
     <tooltips.Tooltips/>
   </div>

@@ -3,6 +3,7 @@
 import storage
 import extra/undo { History }
 import ./rules/clause { Clause }
+import ./rules/customer { Customer }
 import ./rules/run { run }
 import ./rules/workspace { Workspace }
 
@@ -11,11 +12,14 @@ live saved = storage.slot("workspace", Workspace.example(), on.outside_change: f
 // The fields that change with every key or every pixel.
 pub type Field = days | attempts | overdue
 
+pub type Subject = newcomer | existing(position: Size)
+
 var history = History<Workspace>.new()
 var last_field: Field? = none
 
-// The position of the clause that's being edited. It's closed whenever positions may have moved.
+// What's being edited is known by its position, so it's closed whenever positions may have moved.
 pub var open_clause: Size? = none
+pub var open_customer: Subject? = none
 
 pub live workspace = @saved.value
 pub live clauses = @workspace.clauses
@@ -45,14 +49,19 @@ pub fn redo() {
 }
 
 fn restore(restored: Workspace) {
-  close_clause()
+  close_editors()
   @saved.set(restored)
 }
 
 // Undo would otherwise erase what another tab has done.
 fn forget_history() {
-  close_clause()
+  close_editors()
   @history.clear()
+}
+
+fn close_editors() {
+  close_clause()
+  @open_customer = none
 }
 
 pub fn replace_clauses(clauses: [Clause]) {
@@ -85,4 +94,22 @@ pub fn set_clause(position: Size, clause: Clause, field: Field? = none) {
 
 pub fn remove_clause(position: Size) {
   replace_clauses(@clauses[..position] + @clauses[position + 1..])
+}
+
+pub fn edit_customer(subject: Subject?) { @open_customer = subject }
+
+pub fn save_customer(subject: Subject, customer: Customer) {
+  var next = copy @workspace
+  match subject {
+    :newcomer => next.customers.push(customer)
+    :existing(position) => next.customers[position] = customer
+  }
+
+  @open_customer = none
+  change(next)
+}
+
+pub fn remove_customer(position: Size) {
+  @open_customer = none
+  change(Workspace { ..@workspace, customers: @customers[..position] + @customers[position + 1..] })
 }

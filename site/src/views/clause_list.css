@@ -20,6 +20,7 @@ h3 {
 .clause-summary {
   display: flex;
   flex: 1;
+  justify-content: start;
   gap: 0.625rem;
   align-items: start;
   padding: 0.625rem 0.75rem;

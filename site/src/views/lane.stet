@@ -12,7 +12,7 @@ import ../words/story_words
 import ./diary { Diary }
 import ./track { Track }
 
-pub view Lane(run: Run, axis: Axis) {
+pub view Lane(position: Size, run: Run, axis: Axis) {
   var shows_diary = false
 
   customer = run.story.customer
@@ -33,6 +33,13 @@ pub view Lane(run: Run, axis: Axis) {
           on.click={@shows_diary = not @shows_diary}
         >
           "Day by day"
+        </button>
+        <button
+          class="link"
+          aria-label="Edit {customer.name}"
+          on.click={desk.edit_customer(:existing(position))}
+        >
+          "Edit"
         </button>
       </div>
     </header>

@@ -27,3 +27,5 @@
 
 .ticks { position: relative; height: 1.125rem; margin-inline-end: 0.625rem }
 .ticks > span { position: absolute; translate: -50% }
+
+.board > footer { display: flex; gap: 1rem; align-items: center; padding: 0.625rem 1rem; border-top: 1px solid var(--border) }

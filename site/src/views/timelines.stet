@@ -1,4 +1,5 @@
 // The scripted customers, side by side.
+import icons { Icon }
 import ../desk
 import ../rules/run { totals }
 import ../words/chart { Axis }
@@ -12,7 +13,18 @@ pub view Timelines() {
   <Scorecard totals={totals(desk.runs)}/>
   <div class="board">
     <Ruler axis={@axis}/>
-    for position, run in desk.runs key position { <Lane run={run} axis={@axis}/> }
+    for position, run in desk.runs key position {
+      <Lane position={position} run={run} axis={@axis}/>
+    }
+    <footer>
+      <button class="small" on.click={desk.edit_customer(:newcomer)}>
+        <Icon name={icons.user_plus}/>
+        "Script a customer"
+      </button>
+      if desk.customers.is_empty() {
+        <span class="muted">"There's nobody to try the rules on yet."</span>
+      }
+    </footer>
   </div>
   <Legend/>
 }

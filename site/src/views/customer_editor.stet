@@ -1,0 +1,140 @@
+// The dialog in which a customer is scripted, with a preview of what the rules would do to them.
+import icons { Icon }
+import widgets/dialog
+import ../desk { Subject }
+import ../rules/customer { Cue, Customer, Move, Name, Payday, Step }
+import ../rules/run { run }
+import ../rules/terms { Plan, Reason, Weekday }
+import ../words/chart
+import ../words/story_words
+import ./track { Track }
+
+const newcomer = Customer { name: "New customer", plan: :team, reason: :no_funds }
+const usual_step = Step { move: :good_card, days: 2, after: :any_notice }
+
+pub view CustomerEditor(subject: Subject) {
+  var draft = if subject is :existing(position) { desk.customers[position] } else { newcomer }
+
+  // This is kept apart from the draft, since it may be blank while it's being typed.
+  var name: Text = if subject is :newcomer { "" } else { @draft.name }
+
+  fn save() {
+    valid_name = Name.of(@name.trim()) else return
+    desk.save_customer(subject, Customer { ..@draft, name: valid_name })
+  }
+
+  title = if subject is :newcomer { "Script a customer" } else { "Edit {@draft.name}" }
+
+  <dialog.AlertDialog
+    class="customer-dialog"
+    aria-label={title}
+    on.close={desk.edit_customer(none)}
+  >
+    <form on.submit={save()}>
+      <h2>{title}</h2>
+      <div class="fields">
+        <label>"Name" <input required autofocus value={edit @name}/></label>
+        <Circumstances draft={edit @draft}/>
+      </div>
+      <Steps steps={edit @draft.steps}/>
+      <Preview customer={@draft}/>
+      <footer>
+        if subject is :existing(position) {
+          <button type="button" class="ghost remove" on.click={desk.remove_customer(position)}>
+            <Icon name={icons.trash_2}/>
+            "Remove"
+          </button>
+        }
+        <button type="button" on.click={desk.edit_customer(none)}>"Cancel"</button>
+        <button class="primary" disabled={@name.is_blank()}>"Save"</button>
+      </footer>
+    </form>
+  </dialog.AlertDialog>
+}
+
+view Circumstances(edit draft: Customer) {
+  <label>
+    "Plan"
+    <select value={edit @draft.plan}>
+      for plan in Plan.all {
+        <option value={plan.name}>"{plan.label}, ${plan.dollars.with_commas()}"</option>
+      }
+    </select>
+  </label>
+  <label>
+    "Renewal fails for"
+    <select value={edit @draft.reason}>
+      for reason in Reason.all { <option value={reason.name}>{reason.label}</option> }
+    </select>
+  </label>
+  <label>
+    "Renewal falls on"
+    <select value={edit @draft.due_on}>
+      for weekday in Weekday.all { <option value={weekday.name}>{weekday.label}</option> }
+    </select>
+  </label>
+  <label>
+    "Gets paid"
+    <select value={edit @draft.payday}>
+      for payday in Payday.all { <option value={payday.name}>{payday.label}</option> }
+    </select>
+  </label>
+  if @draft.payday is not :unpaid {
+    <label>
+      "Days the money lasts"
+      <input type="number" min="1" max="7" required value={edit @draft.money_days}/>
+    </label>
+  }
+}
+
+view Steps(edit steps: List<Step>) {
+  <section class="steps" aria-label="What they do" tabindex="-1">
+    <h3>"What they do"</h3>
+    if @steps.is_empty() { <p class="muted">"Nothing. They never respond."</p> }
+    for i, _ in @steps key i {
+      <div class="step">
+        <select aria-label="Step {i + 1}, move" value={edit @steps[i].move}>
+          for move in Move.all { <option value={move.name}>{move.label}</option> }
+        </select>
+        <input
+          type="number"
+          min="1"
+          max="60"
+          required
+          aria-label="Step {i + 1}, days"
+          value={edit @steps[i].days}
+        />
+        <span>"days after"</span>
+        <select aria-label="Step {i + 1}, after" value={edit @steps[i].after}>
+          for cue in Cue.all { <option value={cue.name}>{cue.label}</option> }
+        </select>
+        <button
+          type="button"
+          class="ghost icon"
+          aria-label="Delete step {i + 1}"
+          on.click={_ = @steps.remove(i)}
+        >
+          <Icon name={icons.x}/>
+        </button>
+      </div>
+    }
+    <button type="button" class="small" on.click={@steps.push(usual_step)}>
+      <Icon name={icons.plus}/>
+      "Add a step"
+    </button>
+  </section>
+}
+
+view Preview(customer: Customer) {
+  live played = run(desk.clauses, customer, desk.warning_days)
+
+  <section class="preview" aria-label="Preview">
+    <div class="row">
+      <h3>"Under your rules: {story_words.outcome(@played.story.invoice)}"</h3>
+      for i, flag in @played.flags key i {
+        <span class="badge danger">{story_words.flag_title(flag)}</span>
+      }
+    </div>
+    <Track story={@played.story} axis={chart.axis_for([@played.story])} clauses={desk.clauses}/>
+  </section>
+}
