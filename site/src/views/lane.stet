@@ -2,26 +2,39 @@
 import icons { Icon }
 import widgets/toasts
 import ../desk
+import ../playback
+import ../rules/story { Story, play }
 import ../rules/clause { Clause }
 import ../rules/fixes
 import ../words/clause_words
 import ../rules/flags { Flag }
 import ../rules/run { Run }
-import ../words/chart { Axis }
 import ../words/story_words
 import ./diary { Diary }
 import ./track { Track }
 
-pub view Lane(position: Size, run: Run, axis: Axis) {
+pub view Lane(position: Size, run: Run) {
   var shows_diary = false
 
+  live story: Story = if playback.day is some(day) {
+    play(desk.clauses, run.story.customer, last_day: day)
+  } else {
+    run.story
+  }
+
   customer = run.story.customer
-  invoice = run.story.invoice
+  invoice = @story.invoice
 
   <article class="lane" aria-label={customer.name} tabindex="-1">
     <header class="who">
       <h3>{customer.name}</h3>
-      <span class="outcome {invoice.status.name}">{story_words.outcome(invoice)}</span>
+      <span class="outcome {invoice.status.name}">
+        if playback.day is none {
+          {story_words.outcome(invoice)}
+        } else {
+          {story_words.so_far(invoice)}
+        }
+      </span>
       <p class="case">
         "{customer.plan.label} · {customer.reason.label} on a {customer.due_on.label}"
       </p>
@@ -44,9 +57,9 @@ pub view Lane(position: Size, run: Run, axis: Axis) {
       </div>
     </header>
     <div class="happenings">
-      <Track story={run.story} axis={axis} clauses={desk.clauses}/>
+      <Track story={@story} axis={playback.axis} clauses={desk.clauses} today={playback.day}/>
       for i, flag in run.flags key i { <FlagNote flag={flag} run={run}/> }
-      if @shows_diary { <Diary story={run.story}/> }
+      if @shows_diary { <Diary story={@story}/> }
     </div>
   </article>
 }

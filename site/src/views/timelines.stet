@@ -2,19 +2,17 @@
 import icons { Icon }
 import ../desk
 import ../rules/run { totals }
-import ../words/chart { Axis }
 import ./lane { Lane }
+import ./ruler { Ruler }
 import ./scorecard { Scorecard }
 import ./track { Legend }
 
 pub view Timelines() {
-  live axis = chart.axis_for(desk.runs.map(run => run.story))
-
   <Scorecard totals={totals(desk.runs)}/>
   <div class="board">
-    <Ruler axis={@axis}/>
+    <Ruler/>
     for position, run in desk.runs key position {
-      <Lane position={position} run={run} axis={@axis}/>
+      <Lane position={position} run={run}/>
     }
     <footer>
       <button class="small" on.click={desk.edit_customer(:newcomer)}>
@@ -27,13 +25,4 @@ pub view Timelines() {
     </footer>
   </div>
   <Legend/>
-}
-
-view Ruler(axis: Axis) {
-  <div class="ruler">
-    <span class="ruler-title">"Days overdue"</span>
-    <div class="ticks">
-      for day in axis.ticks() { <span style.left="{axis.at(day)}%">"{day}"</span> }
-    </div>
-  </div>
 }

@@ -7,7 +7,7 @@ import ../spotlight
 import ../words/beats { Beat, State, Symbol, beats }
 import ../words/chart { Axis, Mark, Standing }
 
-pub view Track(story: Story, axis: Axis, clauses: [Clause]) {
+pub view Track(story: Story, axis: Axis, clauses: [Clause], today: Size? = none) {
   live all_beats = beats(story)
   day_width = axis.day_width()
 
@@ -31,6 +31,7 @@ pub view Track(story: Story, axis: Axis, clauses: [Clause]) {
         style.width="{F64(stretch.to - stretch.from) * day_width}%"
       ></span>
     }
+    if today is some(day) { <span class="today" style.left="{axis.at(day)}%"></span> }
     for i, mark in chart.marks(@all_beats, axis) key i {
       <PlacedMark mark={mark} axis={axis} tip={tip(mark.beat, story, clauses)}/>
     }
@@ -85,6 +86,7 @@ pub view Legend() {
     for symbol in Symbol.all if symbol is not :retry {
       <li><Glyph symbol={symbol}/>{symbol.label}</li>
     }
+    <li><Glyph symbol={:retry} state={:pending}/>"Scheduled"</li>
     <li><Glyph symbol={:retry} state={:canceled}/>"Canceled"</li>
     for standing in Standing.all {
       <li><span class="stretch {standing.name}"></span>{standing.label}</li>

@@ -27,6 +27,12 @@ pub fn outcome(invoice: Invoice) -> Text {
   }
 }
 
+// How things stand partway through a story.
+pub fn so_far(invoice: Invoice) -> Text {
+  if invoice.status is not :overdue { return outcome(invoice) }
+  if invoice.is_suspended { "Suspended" } else { "Overdue" }
+}
+
 pub fn flag_title(flag: Flag) -> Str {
   match flag {
     :unwarned(_, _) => "Suspended without warning"
