@@ -36,7 +36,9 @@ body { background: var(--paper) }
 .policy { display: grid; gap: 1rem; align-content: start; padding: 1.25rem }
 .policy > header { display: flex; gap: 0.5rem; align-items: center; justify-content: space-between }
 .policy h2 { margin: 0; font-size: 1.125rem }
-.results > div { display: grid; grid-template-columns: minmax(0, 1fr); gap: 0.75rem; padding: 1rem 1.25rem }
+.results { padding: 0 1.25rem }
+.results > [role=tablist] { margin-top: 0.625rem }
+.panel { display: grid; grid-template-columns: minmax(0, 1fr); gap: 0.75rem; padding: 0.75rem 0 }
 
 /* On a wide screen the rules and their results scroll separately, so both stay in sight. */
 @media screen and (min-width: 62rem) {
@@ -61,3 +63,12 @@ body { background: var(--paper) }
 
 .tools { display: flex; gap: 0.125rem }
 .two-lines { display: grid; padding-block: 0.25rem; text-align: start }
+.lead { margin: 0 }
+.sheet {
+  --background: var(--card);
+  margin-inline: 0;
+  padding-inline: 1rem;
+  border: 1px solid var(--border);
+  border-radius: var(--radius);
+  background: var(--card);
+}

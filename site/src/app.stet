@@ -1,10 +1,12 @@
 import widgets/shortcuts { Command }
+import widgets/tabs
 import widgets/toasts
 import widgets/tooltips
 import ./desk
 import ./views/clause_list { ClauseList }
 import ./views/customer_editor { CustomerEditor }
 import ./views/presets { PresetMenu }
+import ./views/stress_test { StressTest }
 import ./views/timelines { Timelines }
 import ./views/top_bar { TopBar }
 
@@ -14,6 +16,18 @@ const commands: List<Command<Shortcut>> = [
   Command { id: :undo, label: "Undo", keys: "mod+z" },
   Command { id: :redo, label: "Redo", keys: "mod+shift+z" },
 ]
+
+table Tab     | label: Str {
+  timelines   | "Timelines"
+  stress_test | "Stress test"
+}
+
+var shown = Tab.timelines
+
+fn show_newest_customer() {
+  @shown = :timelines
+  Window.focus("lane-{desk.customers.size - 1}")
+}
 
 view Page() {
   var keys = shortcuts.Listener()
@@ -36,9 +50,27 @@ view Page() {
         }
         <ClauseList/>
       </aside>
-      <section class="results" aria-label="Results"><div><Timelines/></div></section>
+      <section class="results" aria-label="Results">
+        <tabs.Tabs
+          id="results"
+          aria-label="Results"
+          items={Tab.all}
+          selected={@shown}
+          on.select={@shown = value}
+        >
+          view label(tab) { {tab.label} }
+        </tabs.Tabs>
+        <tabs.Panel id="results" class="panel">
+          match @shown {
+            :timelines => <Timelines/>
+            :stress_test => <StressTest/>
+          }
+        </tabs.Panel>
+      </section>
     </main>
-    if desk.open_customer is some(subject) { <CustomerEditor subject={subject}/> }
+    if desk.open_customer is some(subject) {
+      <CustomerEditor subject={subject} on.add={show_newest_customer()}/>
+    }
     <toasts.ToastList/>
     <tooltips.Tooltips/>
   </div>

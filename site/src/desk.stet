@@ -12,7 +12,8 @@ live saved = storage.slot("workspace", Workspace.example(), on.outside_change: f
 // The fields that change with every key or every pixel.
 pub type Field = days | attempts | overdue
 
-pub type Subject = newcomer | existing(position: Size)
+// A sample is a customer from the stress test, who can be added to the timelines.
+pub type Subject = newcomer | sample(Customer) | existing(position: Size)
 
 var history = History<Workspace>.new()
 var last_field: Field? = none
@@ -84,7 +85,7 @@ pub fn add_clause(clause: Clause) {
   open(@clauses.size - 1)
 }
 
-pub fn add_clauses(added: [Clause]) { replace_clauses(@clauses + added) }
+pub fn add_clauses(added: List<Clause>) { replace_clauses(@clauses + added) }
 
 pub fn set_clause(position: Size, clause: Clause, field: Field? = none) {
   var next = copy @workspace
@@ -101,7 +102,7 @@ pub fn edit_customer(subject: Subject?) { @open_customer = subject }
 pub fn save_customer(subject: Subject, customer: Customer) {
   var next = copy @workspace
   match subject {
-    :newcomer => next.customers.push(customer)
+    :newcomer | :sample(_) => next.customers.push(customer)
     :existing(position) => next.customers[position] = customer
   }
 

@@ -12,8 +12,12 @@ import ./track { Track }
 const newcomer = Customer { name: "New customer", plan: :team, reason: :no_funds }
 const usual_step = Step { move: :good_card, days: 2, after: :any_notice }
 
-pub view CustomerEditor(subject: Subject) {
-  var draft = if subject is :existing(position) { desk.customers[position] } else { newcomer }
+pub view CustomerEditor(subject: Subject, on.add) {
+  var draft = match subject {
+    :newcomer => newcomer
+    :sample(customer) => customer
+    :existing(position) => desk.customers[position]
+  }
 
   // This is kept apart from the draft, since it may be blank while it's being typed.
   var name: Text = if subject is :newcomer { "" } else { @draft.name }
@@ -21,9 +25,14 @@ pub view CustomerEditor(subject: Subject) {
   fn save() {
     valid_name = Name.of(@name.trim()) else return
     desk.save_customer(subject, Customer { ..@draft, name: valid_name })
+    if subject is not :existing(_) { on.add() }
   }
 
-  title = if subject is :newcomer { "Script a customer" } else { "Edit {@draft.name}" }
+  title = match subject {
+    :newcomer => "Script a customer"
+    :sample(_) => "From the stress test"
+    :existing(_) => "Edit {@draft.name}"
+  }
 
   <dialog.AlertDialog
     class="customer-dialog"
@@ -46,7 +55,9 @@ pub view CustomerEditor(subject: Subject) {
           </button>
         }
         <button type="button" on.click={desk.edit_customer(none)}>"Cancel"</button>
-        <button class="primary" disabled={@name.is_blank()}>"Save"</button>
+        <button class="primary" disabled={@name.is_blank()}>
+          if subject is :sample(_) { "Add to the timelines" } else { "Save" }
+        </button>
       </footer>
     </form>
   </dialog.AlertDialog>

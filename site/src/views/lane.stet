@@ -25,7 +25,7 @@ pub view Lane(position: Size, run: Run) {
   customer = run.story.customer
   invoice = @story.invoice
 
-  <article class="lane" aria-label={customer.name} tabindex="-1">
+  <article id="lane-{position}" class="lane" aria-label={customer.name} tabindex="-1">
     <header class="who">
       <h3>{customer.name}</h3>
       <span class="outcome {invoice.status.name}">

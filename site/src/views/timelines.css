@@ -10,3 +10,10 @@
 }
 
 .board > footer { display: flex; gap: 1rem; align-items: center; padding: 0.625rem 1rem; border-top: 1px solid var(--border) }
+
+/* The key stays in sight, where there's room for it. */
+.key { padding-block: 0.5rem; background: var(--paper) }
+
+@media screen and (min-width: 75rem) and (min-height: 44rem) {
+  .key { position: sticky; bottom: 0; z-index: 2; margin-block: -0.5rem -0.75rem }
+}

@@ -24,5 +24,5 @@ pub view Timelines() {
       }
     </footer>
   </div>
-  <Legend/>
+  <div class="key"><Legend/></div>
 }

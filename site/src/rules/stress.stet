@@ -1,0 +1,61 @@
+// The stress test: each of a set of scripts, on every plan, with the renewal on every weekday. A
+// policy that suits a handful of customers can still fail the one whose renewal is a day later.
+import ./clause { Clause }
+import ./customer { Cue, Customer, Delay, Move, Name, Step }
+import ./flags { WarningDays }
+import ./run { Run, run }
+import ./terms { Plan, Reason, Weekday }
+
+fn script(name: Name, reason: Reason, steps: [Step] = []) -> Customer {
+  Customer { name, plan: :starter, reason, steps }
+}
+
+fn step(move: Move, days: Delay, after: Cue) -> Step { Step { move, days, after } }
+
+pub const scripts: List<Customer> = [
+  Customer { ..script("Paid on Fridays", :no_funds), payday: :weekly },
+  Customer { ..script("Paid fortnightly", :no_funds), payday: :every_second, money_days: 1 },
+  script("Calls the bank", :declined, steps: [step(:call_bank, 3, :any_notice)]),
+  script("Pays when warned", :declined, steps: [step(:transfer, 2, :warning)]),
+  script("New card when asked", :expired, steps: [step(:good_card, 2, :card_request)]),
+  script("New card, slowly", :closed, steps: [step(:good_card, 12, :any_notice)]),
+  script("New card when cut off", :expired, steps: [step(:good_card, 1, :suspension)]),
+  script("Hops between cards", :no_funds, steps: [
+    step(:empty_card, 4, :renewal), step(:empty_card, 11, :renewal),
+  ]),
+  script("Closes the card", :no_funds, steps: [step(:close_card, 2, :renewal)]),
+  script("Silent, no funds", :no_funds),
+  script("Silent, bank block", :declined),
+  script("Silent, expired card", :expired),
+  script("Silent, closed card", :closed),
+]
+
+// One script's runs, by plan and then by weekday.
+pub fn variations(clauses: [Clause], base: Customer, warning_days: WarningDays) -> List<Run> {
+  var runs = List<Run>()
+  for plan in Plan.all {
+    for due_on in Weekday.all {
+      runs.push(run(clauses, Customer { ..copy base, plan, due_on }, warning_days))
+    }
+  }
+
+  runs
+}
+
+pub table Verdict  | label: Str {
+  paid             | "Paid"
+  written_off      | "Written off"
+  card_never_tried | "New card never tried"
+  overdue_forever  | "Overdue forever"
+  unwarned         | "Suspended without warning"
+}
+
+// The worst thing that happened. Flags are listed with the worst first.
+pub fn verdict(played: Run) -> Verdict {
+  match played.flags.first() {
+    some(:unwarned(_, _)) => :unwarned
+    some(:overdue_forever) => :overdue_forever
+    some(:card_never_tried(_)) => :card_never_tried
+    none => if played.is_paid() { :paid } else { :written_off }
+  }
+}

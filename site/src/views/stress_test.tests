@@ -1,0 +1,62 @@
+import test_tabs { BrowserTab, css, in_row, open_tab }
+import ./page_helpers { click_clause, flag_titles, in_lane }
+
+with test_tabs
+
+fn open_stress_test() -> BrowserTab {
+  tab = open_tab("/")
+  tab.click("Stress test")
+  tab
+}
+
+fn column(tab: BrowserTab, number: Int) -> List<Text> {
+  tab.texts(css("tbody tr > :nth-child({number})"))
+}
+
+test "the first draft's counts are those worked out by hand" {
+  tab = open_stress_test()
+
+  // Weekly wages are caught from five weekdays of the seven, and fortnightly ones only on day 3
+  // or 6.
+  expect column(tab, 5) == ["15", "6", "21", "21", "21", "0", "0", "0", "0", "0", "0", "0", "0"]
+
+  // An Enterprise invoice that isn't paid stays open, and a closed card is never warned.
+  expect column(tab, 6) == ["2", "5", "0", "0", "0", "21", "21", "21", "21", "7", "7", "7", "21"]
+  expect tab.texts(css(".scorecard dt + dd")) == ["$36,904", "42", "63", "56"]
+}
+
+test "the squares follow an edit" {
+  tab = open_stress_test()
+  expect tab.count(css("tbody .is-unwarned")) == 42
+  click_clause(tab, "N3")
+  tab.type("Attempts so far, from", "1")
+  expect tab.count(css("tbody .is-unwarned")) == 0
+}
+
+test "a square opens its own story, which can be added to the timelines" {
+  tab = open_stress_test()
+  tab.click(in_row("Paid on Fridays", "Enterprise, Friday: Overdue forever"))
+  expect tab.texts(css(".preview .badge")) == ["Overdue forever"]
+  tab.click("Add to the timelines")
+  expect tab.texts(in_lane("Paid on Fridays", ".case")) == ["Enterprise · No funds on a Friday"]
+  expect flag_titles(tab, "Paid on Fridays") == ["Overdue forever."]
+  expect tab.is_focused(css("#lane-6"))
+}
+
+test "a script's name opens its worst case" {
+  tab = open_stress_test()
+  tab.click("Silent, bank block")
+  expect tab.texts(css(".preview h3")) == ["Under your rules: Never settled"]
+}
+
+test "daily retries that never end are played out for everyone" {
+  tab = open_stress_test()
+  tab.click("Follow C2")
+  click_clause(tab, "R1")
+  tab.type("Days to wait", "1")
+  tab.type("Attempts so far, to", "20")
+
+  // Both kinds of wages, the bank call, the transfer and the card that's asked for are collected,
+  // as is the card that follows a suspension on the two plans that have one.
+  expect tab.texts(css(".scorecard dt + dd"))[2] == "{273 - 5 * 21 - 14}"
+}
