@@ -5,6 +5,7 @@ import widgets/tooltips
 import ./desk
 import ./views/clause_list { ClauseList }
 import ./views/customer_editor { CustomerEditor }
+import ./views/ground_rules { GroundRules }
 import ./views/presets { PresetMenu }
 import ./views/stress_test { StressTest }
 import ./views/timelines { Timelines }
@@ -49,6 +50,7 @@ view Page() {
           </p>
         }
         <ClauseList/>
+        <GroundRules/>
       </aside>
       <section class="results" aria-label="Results">
         <tabs.Tabs

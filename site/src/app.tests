@@ -4,7 +4,7 @@ with test_tabs
 
 test "the first draft is listed in words, under its three headings" {
   tab = open_tab("/")
-  expect tab.texts(css(".policy h3")) == ["Retries", "Notices", "Cut-offs"]
+  expect tab.texts(css(".clause-group h3")) == ["Retries", "Notices", "Cut-offs"]
   expect tab.texts(css(".clause .tag")) == ["R1", "N1", "N2", "N3", "C1", "C2"]
   expect tab.texts(css(".clause .sentence")) == [
     "Retry the card 3 days after a failed attempt",
@@ -16,4 +16,20 @@ test "the first draft is listed in words, under its three headings" {
   ]
   expect tab.texts(css(".conditions > span"))[..3]
     == ["Attempts 1 to 3", "No funds or Bank block", "Attempt 1"]
+}
+
+test "asking for longer warnings flags those who only got four days" {
+  tab = open_tab("/")
+  tab.type("Flag a cut-off unless warned", "4 days ahead")
+  expect tab.texts(css(".scorecard dt + dd"))[1] == "1"
+  tab.type("Flag a cut-off unless warned", "5 days ahead")
+  expect tab.texts(css(".scorecard dt + dd"))[1] == "3"
+}
+
+test "the help opens and closes" {
+  tab = open_tab("/")
+  tab.click("How it works")
+  expect tab.is_visible("Each day")
+  tab.press("escape")
+  expect not tab.is_visible("Each day")
 }

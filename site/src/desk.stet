@@ -4,6 +4,7 @@ import storage
 import extra/undo { History }
 import ./rules/clause { Clause }
 import ./rules/customer { Customer }
+import ./rules/flags { WarningDays }
 import ./rules/run { run }
 import ./rules/workspace { Workspace }
 
@@ -65,6 +66,15 @@ fn close_editors() {
   @open_customer = none
 }
 
+pub fn replace_workspace(next: Workspace) {
+  close_editors()
+  change(next)
+}
+
+pub fn set_warning_days(warning_days: WarningDays) {
+  change(Workspace { ..@workspace, warning_days })
+}
+
 pub fn replace_clauses(clauses: [Clause]) {
   close_clause()
   change(Workspace { ..@workspace, clauses })
@@ -85,7 +95,7 @@ pub fn add_clause(clause: Clause) {
   open(@clauses.size - 1)
 }
 
-pub fn add_clauses(added: List<Clause>) { replace_clauses(@clauses + added) }
+pub fn add_clauses(added: [Clause]) { replace_clauses(@clauses + copy added) }
 
 pub fn set_clause(position: Size, clause: Clause, field: Field? = none) {
   var next = copy @workspace

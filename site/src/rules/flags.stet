@@ -1,7 +1,9 @@
 // Reads a finished story for the ways in which a policy has let a customer down.
 import ./invoice { Entry, Invoice }
 
-pub type WarningDays = Int where 1 <= it <= 14, "Enter a number of days from 1 to 14."
+pub const max_warning_days = 14
+
+pub type WarningDays = Int where 1 <= it <= max_warning_days
 
 pub type Flag =
   // `warned_on` is the day of a warning that came first, but too late to be fair.

@@ -3,10 +3,16 @@ import widgets/menus
 import widgets/toasts
 import ../desk
 import ../rules/examples { Preset }
+import ../rules/workspace { Workspace }
 
-pub fn use_preset(preset: Preset) {
+fn use_preset(preset: Preset) {
   desk.replace_clauses(preset.clauses())
   toasts.show("Switched to “{preset.label}”. Undo brings back the rules that you had.")
+}
+
+fn start_over() {
+  desk.replace_workspace(Workspace.example())
+  toasts.show("Started over. Undo brings back what you had.")
 }
 
 pub view PresetMenu() {
@@ -17,5 +23,11 @@ pub view PresetMenu() {
         <span class="two-lines">{preset.label}<small class="muted">{preset.summary}</small></span>
       </menus.MenuItem>
     }
+    <hr/>
+    <menus.MenuItem aria-label="Start over" on.click={start_over()}>
+      <span class="two-lines">
+        "Start over"<small class="muted">"The first draft, and the first six customers"</small>
+      </span>
+    </menus.MenuItem>
   </menus.Menu>
 }

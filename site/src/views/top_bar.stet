@@ -1,7 +1,11 @@
 import icons { Icon }
 import ../desk
+import ./file_tools { FileTools }
+import ./help { Help }
 
 pub view TopBar() {
+  var shows_help = false
+
   <header class="top-bar">
     <Icon name={icons.calendar_sync}/>
     <hgroup>
@@ -9,6 +13,7 @@ pub view TopBar() {
       <p class="wide-only">"Write the rules, and see what they do to your customers."</p>
     </hgroup>
     <div class="tools">
+      <FileTools/>
       <button
         class="ghost icon"
         aria-label="Undo"
@@ -27,6 +32,15 @@ pub view TopBar() {
       >
         <Icon name={icons.redo_2}/>
       </button>
+      <button
+        class="ghost icon"
+        aria-label="How it works"
+        data-tip="How it works"
+        on.click={@shows_help = true}
+      >
+        <Icon name={icons.circle_question_mark}/>
+      </button>
     </div>
   </header>
+  if @shows_help { <Help on.close={@shows_help = false}/> }
 }

@@ -1,5 +1,6 @@
 // Puts a clause into a billing manager's words.
-import ../rules/clause { Clause, Span }
+import ../rules/clause { Clause, Kind, Span }
+import ../rules/policy
 import ../rules/terms { Plan, Reason }
 
 pub fn days(count: Int) -> Text { count.with_noun("day", "days") }
@@ -19,6 +20,19 @@ pub fn in_full(clauses: [Clause]) -> Text {
   })
 
   sentences.join(" ")
+}
+
+// The clauses that are switched on, one to a line, for pasting into a ticket or an email.
+pub fn as_document(clauses: [Clause]) -> Text {
+  var text = "When a renewal fails:\n"
+  for kind in Kind.all {
+    for i, clause in clauses {
+      if not clause.is_on or clause.action.kind != kind { continue }
+      text.add("{policy.tag(clauses, i)}. {in_full(clauses[i..i + 1])}\n")
+    }
+  }
+
+  text
 }
 
 pub fn timing(clause: Clause) -> Text {

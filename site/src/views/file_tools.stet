@@ -1,0 +1,60 @@
+// Takes the work out of the page, and brings it back.
+import browser
+import icons { Icon }
+import json
+import uploads
+import widgets/menus
+import widgets/toasts
+import ../desk
+import ../rules/workspace { Workspace }
+import ../words/clause_words
+
+action open_file(file: File) {
+  queue if running
+
+  text = await Files.read_text(file) else ""
+  opened = json.decode<Workspace>(text) catch e {
+    return toasts.show(
+      "That isn't a file of retry rules, so nothing has changed. {e}",
+      kind: :error,
+    )
+  }
+
+  desk.replace_workspace(opened)
+  toasts.show("Opened. Undo brings back what you had.", kind: :success)
+}
+
+action copy_as_text() {
+  skip if running
+
+  if await Clipboard.write(clause_words.as_document(desk.clauses)) {
+    toasts.show("The rules are on the clipboard.", kind: :success)
+  } else {
+    toasts.show("This browser wouldn't copy the rules.", kind: :error)
+  }
+}
+
+fn download() {
+  Files.download(File([json.pretty(json.encode(desk.workspace))], "retry-rules.json"))
+}
+
+pub view FileTools() {
+  <uploads.FileButton
+    class="ghost"
+    aria-label="Open"
+    accept=".json"
+    multiple={false}
+    on.files={for file in value { open_file(file) }}
+  >
+    <Icon name={icons.folder_open}/>
+    <span class="wide-only">"Open"</span>
+  </uploads.FileButton>
+  <menus.Menu class="ghost" aria-label="Export">
+    view label() {
+      <Icon name={icons.download}/>
+      <span class="wide-only">"Export"</span>
+    }
+    <menus.MenuItem on.click={download()}>"Download rules and customers"</menus.MenuItem>
+    <menus.MenuItem on.click={copy_as_text()}>"Copy the rules as text"</menus.MenuItem>
+  </menus.Menu>
+}

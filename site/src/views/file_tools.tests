@@ -1,0 +1,48 @@
+import test_tabs { BrowserTab, css, open_tab }
+import ./page_helpers { outcome }
+
+with test_tabs
+
+fn open_text(tab: BrowserTab, text: [u8]) {
+  tab.add_file("rules.json", "application/json", text)
+  tab.type(css("input[type=file]"), "rules.json")
+}
+
+test "a download brings back its rules and customers after starting over" {
+  tab = open_tab("/")
+  tab.click("Follow R1")
+  tab.click("Edit Nell")
+  tab.click("Remove")
+  tab.click("Export")
+  tab.click("Download rules and customers")
+  tab.click("Examples")
+  tab.click("Start over")
+  expect tab.count(css(".lane")) == 6 and outcome(tab, "Omar") == "Paid on day 6"
+  open_text(tab, tab.downloads()[0].body)
+  expect tab.count(css(".lane")) == 5 and outcome(tab, "Omar") == "Written off on day 25"
+}
+
+test "a file that isn't valid changes nothing, and says so" {
+  backward = `{"action":"retry","trigger":"failure","days":1,"attempts":{"from":5,"to":2}}`
+  text = each("", "hello", `{}`, `{"customers":[],"clauses":[` + backward + `]}`)
+  tab = open_tab("/")
+  open_text(tab, text)
+  expect tab.has_text(css(".toast"), "That isn't a file of retry rules")
+  expect tab.count(css(".clause")) == 6 and tab.is_disabled("Undo")
+}
+
+test "the text that's copied has the clauses that are switched on" {
+  tab = open_tab("/")
+  tab.click("Follow N1")
+  tab.click("Export")
+  tab.click("Copy the rules as text")
+  expect tab.copied() == """
+    When a renewal fails:
+    R1. Retry the card 3 days after a failed attempt (Attempts 1 to 3).
+    N2. Ask for a new card on the day of a failed attempt (Card expired or Card closed; Attempt 1).
+    N3. Warn of suspension 1 day after a failed attempt (Attempt 4).
+    C1. Suspend service on day 14 (Starter or Team).
+    C2. Cancel and write off on day 25 (Starter or Team).
+
+    """
+}

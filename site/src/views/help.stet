@@ -1,0 +1,47 @@
+import widgets/dialog
+
+pub view Help(on.close) {
+  <dialog.Dialog class="help" aria-label="How it works" on.close={on.close()}>
+    <div class="stack">
+      <h2 tabindex="-1" autofocus>"How it works"</h2>
+      <p>
+        "A renewal fails on day 0, and that's attempt 1. Every clause that's switched on and fits "
+        "the invoice is followed, so their order doesn't matter."
+      </p>
+      <h3>"Clauses"</h3>
+      <ul>
+        <li>
+          "One that follows a failed attempt or a card change is tested at that moment. Its action "
+          "then stays scheduled until its day, unless the invoice is settled first."
+        </li>
+        <li>"One for a set day goes by the latest failure and the attempts made by that day."</li>
+        <li>
+          "A retry that's blocked by a closed card isn't an attempt, so nothing follows from it."
+        </li>
+        <li>"Retries go on during a suspension. Only a payment or a write-off ends an invoice."</li>
+      </ul>
+      <h3>"Each day"</h3>
+      <p>
+        "The customer acts first. Then come the retry, the notices, a suspension and a write-off, "
+        "each at most once. Wages only help a card that has no funds."
+      </p>
+      <h3>"Flags"</h3>
+      <ul>
+        <li>
+          <strong>"Suspended without warning:"</strong>
+          " service was suspended or canceled, and no warning came far enough ahead. A reminder "
+          "doesn't count."
+        </li>
+        <li>
+          <strong>"Overdue forever:"</strong>
+          " a year on, the invoice is neither paid nor written off."
+        </li>
+        <li>
+          <strong>"New card never tried:"</strong>
+          " the customer changed their card, and the invoice went unpaid without another attempt."
+        </li>
+      </ul>
+      <button class="primary end" on.click={on.close()}>"Close"</button>
+    </div>
+  </dialog.Dialog>
+}
