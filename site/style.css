@@ -35,15 +35,15 @@ body { background: var(--paper) }
 .workbench { display: grid; grid-template-columns: minmax(0, 1fr) }
 .policy { display: grid; gap: 1rem; align-content: start; padding: 1.25rem }
 .policy > header { display: flex; gap: 0.5rem; align-items: center; justify-content: space-between }
-.policy h2 { margin: 0; font-size: 1.125rem }
-.results { padding: 0 1.25rem }
+.policy h2 { margin: 0; font-size: 1.0625rem }
+.results { container-type: inline-size; padding: 0 1.25rem }
 .results > [role=tablist] { margin-top: 0.625rem }
 .panel { display: grid; grid-template-columns: minmax(0, 1fr); gap: 0.75rem; padding: 0.75rem 0 }
 
 /* On a wide screen the rules and their results scroll separately, so both stay in sight. */
 @media screen and (min-width: 62rem) {
   .app { display: grid; grid-template-rows: auto minmax(0, 1fr); height: 100dvh }
-  .workbench { grid-template-columns: 24rem minmax(0, 1fr); grid-template-rows: minmax(0, 1fr) }
+  .workbench { grid-template-columns: clamp(21rem, 28vw, 24rem) minmax(0, 1fr); grid-template-rows: minmax(0, 1fr) }
   .workbench > * { position: relative; overflow-y: auto }
   .policy { border-inline-end: 1px solid var(--border) }
 }
@@ -66,9 +66,34 @@ body { background: var(--paper) }
 .lead { margin: 0 }
 .sheet {
   --background: var(--card);
+  --row-background: var(--card);
   margin-inline: 0;
   padding-inline: 1rem;
   border: 1px solid var(--border);
   border-radius: var(--radius);
   background: var(--card);
+}
+
+/* Where the rules and their results are stacked, this bar goes between them. */
+.jump-bar {
+  position: sticky;
+  bottom: 0;
+  z-index: 3;
+  display: none;
+  grid-template-columns: 1fr 1fr;
+  gap: 0.5rem;
+  padding: 0.5rem;
+  border-top: 1px solid var(--border);
+  background: var(--card);
+}
+
+@media screen and (width < 62rem) {
+  .jump-bar { display: grid }
+}
+
+@media (max-width: 30rem) {
+  .top-bar { gap: 0.25rem; padding-inline: 0.75rem 0.375rem }
+  .top-bar > svg { display: none }
+  .top-bar h1 { font-size: 1rem; line-height: 1.15 }
+  .policy, .results { padding-inline: 0.75rem }
 }

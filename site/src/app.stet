@@ -42,7 +42,7 @@ view Page() {
   >
     <TopBar/>
     <main class="workbench">
-      <aside class="policy" aria-label="Rules">
+      <aside id="rules" class="policy" aria-label="Rules">
         <header><h2>"When a renewal fails…"</h2><PresetMenu/></header>
         if desk.is_unreadable {
           <p class="alert warning">
@@ -52,7 +52,7 @@ view Page() {
         <ClauseList/>
         <GroundRules/>
       </aside>
-      <section class="results" aria-label="Results">
+      <section id="outcomes" class="results" aria-label="Results">
         <tabs.Tabs
           id="results"
           aria-label="Results"
@@ -70,10 +70,25 @@ view Page() {
         </tabs.Panel>
       </section>
     </main>
+    <JumpBar/>
     if desk.open_customer is some(subject) {
       <CustomerEditor subject={subject} on.add={show_newest_customer()}/>
     }
     <toasts.ToastList/>
     <tooltips.Tooltips/>
   </div>
+}
+
+view JumpBar() {
+  live flags = desk.runs.sum(run => run.flags.size)
+
+  <nav class="jump-bar" aria-label="Go to">
+    <button class="ghost" on.click={Window.scroll_to("rules")}>"Rules"</button>
+    <button class="ghost" on.click={Window.scroll_to("outcomes")}>
+      "Results"
+      <span class="badge {if @flags == 0 { "success" } else { "danger" }}">
+        {@flags.with_noun("flag", "flags")}
+      </span>
+    </button>
+  </nav>
 }

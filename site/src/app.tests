@@ -33,3 +33,20 @@ test "the help opens and closes" {
   tab.press("escape")
   expect not tab.is_visible("Each day")
 }
+
+test "the page fits a phone, and its bar leads to the results" {
+  tab = open_tab("/")
+  tab.resize(360, 740)
+  tab.click(css(".clause .tag", text: "R1"))
+  expect not tab.overflows_horizontally(css("html"))
+  expect tab.texts(css(".jump-bar .badge")) == ["3 flags"]
+  tab.click(css(".jump-bar .badge"))
+  expect tab.bounding_box(css(".scorecard")).y < 200.0
+  tab.click("Stress test")
+  expect not tab.overflows_horizontally(css("html"))
+}
+
+test "random clicking and typing never breaks the page" {
+  set_time_limit(120s)
+  open_tab("/").run_random_steps(60)
+}

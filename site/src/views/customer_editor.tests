@@ -21,7 +21,7 @@ test "a new customer is previewed as they're scripted, and then gets a timeline"
   tab.click("Save")
   expect names(tab).last() == "Ines" and outcome(tab, "Ines") == "Paid on day 6"
   expect tab.count(in_lane("Ines", ".is-call_bank")) == 1
-  expect tab.texts(css(".scorecard dd"))[..2] == ["$2,499", "of $3,916, from 3 of 7"]
+  expect tab.texts(css(".scorecard dd"))[..2] == ["$2,499", "of $3,916 · 3 of 7 paid"]
 }
 
 test "a customer needs a name" {

@@ -5,7 +5,7 @@
   margin: 0;
 }
 
-@media (min-width: 48rem) {
+@container (min-width: 46rem) {
   .scorecard { grid-template-columns: 1.35fr 1.1fr 1fr 1fr }
 }
 

@@ -6,7 +6,7 @@ pub view Scorecard(totals: Totals) {
     <div>
       <dt>"Recovered"</dt>
       <dd>"${totals.dollars_paid.with_commas()}"</dd>
-      <dd>"of ${totals.dollars_due.with_commas()}, from {totals.paid} of {totals.customers}"</dd>
+      <dd>"of ${totals.dollars_due.with_commas()} · {totals.paid} of {totals.customers} paid"</dd>
     </div>
     <div class.bad={totals.unwarned > 0}>
       <dt>"Suspended without warning"</dt>

@@ -7,8 +7,8 @@
   flex: none;
   place-content: center;
   box-sizing: border-box;
-  width: 1.375rem;
-  height: 1.375rem;
+  width: var(--square, 1.375rem);
+  height: var(--square, 1.375rem);
   min-height: 0;
   border-radius: 0.25rem;
   font-size: 0.625rem;
@@ -27,3 +27,13 @@ button.square:hover { outline: 2px solid var(--foreground) }
 .verdicts { display: flex; flex-wrap: wrap; gap: 0.375rem 1rem; margin: 0; padding: 0; font-size: 0.8125rem }
 .verdicts li { display: flex; gap: 0.375rem; align-items: center; margin: 0 }
 .verdicts .square { width: 1rem; height: 1rem }
+
+/* Between a phone's cards and a full table, the squares shrink so that all three plans fit. */
+@media (min-width: 40rem) {
+  .week { --square: clamp(0.8125rem, 2.4cqw, 1.375rem) }
+}
+
+@container (37rem < width < 56rem) {
+  .sheet :global(:is(th, td)) { padding-inline: 0.25rem }
+  .script-name { font-size: 0.8125rem }
+}

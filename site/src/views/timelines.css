@@ -5,7 +5,7 @@
   background: var(--card);
 }
 
-@media (min-width: 48rem) {
+@container (min-width: 46rem) {
   .board { --lane-columns: 15.5rem minmax(0, 1fr) }
 }
 
@@ -15,5 +15,5 @@
 .key { padding-block: 0.5rem; background: var(--paper) }
 
 @media screen and (min-width: 75rem) and (min-height: 44rem) {
-  .key { position: sticky; bottom: 0; z-index: 2; margin-block: -0.5rem -0.75rem }
+  .key { position: sticky; bottom: 0; z-index: 2; margin-block: -0.5rem -0.75rem; box-shadow: 0 -6px 6px -6px rgb(0 0 0 / 25%) }
 }

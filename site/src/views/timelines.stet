@@ -12,7 +12,7 @@ pub view Timelines() {
   <div class="board">
     <Ruler/>
     for position, run in desk.runs key position {
-      <Lane position={position} run={run}/>
+      <Lane key={run.story.customer.name} position={position} run={run}/>
     }
     <footer>
       <button class="small" on.click={desk.edit_customer(:newcomer)}>

@@ -16,13 +16,13 @@ test "the first draft's outcomes, flags and totals are those worked out by hand"
   ]
   expect tab.texts(css(".flag p")) == [
     "Suspended without warning. Service stops on day 14, and no warning came first.",
-    "Overdue forever. Nothing happens after day 10, and service stays on for free.",
+    "Overdue forever. Your rules do nothing after day 10, and service stays on for free.",
     "New card never tried. The card changes on day 16, and no retry follows.",
   ]
 
   // Omar's $99 and Priya's $1,200, out of $19, three times $99 and twice $1,200.
   expect tab.texts(css(".scorecard dd"))
-    == ["$1,299", "of $2,716, from 2 of 6", "1", "customer", "1", "customer", "1", "customer"]
+    == ["$1,299", "of $2,716 · 2 of 6 paid", "1", "customer", "1", "customer", "1", "customer"]
 }
 
 test "each script is given in words" {

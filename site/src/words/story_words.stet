@@ -65,5 +65,5 @@ fn why_unsettled(invoice: Invoice) -> Text {
     "service stays on for free"
   }
 
-  "Nothing happens after day {last.day}, and {service}."
+  "Your rules do nothing after day {last.day}, and {service}."
 }
