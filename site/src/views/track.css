@@ -1,4 +1,4 @@
-.track { --glyph: 1.25rem; position: relative; height: 4.5rem; margin-inline-end: 0.625rem }
+.track { container-type: inline-size; --glyph: 1.25rem; position: relative; height: 4.5rem; margin-inline-end: 0.625rem }
 .track > * { position: absolute }
 
 .week-line { top: 0; bottom: 0; border-left: 1px solid var(--border) }
@@ -15,7 +15,8 @@
 }
 
 .mark { display: flex; translate: -50% -50% }
-.mark:hover { z-index: 1 }
+.mark.squeezed { --glyph: clamp(0.4375rem, 100cqw / var(--days), 1.25rem) }
+.mark:is(:hover, :has(.is-paid)) { z-index: 1 }
 .mark::before {
   content: "";
   position: absolute;

@@ -11,7 +11,12 @@ pub view Track(story: Story, axis: Axis, clauses: [Clause], today: Size? = none)
   live all_beats = beats(story)
   day_width = axis.day_width()
 
-  <div class="track" role="group" aria-label="Timeline for {story.customer.name}">
+  <div
+    class="track"
+    style.--days={axis.last_day + 1}
+    role="group"
+    aria-label="Timeline for {story.customer.name}"
+  >
     for day in axis.ticks() { <span class="week-line" style.left="{axis.at(day)}%"></span> }
     for day in 0..=axis.last_day if story.customer.due_on.plus(day) is :friday {
       <span class="friday" aria-hidden="true" style.left="{axis.at(day)}%">"Fri"</span>
@@ -51,6 +56,7 @@ fn tip(beat: Beat, story: Story, clauses: [Clause]) -> Text {
 view PlacedMark(mark: Mark, axis: Axis, tip: Str) {
   <span
     class="mark {mark.beat.symbol.row.name}-row"
+    class.squeezed={mark.is_squeezed and mark.beat.symbol is :declined}
     class.lit={mark.beat.clause is some(clause) and clause == spotlight.clause}
     role="img"
     aria-label={tip}

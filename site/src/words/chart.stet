@@ -38,8 +38,9 @@ pub fn Axis.day_width(self) -> F64 { 100.0 / F64(@last_day + 1) }
 
 pub fn Axis.ticks(self) -> List<Int> { List.filled_by(@last_day / 7 + 1, week => week * 7) }
 
-// `crowd` marks share this day and row, and `place` of them come before this one.
-pub data Mark { beat: Beat, place: Int, crowd: Int }
+// `crowd` marks share this day and row, and `place` of them come before this one. One that
+// `is_squeezed` has another in its row on the next day, and has to fit in its own.
+pub data Mark { beat: Beat, place: Int, crowd: Int, is_squeezed: Bool }
 
 pub fn marks(all: [Beat], axis: Axis) -> List<Mark> {
   shown = all.filter(beat => beat.day <= axis.last_day)
@@ -47,8 +48,11 @@ pub fn marks(all: [Beat], axis: Axis) -> List<Mark> {
     beat: shown[i],
     place: shown[..i].count(other => collide(other, shown[i])),
     crowd: shown.count(other => collide(other, shown[i])),
+    is_squeezed: shown.any(other => follows(other, shown[i])),
   })
 }
+
+fn follows(a: Beat, b: Beat) -> Bool { a.day == b.day + 1 and a.symbol.row == b.symbol.row }
 
 fn collide(a: Beat, b: Beat) -> Bool { a.day == b.day and a.symbol.row == b.symbol.row }
 

@@ -26,3 +26,9 @@ test "marks that would cover each other are numbered, so that they can be fanned
   expect found.map(mark => (mark.beat.symbol, mark.place, mark.crowd))
     == [(:declined, 0, 1), (:declined, 0, 1), (:remind, 0, 2), (:warn, 1, 2)]
 }
+
+test "a run of daily attempts is squeezed, all but the last" {
+  story = play([on_day(1, :retry), on_day(2, :retry), on_day(3, :remind)], silent)
+  expect marks(beats.beats(story), Axis { last_day: 14 }).map(mark => mark.is_squeezed)
+    == [true, true, false, false]
+}
