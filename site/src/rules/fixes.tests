@@ -26,3 +26,15 @@ test "a write-off comes with a warning, unless the customer has had one" {
   expect suggestion([on_day(5, :warn)]) == [write_off]
   expect suggestion([]) == [Clause { ..on_day(25, :warn), plans: [:team] }, write_off]
 }
+
+test "a suggestion takes a flag away, whatever the policy" (
+  clauses: List<Clause>,
+  customer: Customer,
+  warning_days: WarningDays,
+) {
+  flagged = run(clauses, customer, warning_days)
+  for flag in flagged.flags {
+    added = suggest(clauses, flagged, flag, warning_days) else continue
+    expect run(clauses + added, customer, warning_days).flags.size < flagged.flags.size
+  }
+}

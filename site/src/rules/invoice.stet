@@ -65,8 +65,15 @@ pub type Invoice {
   claim every i in 1..@log.size { @log[i - 1].day <= @log[i].day }
   claim @days_overdue >= 0
 
+// A log is only ever added to, so no payment and no closed card can be forgotten.
+spec fn continues(log: [Entry], earlier: [Entry]) -> Bool {
+  log.size >= earlier.size and every i in 0..earlier.size { log[i] == earlier[i] }
+}
+
 // An invoice begins on day 0, with its renewal failing.
 pub fn Invoice.new(reason: Reason) -> Invoice {
+  claim result.log == [Entry { day: 0, event: :declined(first_card, reason) }]
+
   Invoice { days_overdue: 0, reason, log: [Entry { day: 0, event: :declined(first_card, reason) }] }
 }
 
@@ -78,12 +85,15 @@ pub fn Invoice.is_reported_closed(self, card: Int) -> Bool {
 
 pub fn Invoice.next_day(edit self) {
   claim @days_overdue == old @days_overdue + if old @status is :overdue { 1 } else { 0 }
+  claim identical(self, Invoice { ..old self, days_overdue: @days_overdue })
 
   if @status is :overdue { @days_overdue += 1 }
 }
 
 // Ignores a booking that could never be carried out.
 pub fn Invoice.book(edit self, booking: Booking) {
+  claim identical(self, Invoice { ..old self, pending: @pending })
+
   if @status is not :overdue or booking.day < @days_overdue { return }
   if booking.action is :suspend and @is_suspended { return }
   if not @pending.has(booking) { @pending.push(booking) }
@@ -91,13 +101,15 @@ pub fn Invoice.book(edit self, booking: Booking) {
 
 // Takes back whatever one clause has booked.
 pub fn Invoice.withdraw(edit self, clause: Size) {
+  claim identical(self, Invoice { ..old self, pending: @pending })
+
   @pending.retain(booking => booking.clause != clause)
 }
 
 pub fn Invoice.change_card(edit self, card: Int) {
   // The days overdue and everything that's scheduled stay as they were.
   claim identical(self, Invoice { ..old self, card: @card, log: @log })
-  claim @attempts() == old @attempts()
+  claim @attempts() == old @attempts() and continues(@log, old @log)
   claim if old @status is :overdue { @card == card }
 
   if @status is not :overdue or card == @card { return }
@@ -106,6 +118,7 @@ pub fn Invoice.change_card(edit self, card: Int) {
 }
 
 pub fn Invoice.receive_transfer(edit self) {
+  claim continues(@log, old @log)
   claim if old @status is :overdue {
     @status is :paid and @canceled == old @pending
   } else {
@@ -125,11 +138,16 @@ pub fn Invoice.carry_out(edit self, action: Action, refusal: Reason?) {
   }
 
   claim if not is_due { identical(self, old self) }
-  claim @days_overdue == old @days_overdue
+  claim @days_overdue == old @days_overdue and continues(@log, old @log)
 
   // A retry that's due does collect from a good card, unless that was reported as closed.
   claim if is_due and action is :retry and refusal is none {
     (@status is :paid) == not (old self).is_reported_closed(old @card)
+  }
+
+  // When the bank reports a card as closed, that goes on record.
+  claim if is_due and action is :retry and refusal == :closed {
+    @log.any(entry => entry.event == :declined(old @card, :closed))
   }
 
   day = @days_overdue

@@ -32,3 +32,15 @@ test "a run of daily attempts is squeezed, all but the last" {
   expect marks(beats.beats(story), Axis { last_day: 14 }).map(mark => mark.is_squeezed)
     == [true, true, false, false]
 }
+
+test "whatever the policy, the marks are in order and everything is on the axis" (
+  clauses: List<Clause>,
+  customer: Customer,
+) {
+  story = play(clauses, customer)
+  axis = axis_for([story])
+  days = marks(beats.beats(story), axis).map(mark => mark.beat.day)
+  expect days == days.sorted() and days[0] == 0
+  expect days.all(day => 0.0 < axis.at(day) < 100.0)
+  expect stretches(story.invoice, axis).all(it => 0 <= it.from < it.to <= axis.last_day)
+}
