@@ -38,3 +38,7 @@ test "a suggestion takes a flag away, whatever the policy" (
     expect run(clauses + added, customer, warning_days).flags.size < flagged.flags.size
   }
 }
+
+test "a write-off leaves a week after the last notice" {
+  expect suggestion([on_day(30, :warn)]) == [Clause { ..on_day(37, :write_off), plans: [:team] }]
+}

@@ -110,3 +110,13 @@ test "with no rules, everyone is overdue forever and each heading says why" {
   expect tab.count(css(".none-yet")) == 3
   expect tab.texts(css(".scorecard dt + dd")) == ["$0", "0", "6", "1"]
 }
+
+test "changes to two fields of a clause are two steps to undo" {
+  tab = open_tab("/")
+  click_clause(tab, "R1")
+  tab.type("Days to wait", "5")
+  tab.type("Attempts so far, to", "6")
+  tab.click("Undo")
+  expect sentences(tab)[0] == "Retry the card 5 days after a failed attempt"
+  expect tab.texts(css(".conditions > span"))[0] == "Attempts 1 to 3"
+}

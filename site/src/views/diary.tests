@@ -33,3 +33,10 @@ test "a clause that reaches nobody says so" {
   tab.click("Follow R1")
   expect tab.texts(css(".clause:has(.idle) .tag")) == ["N3"]
 }
+
+test "the diary stops where the timelines do" {
+  tab = open_tab("/")
+  tab.click(in_row("Priya", "Day by day"))
+  tab.type("Stop at day", "2")
+  expect tab.texts(css(".diary .line"))[1..] == ["A reminder is sent", "A retry is scheduled"]
+}

@@ -60,3 +60,10 @@ test "daily retries that never end are played out for everyone" {
   // as is the card that follows a suspension on the two plans that have one.
   expect tab.texts(css(".scorecard dt + dd"))[2] == "{273 - 5 * 21 - 14}"
 }
+
+test "the squares and their previews go by the length of warning that's asked for" {
+  tab = open_stress_test()
+  tab.type("Flag a cut-off unless warned", "5 days ahead")
+  tab.click(in_row("Silent, no funds", "Team, Monday: Suspended without warning"))
+  expect tab.texts(css(".preview .badge")) == ["Suspended without warning"]
+}

@@ -54,3 +54,12 @@ test "everything is drawn under its day on the ruler" {
   expect ends_of(tab, in_lane("Viktor", ".stretch")) == [(0, 28)]
   expect tab.count(css(".goes-on")) == 1 and tab.count(in_lane("Viktor", ".goes-on")) == 1
 }
+
+test "the line for the chosen day is drawn under that day" {
+  tab = open_tab("/")
+  tab.resize(1440, 900)
+  tab.type("Stop at day", "10")
+  expect days_of(tab, in_lane("Maya", ".today")) == [10]
+  expect ends_of(tab, in_lane("Maya", ".stretch")) == [(0, 10)]
+  expect days_of(tab, in_lane("Maya", ".pending")) == [14, 25]
+}
