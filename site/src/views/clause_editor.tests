@@ -120,3 +120,19 @@ test "changes to two fields of a clause are two steps to undo" {
   expect sentences(tab)[0] == "Retry the card 5 days after a failed attempt"
   expect tab.texts(css(".conditions > span"))[0] == "Attempts 1 to 3"
 }
+
+test "a slider that's dragged with the pointer is one step to undo" {
+  tab = open_tab("/")
+  tab.resize(1440, 900)
+  click_clause(tab, "R1")
+  box = tab.bounding_box("Days overdue, to")
+  tab.point_at("Days overdue, to", box.width - 8.0, box.height / 2.0)
+  tab.pointer_down()
+  tab.point_at("Days overdue, to", box.width / 2.0, box.height / 2.0)
+  tab.point_at("Days overdue, to", 8.0, box.height / 2.0)
+  tab.pointer_up()
+  expect open_conditions(tab) == ["Attempts 1 to 3", "0 days overdue"]
+  tab.click("Undo")
+  expect tab.is_disabled("Undo")
+    and tab.count(css(".clause:first-child .conditions > span", text: "0 days overdue")) == 0
+}
