@@ -142,7 +142,7 @@ pub fn Invoice.carry_out(edit self, action: Action, refusal: Reason?) {
 
   // A retry that's due does collect from a good card, unless that was reported as closed.
   claim if is_due and action is :retry and refusal is none {
-    (@status is :paid) == not (old self).is_reported_closed(old @card)
+    (@status is :paid) == not (old @log).any(it => it.event == :declined(old @card, :closed))
   }
 
   // When the bank reports a card as closed, that goes on record.
