@@ -43,7 +43,12 @@ body { background: var(--paper) }
 /* On a wide screen the rules and their results scroll separately, so both stay in sight. */
 @media screen and (min-width: 62rem) {
   .app { display: grid; grid-template-rows: auto minmax(0, 1fr); height: 100dvh }
-  .workbench { grid-template-columns: clamp(21rem, 28vw, 24rem) minmax(0, 1fr); grid-template-rows: minmax(0, 1fr) }
+
+  .workbench {
+    grid-template-columns: clamp(21rem, 28vw, 24rem) minmax(0, 1fr);
+    grid-template-rows: minmax(0, 1fr);
+  }
+
   .workbench > * { position: relative; overflow-y: auto }
   .policy { border-inline-end: 1px solid var(--border) }
 }

@@ -6,7 +6,14 @@
   border-top: 1px solid var(--border);
 }
 
-.who { display: flex; flex-wrap: wrap; gap: 0.125rem 0.5rem; align-content: start; align-items: center }
+.who {
+  display: flex;
+  flex-wrap: wrap;
+  gap: 0.125rem 0.5rem;
+  align-content: start;
+  align-items: center;
+}
+
 .who h3 { min-width: 0; margin: 0; font-size: 1.0625rem; overflow-wrap: anywhere }
 .who > p { flex-basis: 100%; margin: 0; font-size: 0.8125rem; line-height: 1.35 }
 .case { color: var(--muted-foreground) }

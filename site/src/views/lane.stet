@@ -3,12 +3,12 @@ import icons { Icon }
 import widgets/toasts
 import ../desk
 import ../playback
-import ../rules/story { Story, play }
 import ../rules/clause { Clause }
 import ../rules/fixes
-import ../words/clause_words
 import ../rules/flags { Flag }
 import ../rules/run { Run }
+import ../rules/story { Story, play }
+import ../words/clause_words
 import ../words/story_words
 import ./diary { Diary }
 import ./track { Track }

@@ -22,4 +22,10 @@
 .ticks > span { position: absolute; top: 0; translate: -50%; line-height: 1 }
 
 /* The slider overhangs by half a thumb at each end, which puts the thumb's middle over its day. */
-.scrubber input { display: block; width: calc(100% + 16px); max-width: none; height: 1rem; margin: 0 -8px }
+.scrubber input {
+  display: block;
+  width: calc(100% + 16px);
+  max-width: none;
+  height: 1rem;
+  margin: 0 -8px;
+}

@@ -18,13 +18,35 @@
 button.square:hover { outline: 2px solid var(--foreground) }
 
 /* The shapes differ as well as the colors, for those who can't tell red from green. */
-.is-paid { border-radius: 50%; background: color-mix(in srgb, var(--good) 26%, var(--card)); color: var(--foreground) }
-.is-written_off { background: color-mix(in srgb, var(--cut-off) 12%, var(--card)); color: var(--muted-foreground) }
-.is-card_never_tried { border-radius: 50% 0.125rem; background: light-dark(#f3c05c, #f2b755); color: #3d2500 }
+.is-paid {
+  border-radius: 50%;
+  background: color-mix(in srgb, var(--good) 26%, var(--card));
+  color: var(--foreground);
+}
+
+.is-written_off {
+  background: color-mix(in srgb, var(--cut-off) 12%, var(--card));
+  color: var(--muted-foreground);
+}
+
+.is-card_never_tried {
+  border-radius: 50% 0.125rem;
+  background: light-dark(#f3c05c, #f2b755);
+  color: #3d2500;
+}
+
 .is-overdue_forever { border: 2px solid var(--bad); background: var(--card); color: var(--bad) }
 .is-unwarned { background: var(--bad); color: var(--card) }
 
-.verdicts { display: flex; flex-wrap: wrap; gap: 0.375rem 1rem; margin: 0; padding: 0; font-size: 0.8125rem }
+.verdicts {
+  display: flex;
+  flex-wrap: wrap;
+  gap: 0.375rem 1rem;
+  margin: 0;
+  padding: 0;
+  font-size: 0.8125rem;
+}
+
 .verdicts li { display: flex; gap: 0.375rem; align-items: center; margin: 0 }
 .verdicts .square { width: 1rem; height: 1rem }
 

@@ -1,8 +1,24 @@
-.track { container-type: inline-size; --glyph: 1.25rem; position: relative; height: 4.5rem; margin-inline-end: 0.625rem }
+.track {
+  container-type: inline-size;
+  --glyph: 1.25rem;
+  position: relative;
+  height: 4.5rem;
+  margin-inline-end: 0.625rem;
+}
+
 .track > * { position: absolute }
 
 .week-line { top: 0; bottom: 0; border-left: 1px solid var(--border) }
-.today { top: -0.625rem; bottom: -0.375rem; width: 2px; translate: -50%; background: var(--retry); opacity: 0.55 }
+
+.today {
+  top: -0.625rem;
+  bottom: -0.375rem;
+  width: 2px;
+  translate: -50%;
+  background: var(--retry);
+  opacity: 0.55;
+}
+
 .friday { top: 83%; translate: -50% -50%; color: var(--muted-foreground); font-size: 0.625rem }
 .good-day { top: 33%; bottom: 33%; background: color-mix(in srgb, var(--good) 24%, transparent) }
 
