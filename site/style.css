@@ -102,3 +102,6 @@ body { background: var(--paper) }
   .top-bar h1 { font-size: 1rem; line-height: 1.15 }
   .policy, .results { padding-inline: 0.75rem }
 }
+
+/* In their usual corner, toasts would cover the flags' buttons and the bar on a phone. */
+.toasts { --toasts-inset: auto auto 4rem 1rem }
