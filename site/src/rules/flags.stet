@@ -21,13 +21,17 @@ pub table is_same_kind(a: Flag, b: Flag) -> Bool {
 // A write-off ends the subscription, so it cuts off anyone who wasn't suspended already.
 pub fn is_cut_off(entry: Entry) -> Bool { entry.event is :suspended | :written_off }
 
+pub spec fn is_cut_off_unwarned(log: [Entry], warning_days: Int) -> Bool {
+  any cut in log {
+    cut.event is :suspended | :written_off
+      and not log.any(it => it.event is :warned and it.day + warning_days <= cut.day)
+  }
+}
+
 // `invoice` has to have been played to the horizon.
 pub fn flags(invoice: Invoice, warning_days: WarningDays) -> List<Flag> {
-  claim result.any(flag => flag is :unwarned(_, _)) == any cut in invoice.log {
-    cut.event is :suspended | :written_off
-      and not invoice.log.any(it => it.event is :warned and it.day + warning_days <= cut.day)
-  }
-
+  claim result.any(flag => flag is :unwarned(_, _))
+    == is_cut_off_unwarned(invoice.log, warning_days)
   claim result.has(:overdue_forever) == (invoice.status is :overdue)
 
   var found = List<Flag>()
@@ -38,6 +42,9 @@ pub fn flags(invoice: Invoice, warning_days: WarningDays) -> List<Flag> {
 }
 
 fn unwarned(invoice: Invoice, warning_days: WarningDays) -> Flag? {
+  claim (result is not none) == is_cut_off_unwarned(invoice.log, warning_days)
+  claim result is none | some(:unwarned(_, _))
+
   cut_off = try invoice.log.first_where(is_cut_off)
   warning = invoice.log.first_where(entry => entry.event is :warned and entry.day <= cut_off.day)
   if warning is some(entry) and cut_off.day - entry.day >= warning_days { return none }

@@ -44,3 +44,8 @@ test "a new card that's never tried is flagged, unless it's a closed one put bac
   expect flags_for(ending, customer: Customer { ..silent, reason: :closed, steps: [swap, back] })
     == []
 }
+
+test "a late warning doesn't suspend anyone" {
+  invoice = play([on_day(60, :warn)], silent).invoice
+  expect not invoice.is_suspended and flags(invoice, 3) == [:overdue_forever]
+}

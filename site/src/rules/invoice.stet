@@ -54,6 +54,16 @@ pub type Invoice {
   }
   claim (@status is :paid) == @log.any(entry => entry.event.is_payment())
   claim @status is :overdue or @pending.is_empty()
+  // The flags read the log and the page shows these fields, so the two have to agree.
+  claim @is_suspended == @log.any(entry => entry.event is :suspended)
+  claim (@status is :written_off) == @log.any(entry => entry.event is :written_off)
+  claim if @status is not :overdue { @log.last()?.day == @days_overdue }
+  // Nothing follows a write-off either, and service is suspended at most once.
+  claim every i, entry in @log {
+    if entry.event is :written_off { i == @log.size - 1 }
+  }
+  claim @log.count(entry => entry.event is :suspended) <= 1
+  claim if @is_suspended { @pending.all(booking => booking.action is not :suspend) }
   // Once a card has been reported as closed, it never goes to the bank again.
   claim every later in 0..@log.size {
     every earlier in 0..later {
@@ -68,6 +78,18 @@ pub type Invoice {
 // A log is only ever added to, so no payment and no closed card can be forgotten.
 spec fn continues(log: [Entry], earlier: [Entry]) -> Bool {
   log.size >= earlier.size and every i in 0..earlier.size { log[i] == earlier[i] }
+}
+
+// Whether this is how the log records that action.
+spec fn records(event: Event, action: Action) -> Bool {
+  match action {
+    :retry => event is :declined(_, _) | :charged(_) | :retry_blocked(_)
+    :remind => event is :reminded
+    :ask_for_card => event is :asked_for_card
+    :warn => event is :warned
+    :suspend => event is :suspended
+    :write_off => event is :written_off
+  }
 }
 
 // An invoice begins on day 0, with its renewal failing.
@@ -140,6 +162,16 @@ pub fn Invoice.carry_out(edit self, action: Action, refusal: Reason?) {
   claim if not is_due { identical(self, old self) }
   claim @days_overdue == old @days_overdue and continues(@log, old @log)
 
+  // What's due adds one entry, for today, under a clause that booked it.
+  claim if is_due {
+    entry = @log[old @log.size]
+    @log.size == old @log.size + 1
+      and entry.day == @days_overdue
+      and records(entry.event, action)
+      and entry.clause is some(by)
+      and (old @pending).has(Booking { day: entry.day, action, clause: by })
+  }
+
   // A retry that's due does collect from a good card, unless that was reported as closed.
   claim if is_due and action is :retry and refusal is none {
     (@status is :paid) == not (old @log).any(it => it.event == :declined(old @card, :closed))
@@ -179,7 +211,7 @@ fn Invoice.retry(edit self, refusal: Reason?, clause: Size) {
 }
 
 fn Invoice.suspend(edit self, clause: Size) {
-  require @status is :overdue
+  require @status is :overdue and not @is_suspended
 
   @is_suspended = true
   @pending.retain(booking => booking.action is not :suspend)
@@ -188,7 +220,8 @@ fn Invoice.suspend(edit self, clause: Size) {
 
 fn Invoice.settle(edit self, status: Status, entry: Entry) {
   require @status is :overdue and entry.day == @days_overdue
-  require (status is :paid) == entry.event.is_payment()
+  require (status is :paid and entry.event.is_payment())
+    or (status is :written_off and entry.event is :written_off)
   require if entry.event.card_tried() is some(card) { not @is_reported_closed(card) }
 
   @status = status
