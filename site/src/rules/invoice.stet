@@ -53,7 +53,7 @@ pub type Invoice {
     if entry.event.is_payment() { i == @log.size - 1 }
   }
   claim (@status is :paid) == @log.any(entry => entry.event.is_payment())
-  claim @status is :overdue or @pending.is_empty()
+  claim if @status is :overdue { @canceled.is_empty() } else { @pending.is_empty() }
   // The flags read the log and the page shows these fields, so the two have to agree.
   claim @is_suspended == @log.any(entry => entry.event is :suspended)
   claim (@status is :written_off) == @log.any(entry => entry.event is :written_off)
@@ -170,6 +170,19 @@ pub fn Invoice.carry_out(edit self, action: Action, refusal: Reason?) {
       and records(entry.event, action)
       and entry.clause is some(by)
       and (old @pending).has(Booking { day: entry.day, action, clause: by })
+  }
+
+  // All the other bookings stay, apart from a second suspension. If this settles the invoice, as a
+  // card payment does, each of them is recorded as canceled.
+  claim if is_due {
+    others = (old @pending).filter(it => it.day != @days_overdue or it.action != action)
+    if @status is not :overdue {
+      @canceled == others
+    } else if action is :suspend {
+      @pending == others.filter(it => it.action is not :suspend)
+    } else {
+      @pending == others
+    }
   }
 
   // A retry that's due does collect from a good card, unless that was reported as closed.

@@ -22,6 +22,19 @@ test "a transfer cancels the retry and the notice that are pending" {
   expect invoice.canceled.map(booking => booking.action) == [:retry, :warn]
 }
 
+test "a card payment cancels a later retry too" {
+  var invoice = Invoice(:no_funds)
+  later = [
+    Booking { day: 1, action: :warn, clause: 1 },
+    Booking { day: 4, action: :retry, clause: 2 },
+  ]
+  for booking in later { invoice.book(booking) }
+  retry_tomorrow(edit invoice, none)
+
+  expect events(invoice) == [(0, :declined(1, :no_funds)), (1, :charged(1))]
+  expect invoice.pending.is_empty() and invoice.canceled == later
+}
+
 test "two clauses that book a retry for one day make one attempt" {
   var invoice = Invoice(:no_funds)
   invoice.book(Booking { day: 1, action: :retry, clause: 0 })

@@ -15,6 +15,24 @@ test "a payment shows what it canceled" {
   ]
 }
 
+test "a card payment shows the retry that it called off" {
+  tab = open_tab("/")
+  tab.click("Examples")
+  tab.click("Strict")
+  tab.click("Add a retry")
+  tab.type("When", "On a set day overdue")
+  tab.type("Day", "8")
+  tab.type("Attempts so far, to", "20")
+
+  // Omar is asked for a card on day 0, and the one that he adds on day 4 is tried at once.
+  expect marks(tab, "Omar")[7..] == [
+    "Day 4, Sunday. Attempt 5 collects the payment from card 2 (R2)",
+    "Day 5, Monday. The payment canceled this suspension (C1)",
+    "Day 8, Thursday. The payment canceled this retry (R3)",
+    "Day 10, Saturday. The payment canceled this write-off (C2)",
+  ]
+}
+
 test "a closed card's retry is drawn as blocked" {
   tab = open_tab("/")
   expect marks(tab, "Nell")[2]
