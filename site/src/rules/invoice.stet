@@ -74,10 +74,13 @@ pub type Invoice {
   claim every entry in @log { 0 <= entry.day <= @days_overdue }
   claim every i in 1..@log.size { @log[i - 1].day <= @log[i].day }
   claim @days_overdue >= 0
+  // No booking is passed over.
+  claim every booking in @pending { booking.day >= @days_overdue }
+  claim every booking in @canceled { booking.day >= @days_overdue }
 
 // A log is only ever added to, so no payment and no closed card can be forgotten.
-spec fn continues(log: [Entry], earlier: [Entry]) -> Bool {
-  log.size >= earlier.size and every i in 0..earlier.size { log[i] == earlier[i] }
+pub spec fn continues<T: Exact>(list: [T], earlier: [T]) -> Bool {
+  list.size >= earlier.size and every i in 0..earlier.size { list[i] == earlier[i] }
 }
 
 // Whether this is how the log records that action.
@@ -90,6 +93,29 @@ spec fn records(event: Event, action: Action) -> Bool {
     :suspend => event is :suspended
     :write_off => event is :written_off
   }
+}
+
+// What's still to come, or what was when the invoice was settled.
+pub spec fn Invoice.schedule(self) -> [Booking] {
+  if @status is :overdue { @pending } else { @canceled }
+}
+
+// Whether this action happened on its day, or is on the schedule for it. A suspension may also
+// have come sooner.
+pub spec fn Invoice.honors(self, booking: Booking) -> Bool {
+  @schedule().has(booking) or @log.any(entry => {
+    records(entry.event, booking.action)
+      and (entry.day == booking.day or (booking.action is :suspend and entry.day < booking.day))
+  })
+}
+
+pub spec fn Invoice.differs_only_in_pending(self, other: Invoice) -> Bool {
+  identical(self, Invoice { ..other, pending: @pending })
+}
+
+// Whether the last thing that happened was an attempt that failed today.
+pub spec fn Invoice.has_just_failed(self) -> Bool {
+  @log.last() is some(entry) and entry.day == @days_overdue and entry.event is :declined(_, _)
 }
 
 // An invoice begins on day 0, with its renewal failing.
@@ -106,6 +132,7 @@ pub fn Invoice.is_reported_closed(self, card: Int) -> Bool {
 }
 
 pub fn Invoice.next_day(edit self) {
+  proved require every booking in @pending { booking.day > @days_overdue }
   claim @days_overdue == old @days_overdue + if old @status is :overdue { 1 } else { 0 }
   claim identical(self, Invoice { ..old self, days_overdue: @days_overdue })
 
@@ -115,6 +142,8 @@ pub fn Invoice.next_day(edit self) {
 // Ignores a booking that could never be carried out.
 pub fn Invoice.book(edit self, booking: Booking) {
   claim identical(self, Invoice { ..old self, pending: @pending })
+  claim @pending == old @pending or @pending == old @pending + [booking]
+  claim if @status is :overdue and booking.day >= @days_overdue { @honors(booking) }
 
   if @status is not :overdue or booking.day < @days_overdue { return }
   if booking.action is :suspend and @is_suspended { return }
@@ -123,7 +152,10 @@ pub fn Invoice.book(edit self, booking: Booking) {
 
 // Takes back whatever one clause has booked.
 pub fn Invoice.withdraw(edit self, clause: Size) {
+  // So no caller can take a booking back because the card has changed.
+  proved require @has_just_failed()
   claim identical(self, Invoice { ..old self, pending: @pending })
+  claim @pending == (old @pending).filter(booking => booking.clause != clause)
 
   @pending.retain(booking => booking.clause != clause)
 }
@@ -141,6 +173,7 @@ pub fn Invoice.change_card(edit self, card: Int) {
 
 pub fn Invoice.receive_transfer(edit self) {
   claim continues(@log, old @log)
+  claim @days_overdue == old @days_overdue and @attempts() == old @attempts()
   claim if old @status is :overdue {
     @status is :paid and @canceled == old @pending
   } else {
@@ -183,6 +216,10 @@ pub fn Invoice.carry_out(edit self, action: Action, refusal: Reason?) {
     } else {
       @pending == others
     }
+  }
+
+  claim every booking: Booking {
+    if old @honors(booking) { @honors(booking) }
   }
 
   // A retry that's due does collect from a good card, unless that was reported as closed.

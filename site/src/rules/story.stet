@@ -1,7 +1,7 @@
 // Plays a policy against one customer, a day at a time.
 import ./clause { Action, Clause, Facts, Trigger }
 import ./customer { Customer, Move, Wallet, is_cue }
-import ./invoice { Booking, Invoice, first_card }
+import ./invoice { Booking, Invoice, continues, first_card }
 
 // An invoice that's still open after this many days counts as overdue forever.
 pub const horizon = 365
@@ -16,6 +16,23 @@ pub type Story {
   pub readonly private_moves: List<PrivateMove> = [],
   // The days on which the bank would have accepted the card on file.
   pub readonly good_days: List<Int> = [],
+}
+
+// Whatever a customer does, card changes included, leaves the days overdue, the attempts and all
+// that was scheduled as they were. All that it can add is what the clauses for a card change book.
+spec fn is_undisturbed(invoice: Invoice, earlier: Invoice, clauses: [Clause]) -> Bool {
+  schedule = invoice.schedule()
+  invoice.days_overdue == earlier.days_overdue
+    and invoice.attempts() == earlier.attempts()
+    and continues(invoice.log, earlier.log)
+    and continues(schedule, earlier.schedule())
+    and every i in earlier.schedule().size..schedule.size {
+      clauses.get(schedule[i].clause)?.trigger == :new_card
+    }
+}
+
+spec fn is_retry_on(booking: Booking, day: Int) -> Bool {
+  booking.action is :retry and booking.day == day
 }
 
 // The story as it stands at the end of `last_day`, or when the invoice was settled.
@@ -40,7 +57,11 @@ pub fn play(clauses: [Clause], customer: Customer, last_day: Size = horizon) -> 
 
 // Customers act in the morning, before anything that the vendor has booked for that day.
 fn Story.run_script(edit self, clauses: [Clause]) {
+  claim is_undisturbed(@invoice, old @invoice, clauses)
+
   for i in 0..@customer.steps.size {
+    invariant is_undisturbed(@invoice, old @invoice, clauses)
+
     step = @customer.steps[i]
     cue = @invoice.log.first_where(entry => is_cue(step.after, entry.event)) else continue
     is_due = cue.day + step.days == @invoice.days_overdue
@@ -49,6 +70,8 @@ fn Story.run_script(edit self, clauses: [Clause]) {
 }
 
 fn Story.make_move(edit self, move: Move, clauses: [Clause]) {
+  claim is_undisturbed(@invoice, old @invoice, clauses)
+
   private_move = PrivateMove { day: @invoice.days_overdue, move }
   match move {
     :good_card => @change_card(@wallet.add(none), clauses)
@@ -61,18 +84,26 @@ fn Story.make_move(edit self, move: Move, clauses: [Clause]) {
 }
 
 fn Story.change_card(edit self, card: Int, clauses: [Clause]) {
+  claim is_undisturbed(@invoice, old @invoice, clauses)
+
   if card == @invoice.card { return }
   @invoice.change_card(card)
   @book(clauses, :new_card)
 }
 
 fn Story.run_bookings(edit self, clauses: [Clause]) {
+  claim @invoice.days_overdue == old @invoice.days_overdue
+  claim every booking in @invoice.pending { booking.day > @invoice.days_overdue }
+
   day = @invoice.days_overdue
   refusal = @wallet.refusal(@invoice.card, @customer.has_wages(day))
   if refusal is none and @invoice.status is :overdue { @good_days.push(day) }
   if not @invoice.pending.any(booking => booking.day == day) { return }
 
-  for action in Action.all {
+  for done, action in Action.all {
+    invariant @invoice.days_overdue == day
+    invariant every booking in @invoice.pending { booking.day > day or Int(booking.action) >= done }
+
     entries = @invoice.log.size
     @invoice.carry_out(action, refusal)
     if @invoice.log.get(entries)?.event is some(:declined(_, _)) { @book_after_failure(clauses) }
@@ -83,7 +114,16 @@ fn Story.run_bookings(edit self, clauses: [Clause]) {
 // each one comes to the same as testing them on their day. It also lets a payment show what it
 // has spared the customer.
 fn Story.book_after_failure(edit self, clauses: [Clause]) {
+  proved require @invoice.has_just_failed()
+  claim @invoice.differs_only_in_pending(old @invoice)
+  claim every booking in @invoice.pending {
+    (old @invoice.pending).has(booking) or not is_retry_on(booking, @invoice.days_overdue)
+  }
+
   for i, clause in clauses {
+    invariant @invoice.differs_only_in_pending(old @invoice)
+    invariant every booking in @invoice.pending { (old @invoice.pending).has(booking) }
+
     if clause.trigger is :calendar { @invoice.withdraw(i) }
   }
 
@@ -92,6 +132,13 @@ fn Story.book_after_failure(edit self, clauses: [Clause]) {
 }
 
 fn Story.book(edit self, clauses: [Clause], trigger: Trigger) {
+  claim @invoice.differs_only_in_pending(old @invoice)
+  claim continues(@invoice.pending, old @invoice.pending)
+  claim every i in old @invoice.pending.size..@invoice.pending.size {
+    clauses.get(@invoice.pending[i].clause)?.trigger == trigger
+      and (trigger is :new_card or not is_retry_on(@invoice.pending[i], @invoice.days_overdue))
+  }
+
   facts = @facts()
   for i, clause in clauses {
     if clause.trigger != trigger or not clause.applies(facts) { continue }

@@ -60,6 +60,12 @@ test "changing cards doesn't put off a suspension" {
   ]
 }
 
+test "a card change on day 59 leaves what's booked for day 60" {
+  late = Customer { ..silent, steps: [Step { move: :empty_card, days: 59, after: :renewal }] }
+  clauses = [on_day(60, :suspend), Clause { action: :warn, trigger: :failure, days: 60 }]
+  expect events(play(clauses, late)) == [(59, :card_changed(2)), (60, :warned), (60, :suspended)]
+}
+
 test "a card that's closed later is tried once more, since that's how the vendor finds out" {
   closer = Customer { ..silent, steps: [Step { move: :close_card, days: 1, after: :renewal }] }
   story = play([retry_in_3_days], closer)
