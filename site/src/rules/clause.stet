@@ -74,6 +74,15 @@ pub fn Clause.delay(self) -> Days {
 
 // The day overdue on which the action falls, if the clause is set off now.
 pub fn Clause.due_day(self, facts: Facts) -> Int {
+  spec start = if @trigger is :calendar { 0 } else { facts.days_overdue }
+  spec wait = if @days == 0 and @action is :retry and @trigger is not :new_card { 1 } else { @days }
+  claim if @weekday is some(weekday) {
+    start + wait <= result < start + wait + 7
+      and (Int(facts.due_on) + result).floor_mod(7) == Int(weekday)
+  } else {
+    result == start + wait
+  }
+
   earliest = if @trigger is :calendar { @delay() } else { facts.days_overdue + @delay() }
   weekday = @weekday else return earliest
   earliest + facts.due_on.plus(earliest).days_until(weekday)

@@ -288,6 +288,16 @@ pub proof fn is_never_collected_twice(invoice: Invoice) {
   }
 }
 
+// What it means for a customer that a cut-off is honored: once its day is past, it has happened.
+pub proof fn a_cut_off_is_never_late(invoice: Invoice, booking: Booking) {
+  require invoice.honors(booking)
+
+  claim if booking.action is :write_off { invoice.days_overdue <= booking.day }
+  claim if booking.action is :suspend and booking.day < invoice.days_overdue {
+    invoice.log.any(entry => entry.event is :suspended and entry.day <= booking.day)
+  }
+}
+
 // The claims lean on these two helpers, so this pins down what they mean.
 pub proof fn payments_and_attempts(card: Int, reason: Reason) {
   claim Event.charged(card).is_payment() and Event.transferred.is_payment()

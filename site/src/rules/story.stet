@@ -2,6 +2,7 @@
 import ./clause { Action, Clause, Facts, Trigger }
 import ./customer { Customer, Move, Wallet, is_cue }
 import ./invoice { Booking, Invoice, continues, first_card }
+import ./terms { Reason }
 
 // An invoice that's still open after this many days counts as overdue forever.
 pub const horizon = 365
@@ -18,33 +19,26 @@ pub type Story {
   pub readonly good_days: List<Int> = [],
 }
 
-// Whatever a customer does, card changes included, leaves the days overdue, the attempts and all
-// that was scheduled as they were. All that it can add is what the clauses for a card change book.
-spec fn is_undisturbed(invoice: Invoice, earlier: Invoice, clauses: [Clause]) -> Bool {
-  schedule = invoice.schedule()
-  invoice.days_overdue == earlier.days_overdue
-    and invoice.attempts() == earlier.attempts()
-    and continues(invoice.log, earlier.log)
-    and continues(schedule, earlier.schedule())
-    and every i in earlier.schedule().size..schedule.size {
-      clauses.get(schedule[i].clause)?.trigger == :new_card
-    }
-}
-
-spec fn is_retry_on(booking: Booking, day: Int) -> Bool {
-  booking.action is :retry and booking.day == day
-}
-
 // The story as it stands at the end of `last_day`, or when the invoice was settled.
 pub fn play(clauses: [Clause], customer: Customer, last_day: Size = horizon) -> Story {
   // However often the card changes, an open invoice is as many days overdue as have gone by.
   claim if result.invoice.status is :overdue { result.invoice.days_overdue == last_day }
+  claim result.invoice.days_overdue <= last_day and identical(result.customer, customer)
+
+  // The harm: nobody puts off a deadline, whatever they do with their cards.
+  claim every booking: Booking {
+    if is_deadline(booking, clauses, customer) { result.invoice.honors(booking) }
+  }
 
   var story = Story { customer, invoice: Invoice(customer.reason), wallet: Wallet(customer.reason) }
   story.book_after_failure(clauses)
   story.run_bookings(clauses)
   for day in 0..last_day {
     invariant if story.invoice.status is :overdue { story.invoice.days_overdue == day }
+    invariant story.invoice.days_overdue <= day and identical(story.customer, customer)
+    invariant every booking: Booking {
+      if is_deadline(booking, clauses, customer) { story.invoice.honors(booking) }
+    }
 
     if story.invoice.status is not :overdue { break }
     story.invoice.next_day()
@@ -58,6 +52,7 @@ pub fn play(clauses: [Clause], customer: Customer, last_day: Size = horizon) -> 
 // Customers act in the morning, before anything that the vendor has booked for that day.
 fn Story.run_script(edit self, clauses: [Clause]) {
   claim is_undisturbed(@invoice, old @invoice, clauses)
+  claim identical(@customer, old @customer)
 
   for i in 0..@customer.steps.size {
     invariant is_undisturbed(@invoice, old @invoice, clauses)
@@ -94,6 +89,7 @@ fn Story.change_card(edit self, card: Int, clauses: [Clause]) {
 fn Story.run_bookings(edit self, clauses: [Clause]) {
   claim @invoice.days_overdue == old @invoice.days_overdue
   claim every booking in @invoice.pending { booking.day > @invoice.days_overdue }
+  claim keeps_firm_bookings(@invoice, old @invoice, clauses, @customer)
 
   day = @invoice.days_overdue
   refusal = @wallet.refusal(@invoice.card, @customer.has_wages(day))
@@ -101,7 +97,8 @@ fn Story.run_bookings(edit self, clauses: [Clause]) {
   if not @invoice.pending.any(booking => booking.day == day) { return }
 
   for done, action in Action.all {
-    invariant @invoice.days_overdue == day
+    invariant @invoice.days_overdue == day and identical(@customer, old @customer)
+    invariant keeps_firm_bookings(@invoice, old @invoice, clauses, @customer)
     invariant every booking in @invoice.pending { booking.day > day or Int(booking.action) >= done }
 
     entries = @invoice.log.size
@@ -120,8 +117,19 @@ fn Story.book_after_failure(edit self, clauses: [Clause]) {
     (old @invoice.pending).has(booking) or not is_retry_on(booking, @invoice.days_overdue)
   }
 
+  claim keeps_firm_bookings(@invoice, old @invoice, clauses, @customer)
+  claim every booking: Booking {
+    is_set_off = is_called_for(booking, clauses, :failure, @facts())
+      or is_called_for(booking, clauses, :calendar, @facts())
+    if is_set_off and booking.day >= @invoice.days_overdue { @invoice.honors(booking) }
+  }
+
   for i, clause in clauses {
     invariant @invoice.differs_only_in_pending(old @invoice)
+    invariant every booking in old @invoice.pending {
+      @invoice.pending.has(booking) or clauses.get(booking.clause)?.trigger == :calendar
+    }
+
     invariant every booking in @invoice.pending { (old @invoice.pending).has(booking) }
 
     if clause.trigger is :calendar { @invoice.withdraw(i) }
@@ -132,11 +140,20 @@ fn Story.book_after_failure(edit self, clauses: [Clause]) {
 }
 
 fn Story.book(edit self, clauses: [Clause], trigger: Trigger) {
+  proved require trigger is :new_card or @invoice.has_just_failed()
   claim @invoice.differs_only_in_pending(old @invoice)
   claim continues(@invoice.pending, old @invoice.pending)
   claim every i in old @invoice.pending.size..@invoice.pending.size {
-    clauses.get(@invoice.pending[i].clause)?.trigger == trigger
+    is_called_for(@invoice.pending[i], clauses, trigger, @facts())
       and (trigger is :new_card or not is_retry_on(@invoice.pending[i], @invoice.days_overdue))
+  }
+
+  claim every booking: Booking {
+    if is_called_for(booking, clauses, trigger, @facts())
+        and booking.day >= @invoice.days_overdue
+        and @invoice.status is :overdue {
+      @invoice.honors(booking)
+    }
   }
 
   facts = @facts()
@@ -152,11 +169,69 @@ fn Story.book(edit self, clauses: [Clause], trigger: Trigger) {
 }
 
 fn Story.facts(self) -> Facts {
+  // The clauses go by the invoice's own days and attempts, and not by any one card's.
+  claim result.days_overdue == @invoice.days_overdue and result.attempts == @invoice.attempts()
+
   Facts {
     plan: @customer.plan,
     reason: @invoice.reason,
     attempts: @invoice.attempts(),
     days_overdue: @invoice.days_overdue,
     due_on: @customer.due_on,
+  }
+}
+
+// Whatever a customer does, card changes included, leaves the days overdue, the attempts and all
+// that was scheduled as they were. All that it can add is what the clauses for a card change book.
+spec fn is_undisturbed(invoice: Invoice, earlier: Invoice, clauses: [Clause]) -> Bool {
+  schedule = invoice.schedule()
+  invoice.days_overdue == earlier.days_overdue
+    and invoice.reason == earlier.reason
+    and invoice.attempts() == earlier.attempts()
+    and continues(invoice.log, earlier.log)
+    and continues(schedule, earlier.schedule())
+    and every i in earlier.schedule().size..schedule.size {
+      clauses.get(schedule[i].clause)?.trigger == :new_card
+    }
+}
+
+spec fn is_retry_on(booking: Booking, day: Int) -> Bool {
+  booking.action is :retry and booking.day == day
+}
+
+// Whether this is what its clause says to do, when it's set off with these facts.
+spec fn is_called_for(booking: Booking, clauses: [Clause], trigger: Trigger, facts: Facts) -> Bool {
+  clauses.get(booking.clause) is some(clause)
+    and clause.trigger == trigger
+    and clause.applies(facts)
+    and booking.action == clause.action
+    and booking.day == clause.due_day(facts)
+}
+
+// Whether a clause names this day for everyone on the customer's plan, as in "Suspend on day 14".
+spec fn is_deadline(booking: Booking, clauses: [Clause], customer: Customer) -> Bool {
+  clauses.get(booking.clause) is some(clause)
+    and clause.is_on
+    and clause.trigger is :calendar
+    and clause.plans.has(customer.plan)
+    and (every reason: Reason { clause.reasons.has(reason) })
+    and clause.attempts.from <= 1
+    and clause.attempts.to is none
+    and clause.weekday is none
+    and booking.action == clause.action
+    and booking.day == clause.delay()
+}
+
+// A failed attempt can change a booking only if it's from a calendar clause that isn't a deadline.
+spec fn keeps_firm_bookings(
+  invoice: Invoice,
+  earlier: Invoice,
+  clauses: [Clause],
+  customer: Customer,
+) -> Bool {
+  every booking: Booking {
+    is_firm =
+      clauses.get(booking.clause)?.trigger != :calendar or is_deadline(booking, clauses, customer)
+    if is_firm and earlier.honors(booking) { invoice.honors(booking) }
   }
 }
