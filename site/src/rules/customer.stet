@@ -73,6 +73,14 @@ pub fn Customer.has_wages(self, day: Int) -> Bool {
 
 // What's really wrong with each of a customer's cards. The vendor only finds out by trying one.
 pub type Wallet { faults: Map<Int, Reason?> }
+  claim every card, _ in @faults { first_card <= card < first_card + @faults.size }
+  claim @faults.has(first_card)
+
+pub spec fn Wallet.has(self, card: Int) -> Bool { @faults.has(card) }
+
+pub spec fn Wallet.is_closed(self, card: Int) -> Bool { @faults.get(card) is some(some(:closed)) }
+
+pub spec fn Wallet.closed_count(self) -> Int { @faults.values().count(fault => fault == :closed) }
 
 pub fn Wallet.new(reason: Reason) -> Wallet {
   var faults = Map<Int, Reason?>()
@@ -82,6 +90,10 @@ pub fn Wallet.new(reason: Reason) -> Wallet {
 
 // Returns the new card's number.
 pub fn Wallet.add(edit self, fault: Reason?) -> Int {
+  // No number is given to two cards.
+  claim not old @has(result) and @faults.get(result) == some(fault)
+  claim every card, before in old @faults { @faults.get(card) == some(before) }
+
   card = first_card + @faults.size
   @faults[card] = fault
   card
@@ -89,12 +101,17 @@ pub fn Wallet.add(edit self, fault: Reason?) -> Int {
 
 // Why the bank would turn this card down, if it would.
 pub fn Wallet.refusal(self, card: Int, has_wages: Bool) -> Reason? {
+  proved require @has(card)
+  claim (result == :closed) == @is_closed(card)
+
   fault = @faults.get(card) else panic("the card on file is one of the customer's")
   if fault == :no_funds and has_wages { none } else { fault }
 }
 
 // Returns false if there's nothing that a bank could mend, as with an expired card.
 pub fn Wallet.mend(edit self, card: Int) -> Bool {
+  proved require @has(card)
+
   if @refusal(card, false) is not some(:no_funds | :declined) { return false }
   @faults[card] = none
   true
@@ -102,7 +119,19 @@ pub fn Wallet.mend(edit self, card: Int) -> Bool {
 
 // Returns false if it's closed already.
 pub fn Wallet.close(edit self, card: Int) -> Bool {
+  proved require @has(card)
+
   if @refusal(card, false) == :closed { return false }
   @faults[card] = :closed
   true
+}
+
+pub proof fn closed_cards_are_counted(wallet: Wallet, cards: [Int]) {
+  require cards.all_distinct(card => card), every card in cards { wallet.is_closed(card) }
+
+  claim cards.size <= wallet.closed_count()
+
+  closed = wallet.faults.entry_list().filter(it => it.value == :closed).map(it => it.key)
+  prove closed.size == wallet.closed_count()
+  pigeonhole(cards, card => card, closed)
 }

@@ -227,6 +227,16 @@ pub fn Invoice.carry_out(edit self, action: Action, refusal: Reason?) {
     (@status is :paid) == not (old @log).any(it => it.event == :declined(old @card, :closed))
   }
 
+  // The log names the card on file and the bank's real answer, and nothing else collects.
+  claim @card == old @card
+  claim if is_due {
+    match @log[old @log.size].event {
+      :declined(card, reason) => card == @card and refusal == reason and @reason == reason
+      :charged(card) => card == @card and refusal is none
+      else => @reason == old @reason
+    }
+  }
+
   // When the bank reports a card as closed, that goes on record.
   claim if is_due and action is :retry and refusal == :closed {
     @log.any(entry => entry.event == :declined(old @card, :closed))

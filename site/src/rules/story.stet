@@ -1,6 +1,6 @@
 // Plays a policy against one customer, a day at a time.
 import ./clause { Action, Clause, Facts, Trigger }
-import ./customer { Customer, Move, Wallet, is_cue }
+import ./customer { Customer, Move, Wallet, closed_cards_are_counted, is_cue }
 import ./invoice { Booking, Invoice, continues, first_card }
 import ./terms { Reason }
 
@@ -18,6 +18,13 @@ pub type Story {
   // The days on which the bank would have accepted the card on file.
   pub readonly good_days: List<Int> = [],
 }
+  // The invoice knows a card only by its number, so these tie the numbers to the customer's cards.
+  claim @wallet.has(@invoice.card)
+  claim every entry in @invoice.log {
+    if entry.event is :declined(card, :closed) { @wallet.is_closed(card) }
+  }
+  // A card that's closed has just one number, and is never opened again.
+  claim @wallet.closed_count() == @cards_closed()
 
 // The story as it stands at the end of `last_day`, or when the invoice was settled.
 pub fn play(clauses: [Clause], customer: Customer, last_day: Size = horizon) -> Story {
@@ -65,7 +72,15 @@ fn Story.run_script(edit self, clauses: [Clause]) {
 }
 
 fn Story.make_move(edit self, move: Move, clauses: [Clause]) {
+  proved require @invoice.status is :overdue
   claim is_undisturbed(@invoice, old @invoice, clauses)
+
+  // The first card keeps its number when it's put back, and only a new card gets a new one.
+  claim match move {
+    :first_card => @invoice.card == first_card
+    :good_card | :empty_card => not (old @wallet).has(@invoice.card)
+    else => @invoice.card == old @invoice.card
+  }
 
   private_move = PrivateMove { day: @invoice.days_overdue, move }
   match move {
@@ -79,6 +94,7 @@ fn Story.make_move(edit self, move: Move, clauses: [Clause]) {
 }
 
 fn Story.change_card(edit self, card: Int, clauses: [Clause]) {
+  proved require @wallet.has(card)
   claim is_undisturbed(@invoice, old @invoice, clauses)
 
   if card == @invoice.card { return }
@@ -91,6 +107,10 @@ fn Story.run_bookings(edit self, clauses: [Clause]) {
   claim every booking in @invoice.pending { booking.day > @invoice.days_overdue }
   claim keeps_firm_bookings(@invoice, old @invoice, clauses, @customer)
 
+  // A retry that's due does collect, if the bank would accept the card on file.
+  spec would_pay = old @has_good_retry_due()
+  claim if would_pay { @invoice.status is :paid }
+
   day = @invoice.days_overdue
   refusal = @wallet.refusal(@invoice.card, @customer.has_wages(day))
   if refusal is none and @invoice.status is :overdue { @good_days.push(day) }
@@ -98,6 +118,10 @@ fn Story.run_bookings(edit self, clauses: [Clause]) {
 
   for done, action in Action.all {
     invariant @invoice.days_overdue == day and identical(@customer, old @customer)
+    invariant if would_pay {
+      if done == 0 { identical(@invoice, old @invoice) } else { @invoice.status is :paid }
+    }
+
     invariant keeps_firm_bookings(@invoice, old @invoice, clauses, @customer)
     invariant every booking in @invoice.pending { booking.day > day or Int(booking.action) >= done }
 
@@ -195,6 +219,17 @@ spec fn is_undisturbed(invoice: Invoice, earlier: Invoice, clauses: [Clause]) ->
     }
 }
 
+// How many cards the customer has really closed, counting one that the renewal found closed.
+spec fn Story.cards_closed(self) -> Int {
+  Int(@customer.reason is :closed) + @private_moves.count(it => it.move is :close_card)
+}
+
+spec fn Story.has_good_retry_due(self) -> Bool {
+  day = @invoice.days_overdue
+  @invoice.pending.any(booking => is_retry_on(booking, day))
+    and @wallet.refusal(@invoice.card, @customer.has_wages(day)) is none
+}
+
 spec fn is_retry_on(booking: Booking, day: Int) -> Bool {
   booking.action is :retry and booking.day == day
 }
@@ -234,4 +269,14 @@ spec fn keeps_firm_bookings(
       clauses.get(booking.clause)?.trigger != :calendar or is_deadline(booking, clauses, customer)
     if is_firm and earlier.honors(booking) { invoice.honors(booking) }
   }
+}
+
+// The harm, without any card's number: each closed card goes to the bank at most once.
+pub proof fn a_closed_card_is_never_retried(story: Story) {
+  claim story.invoice.log.count(entry => entry.event is :declined(_, :closed))
+    <= story.cards_closed()
+
+  reports = story.invoice.log.filter(entry => entry.event is :declined(_, :closed))
+  prove reports.all_distinct(entry => entry.event)
+  closed_cards_are_counted(story.wallet, reports.map(entry => entry.event.card_tried() else 0))
 }

@@ -73,6 +73,29 @@ test "a card that's closed later is tried once more, since that's how the vendor
   expect story.private_moves == [PrivateMove { day: 1, move: :close_card }]
 }
 
+test "a closed card that's put back after another is still the card that was closed" {
+  returner = Customer {
+    ..silent,
+    reason: :closed,
+    steps: [
+      Step { move: :empty_card, days: 2, after: :renewal },
+      Step { move: :first_card, days: 4, after: :renewal },
+      Step { move: :call_bank, days: 5, after: :renewal },
+      Step { move: :good_card, days: 8, after: :renewal },
+    ],
+  }
+
+  expect events(play([retry_new_card, on_day(6, :retry)], returner)) == [
+    (2, :card_changed(2)),
+    (2, :declined(2, :no_funds)),
+    (4, :card_changed(1)),
+    (4, :retry_blocked(1)),
+    (6, :retry_blocked(1)),
+    (8, :card_changed(3)),
+    (8, :charged(3)),
+  ]
+}
+
 test "a customer only answers the notice that they're waiting for" {
   step = Step { move: :good_card, days: 2, after: :card_request }
   clauses = [on_day(1, :remind), on_day(5, :ask_for_card), retry_new_card]
