@@ -28,11 +28,38 @@ pub spec fn is_cut_off_unwarned(log: [Entry], warning_days: Int) -> Bool {
   }
 }
 
-// `invoice` has to have been played to the horizon.
+// The card on file might have paid, but nothing has gone to the bank since the customer chose it.
+pub spec fn has_untried_card(invoice: Invoice) -> Bool {
+  log = invoice.log
+  invoice.status is not :paid
+    and not log.any(entry => entry.event == :declined(invoice.card, :closed))
+    and any i, change in log {
+      change.event is :card_changed(_)
+        and every later in i..log.size { log[later].event is not :declined(_, _) }
+    }
+}
+
+// Each kind is raised at most once, and the worst comes first.
+pub spec fn is_worst_first(flags: [Flag]) -> Bool {
+  every i in 1..flags.size { severity(flags[i - 1]) > severity(flags[i]) }
+}
+
+spec fn severity(flag: Flag) -> Int {
+  match flag {
+    :unwarned(_, _) => 3
+    :overdue_forever => 2
+    :card_never_tried(_) => 1
+  }
+}
+
 pub fn flags(invoice: Invoice, warning_days: WarningDays) -> List<Flag> {
+  // An invoice that's still open has to have been played for the whole year.
+  proved require invoice.status is not :overdue or invoice.days_overdue == 365
   claim result.any(flag => flag is :unwarned(_, _))
     == is_cut_off_unwarned(invoice.log, warning_days)
   claim result.has(:overdue_forever) == (invoice.status is :overdue)
+  claim result.any(flag => flag is :card_never_tried(_)) == has_untried_card(invoice)
+  claim is_worst_first(result)
 
   var found = List<Flag>()
   if unwarned(invoice, warning_days) is some(flag) { found.push(flag) }
@@ -43,7 +70,13 @@ pub fn flags(invoice: Invoice, warning_days: WarningDays) -> List<Flag> {
 
 fn unwarned(invoice: Invoice, warning_days: WarningDays) -> Flag? {
   claim (result is not none) == is_cut_off_unwarned(invoice.log, warning_days)
-  claim result is none | some(:unwarned(_, _))
+
+  // The days that it gives are those of the first cut-off, and of a warning that came no later.
+  claim if result is some(flag) {
+    flag is :unwarned(day, warned_on)
+      and invoice.log.first_where(it => it.event is :suspended | :written_off)?.day == day
+      and warned_on == invoice.log.first_where(it => it.event is :warned and it.day <= day)?.day
+  }
 
   cut_off = try invoice.log.first_where(is_cut_off)
   warning = invoice.log.first_where(entry => entry.event is :warned and entry.day <= cut_off.day)
@@ -53,6 +86,8 @@ fn unwarned(invoice: Invoice, warning_days: WarningDays) -> Flag? {
 
 // The day on which an unpaid customer last changed their card, if nothing was charged to it after.
 fn untried_card(invoice: Invoice) -> Int? {
+  claim (result is not none) == has_untried_card(invoice)
+
   if invoice.status is :paid or invoice.is_reported_closed(invoice.card) { return none }
   latest = try invoice.log.last_where(entry => entry.event is :card_changed(_) | :declined(_, _))
   if latest.event is :card_changed(_) { latest.day } else { none }

@@ -1,5 +1,6 @@
-import ./clause { Action, Clause, Days }
+import ./clause { Action, Clause, Days, Span }
 import ./customer { Customer, Step }
+import ./run { run }
 import ./story { play }
 
 const silent = Customer { name: "Nell", plan: :team, reason: :expired }
@@ -48,4 +49,14 @@ test "a new card that's never tried is flagged, unless it's a closed one put bac
 test "a late warning doesn't suspend anyone" {
   invoice = play([on_day(60, :warn)], silent).invoice
   expect not invoice.is_suspended and flags(invoice, 3) == [:overdue_forever]
+}
+
+test "forever is 365 days" {
+  // With a retry every 52 days, the eighth attempt is on day 364.
+  chase = Clause { action: :retry, trigger: :failure, days: 52 }
+  ending = Clause { action: :write_off, trigger: :failure, days: 1, attempts: Span { from: 8 } }
+  expect run([on_day(1, :warn), chase, ending], silent, 3).flags == []
+  expect run([on_day(1, :warn), chase, Clause { ..ending, days: 2 }], silent, 3).flags
+    == [:overdue_forever]
+  expect run([chase, ending], silent, 3).flags == [:unwarned(365, none)]
 }

@@ -1,12 +1,22 @@
 // Whole stories with their flags, and what a number of them add up to.
 import ./clause { Clause }
 import ./customer { Customer }
-import ./flags { Flag, WarningDays, flags }
+import ./flags { Flag, WarningDays, flags, has_untried_card, is_cut_off_unwarned, is_worst_first }
 import ./story { Story, play }
 
-pub data Run { story: Story, flags: List<Flag> }
+// Only `run` makes one, so the page can't pair a story with another's flags.
+pub type Run { pub readonly story: Story, pub readonly flags: List<Flag> }
+  claim is_worst_first(@flags)
+  claim @flags.has(:overdue_forever) == (@story.invoice.status is :overdue)
+  claim @flags.any(flag => flag is :card_never_tried(_)) == has_untried_card(@story.invoice)
+  // "Forever" is a year. The number is written out, so that a slip in `horizon` can't change this.
+  claim if @story.invoice.status is :overdue { @story.invoice.days_overdue == 365 }
 
 pub fn run(clauses: [Clause], customer: Customer, warning_days: WarningDays) -> Run {
+  claim identical(result.story, play(clauses, customer, last_day: 365))
+  claim result.flags.any(flag => flag is :unwarned(_, _))
+    == is_cut_off_unwarned(result.story.invoice.log, warning_days)
+
   story = play(clauses, customer)
   found = flags(story.invoice, warning_days)
   Run { story, flags: found }
