@@ -41,7 +41,9 @@ pub spec fn has_untried_card(invoice: Invoice) -> Bool {
 
 // Each kind is raised at most once, and the worst comes first.
 pub spec fn is_worst_first(flags: [Flag]) -> Bool {
-  every i in 1..flags.size { severity(flags[i - 1]) > severity(flags[i]) }
+  every later in 0..flags.size {
+    every earlier in 0..later { severity(flags[earlier]) > severity(flags[later]) }
+  }
 }
 
 spec fn severity(flag: Flag) -> Int {

@@ -42,12 +42,37 @@ pub data Totals {
 }
 
 pub fn totals(runs: [Run]) -> Totals {
+  claim result.customers == runs.size
+  claim result.paid == runs.count(run => run.story.invoice.status is :paid)
+  claim result.dollars_due == runs.sum(run => run.story.customer.plan.dollars)
+  claim result.dollars_paid == runs.sum(run => if run.story.invoice.status is :paid {
+    run.story.customer.plan.dollars
+  } else {
+    0
+  })
+
+  // These count customers, and not flags.
+  claim result.unwarned == runs.count(run => is_unwarned(run.flags))
+  claim result.overdue_forever == runs.count(run => run.story.invoice.status is :overdue)
+  claim result.cards_never_tried == runs.count(run => is_never_tried(run.flags))
+
   var sum = Totals {}
-  for run in runs { sum.add(run) }
+  for i, run in runs {
+    invariant sum.unwarned == runs[..i].count(it => is_unwarned(it.flags))
+    invariant sum.overdue_forever == runs[..i].count(it => it.story.invoice.status is :overdue)
+    invariant sum.cards_never_tried == runs[..i].count(it => is_never_tried(it.flags))
+
+    sum.add(run)
+  }
+
   sum
 }
 
 pub fn Totals.add(edit self, run: Run) {
+  claim @unwarned == old @unwarned + Int(is_unwarned(run.flags))
+  claim @overdue_forever == old @overdue_forever + Int(run.flags.has(:overdue_forever))
+  claim @cards_never_tried == old @cards_never_tried + Int(is_never_tried(run.flags))
+
   dollars = run.story.customer.plan.dollars
   @customers += 1
   @dollars_due += dollars
@@ -56,7 +81,11 @@ pub fn Totals.add(edit self, run: Run) {
     @dollars_paid += dollars
   }
 
-  for flag in run.flags {
+  for i, flag in run.flags {
+    invariant @unwarned == old @unwarned + Int(is_unwarned(run.flags[..i]))
+    invariant @overdue_forever == old @overdue_forever + Int(run.flags[..i].has(:overdue_forever))
+    invariant @cards_never_tried == old @cards_never_tried + Int(is_never_tried(run.flags[..i]))
+
     match flag {
       :unwarned(_, _) => @unwarned += 1
       :overdue_forever => @overdue_forever += 1
@@ -64,3 +93,7 @@ pub fn Totals.add(edit self, run: Run) {
     }
   }
 }
+
+spec fn is_unwarned(found: [Flag]) -> Bool { found.any(flag => flag is :unwarned(_, _)) }
+
+spec fn is_never_tried(found: [Flag]) -> Bool { found.any(flag => flag is :card_never_tried(_)) }

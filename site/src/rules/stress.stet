@@ -52,6 +52,13 @@ pub table Verdict  | label: Str {
 
 // The worst thing that happened. Flags are listed with the worst first.
 pub fn verdict(played: Run) -> Verdict {
+  spec is_unwarned = played.flags.any(flag => flag is :unwarned(_, _))
+  spec status = played.story.invoice.status
+  claim (result is :unwarned) == is_unwarned
+  claim (result is :overdue_forever) == (status is :overdue and not is_unwarned)
+  claim (result is :paid) == (status is :paid and not is_unwarned)
+  claim (result is :written_off) == (status is :written_off and played.flags.is_empty())
+
   match played.flags.first() {
     some(:unwarned(_, _)) => :unwarned
     some(:overdue_forever) => :overdue_forever
