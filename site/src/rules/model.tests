@@ -1,15 +1,19 @@
 // Compares `play` with a slow model that has no queue. Each day the model looks back over all that
 // has happened, and asks of every clause whether it comes due. It shares no code with `play`.
-import ./clause { Action, Clause, Span, Trigger }
+import ./clause { Action, Clause, Days, Span, Trigger }
 import ./customer { Cue, Customer, Move, MoneyDays, Payday, Step }
 import ./invoice { Event }
-import ./story { play }
+import ./run { run }
+import ./story { Story, play }
 import ./terms { Plan, Reason, Weekday }
-
-const last_day = 40
 
 // The numbers are small, so that things often fall on the same day.
 type Few = Int where 0 <= it <= 9
+
+// Every number of days is multiplied by this, so that things still fall together late in a story.
+type Pace = Int where 1 <= it <= 12
+
+fn paced(days: Int, pace: Pace) -> Days { min(days * pace, 60) }
 
 data Sketch {
   action: Action,
@@ -21,22 +25,46 @@ data Sketch {
   overdue: (Few, Few)?,
 }
 
-fn span(bounds: (Few, Few)?) -> Span {
+fn span(bounds: (Few, Few)?, pace: Pace) -> Span {
   (from, more) = bounds else return Span { from: 0 }
-  Span { from: from / 2, to: from / 2 + more }
+  Span { from: paced(from / 2, pace), to: paced(from / 2 + more, pace) }
 }
 
-fn Sketch.clause(self) -> Clause {
+fn Sketch.clause(self, pace: Pace) -> Clause {
   Clause {
     action: @action,
     trigger: @trigger,
-    days: @days,
+    days: paced(@days, pace),
     weekday: @weekday,
     reasons: Reason.all.filter(reason => reason != @left_out.0),
     plans: Plan.all.filter(plan => plan != @left_out.1),
-    attempts: span(@attempts),
-    overdue: span(@overdue),
+    attempts: span(@attempts, 1),
+    overdue: span(@overdue, pace),
   }
+}
+
+data Scene {
+  sketches: List<Sketch>,
+  retry_gap: Few?,
+  who: (Plan, Reason, Weekday, Payday, MoneyDays),
+  script: List<(Move, Few, Cue)>,
+}
+
+fn Scene.clauses(self, pace: Pace) -> List<Clause> {
+  var clauses = @sketches.map(sketch => sketch.clause(pace))
+
+  // Random clauses seldom keep a story going for long.
+  if @retry_gap is some(days) {
+    clauses.push(Clause { action: :retry, trigger: :failure, days: paced(days, pace) })
+  }
+
+  clauses
+}
+
+fn Scene.customer(self, pace: Pace) -> Customer {
+  (plan, reason, due_on, payday, money_days) = @who
+  steps = @script.map(((move, days, after)) => Step { move, days: paced(days + 1, pace), after })
+  Customer { name: "Sam", plan, reason, due_on, payday, money_days, steps }
 }
 
 // The state of things when a clause might have been set off.
@@ -51,6 +79,10 @@ data Model {
   is_over: Bool = false,
   occasions: List<Occasion> = [],
   events: List<(Int, Event)> = [],
+  good_days: List<Int> = [],
+  // The day that the story has reached, and how many of that day's actions have had their turn.
+  today: Int = 0,
+  turns_taken: Int = 0,
 }
 
 fn within(limits: Span, n: Int) -> Bool {
@@ -155,46 +187,84 @@ fn Model.act(edit self, day: Int, action: Action) {
   }
 }
 
-fn modeled(clauses: [Clause], customer: Customer) -> List<(Int, Event)> {
+fn Model.is_asked_for(self, clauses: [Clause], action: Action, day: Int) -> Bool {
+  clauses.any(
+    clause => clause.action == action
+      and (@is_due(clause, @occasion(:calendar, 0), day)
+        or @occasions.any(occasion => @is_due(clause, occasion, day)))
+  )
+}
+
+fn modeled(clauses: [Clause], customer: Customer, last_day: Int) -> Model {
   var model = Model { customer, faults: [customer.reason], reason: customer.reason }
   model.decline(0, customer.reason)
   for day in 0..=last_day {
+    model.today = day
+    model.turns_taken = 0
     for step in customer.steps {
-      if not model.is_over and model.cue_day(step.after) == day - step.days {
-        model.make_move(day, step.move)
-      }
+      if model.cue_day(step.after) == day - step.days { model.make_move(day, step.move) }
+      if model.is_over { return model }
     }
+
+    fault = model.faults[model.card - 1]
+    if fault is none or (fault == :no_funds and model.has_money(day)) { model.good_days.push(day) }
 
     for action in Action.all {
-      occasions = model.occasions + [model.occasion(:calendar, 0)]
-      is_due = clauses.any(
-        clause => clause.action == action
-          and occasions.any(occasion => model.is_due(clause, occasion, day))
-      )
-      if is_due and not model.is_over { model.act(day, action) }
+      model.turns_taken += 1
+      if model.is_asked_for(clauses, action, day) { model.act(day, action) }
+      if model.is_over { return model }
     }
   }
 
-  model.events
+  model
 }
 
-test "a story is what the slow model says" (
-  sketches: List<Sketch>,
-  retry_gap: Few?,
-  who: (Plan, Reason, Weekday, Payday, MoneyDays),
-  script: List<(Move, Few, Cue)>,
-) {
-  var clauses = sketches.map(sketch => sketch.clause())
-
-  // Random clauses seldom keep a story going for long.
-  if retry_gap is some(days) {
-    clauses.push(Clause { action: :retry, trigger: :failure, days })
+// What the clauses would still do if nothing else changed. None looks more than 66 days ahead.
+fn Model.still_to_come(self, clauses: [Clause]) -> List<(Int, Int)> {
+  var found = List<(Int, Int)>()
+  for day in @today..=@today + 70 {
+    for turn, action in Action.all {
+      if day == @today and turn < @turns_taken { continue }
+      if action == :suspend and @cue_day(:suspension) is not none { continue }
+      if @is_asked_for(clauses, action, day) { found.push((day, Int(action))) }
+    }
   }
 
-  (plan, reason, due_on, payday, money_days) = who
-  steps = script.map(((move, days, after)) => Step { move, days: days + 1, after })
-  customer = Customer { name: "Sam", plan, reason, due_on, payday, money_days, steps }
+  found
+}
 
-  log = play(clauses, customer, last_day: last_day).invoice.log
-  expect log.map(entry => (entry.day, entry.event)) == modeled(clauses, customer)
+fn expect_as_modeled(story: Story, clauses: [Clause], customer: Customer, last_day: Int) {
+  model = modeled(clauses, customer, last_day)
+  invoice = story.invoice
+  expect invoice.log.map(entry => (entry.day, entry.event)) == model.events
+  expect invoice.days_overdue == model.today
+  expect invoice.is_suspended == (model.cue_day(:suspension) is not none)
+  expect story.good_days == model.good_days
+
+  bookings = if model.is_over { invoice.canceled } else { invoice.pending }
+  expect Set.of(bookings.map(it => (it.day, Int(it.action))))
+    == Set.of(model.still_to_come(clauses))
+}
+
+test "a story is what the slow model says" (scene: Scene) {
+  (clauses, customer) = (scene.clauses(1), scene.customer(1))
+  expect_as_modeled(play(clauses, customer, last_day: 40), clauses, customer, 40)
+}
+
+test "a whole year, with waits of up to 60 days, is what the slow model says" (
+  scene: Scene,
+  pace: Pace,
+) {
+  set_time_limit(120s)
+  (clauses, customer) = (scene.clauses(pace), scene.customer(pace))
+  expect_as_modeled(run(clauses, customer, 3).story, clauses, customer, 365)
+}
+
+test "a story that's stopped on any day is what the slow model says" (
+  scene: Scene,
+  pace: Pace,
+  day: Days,
+) {
+  (clauses, customer) = (scene.clauses(pace), scene.customer(pace))
+  expect_as_modeled(play(clauses, customer, last_day: day), clauses, customer, day)
 }
