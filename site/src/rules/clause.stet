@@ -59,7 +59,21 @@ pub data Facts { plan: Plan, reason: Reason, attempts: Int, days_overdue: Int, d
 
 pub fn Span.has(self, n: Int) -> Bool { @from <= n <= (@to else n) }
 
+spec fn is_within(n: Int, span: Span) -> Bool {
+  n >= span.from and if span.to is some(to) { n <= to }
+}
+
 pub fn Clause.applies(self, facts: Facts) -> Bool {
+  // The claims about bookings lean on this, so it's stated here without `Span.has`.
+  spec is_within_attempts = is_within(facts.attempts, @attempts)
+  spec is_within_days = @trigger is :calendar or is_within(facts.days_overdue, @overdue)
+  claim result
+    == (@is_on
+      and @plans.has(facts.plan)
+      and @reasons.has(facts.reason)
+      and is_within_attempts
+      and is_within_days)
+
   @is_on
     and @plans.has(facts.plan)
     and @reasons.has(facts.reason)

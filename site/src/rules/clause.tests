@@ -17,6 +17,13 @@ test "a span includes both of its ends" {
   expect exact.applies(facts)
 }
 
+test "a span's top end still counts when the invoice has gone past the sliders' range" {
+  late = Facts { ..facts, attempts: 21, days_overdue: 61 }
+  expect retry.applies(late)
+  expect not Clause { ..retry, attempts: Span { from: 1, to: 20 } }.applies(late)
+  expect not Clause { ..retry, overdue: Span { from: 0, to: 60 } }.applies(late)
+}
+
 test "a calendar clause goes by its own day" {
   on_day_20 = Clause { ..retry, trigger: :calendar, days: 20, overdue: Span { from: 0, to: 1 } }
   expect on_day_20.applies(facts)

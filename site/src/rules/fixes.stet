@@ -1,7 +1,7 @@
 // Suggests clauses that would clear a flag. The guesses are rough, so each is played through before
 // it's offered.
 import ./clause { Clause, Days, max_days }
-import ./flags { Flag, WarningDays, is_cut_off, is_same_kind }
+import ./flags { Flag, WarningDays, is_cut_off, is_same_kind, severity }
 import ./run { Run, run }
 import ./story { Story, play }
 
@@ -14,6 +14,13 @@ pub fn suggest(
   flag: Flag,
   warning_days: WarningDays,
 ) -> List<Clause>? {
+  // This holds because each guess is tried. That one is ever found is only tested.
+  claim if result is some(added) {
+    every left in run(clauses + added, flagged.story.customer, warning_days).flags {
+      severity(left) != severity(flag) and flagged.flags.any(it => severity(it) == severity(left))
+    }
+  }
+
   guesses(clauses, flagged.story, flag, warning_days).first_where(added => {
     after = run(clauses + added, flagged.story.customer, warning_days)
     after.flags.all(

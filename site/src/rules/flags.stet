@@ -46,7 +46,8 @@ pub spec fn is_worst_first(flags: [Flag]) -> Bool {
   }
 }
 
-spec fn severity(flag: Flag) -> Int {
+// Each kind of flag has its own.
+pub spec fn severity(flag: Flag) -> Int {
   match flag {
     :unwarned(_, _) => 3
     :overdue_forever => 2

@@ -80,6 +80,7 @@ data Model {
   occasions: List<Occasion> = [],
   events: List<(Int, Event)> = [],
   good_days: List<Int> = [],
+  private_moves: List<(Int, Move)> = [],
   // The day that the story has reached, and how many of that day's actions have had their turn.
   today: Int = 0,
   turns_taken: Int = 0,
@@ -152,6 +153,7 @@ fn Model.cue_day(self, cue: Cue) -> Int? {
 }
 
 fn Model.make_move(edit self, day: Int, move: Move) {
+  before = @faults[@card - 1]
   match move {
     :good_card | :empty_card => {
       @faults.push(if move == :empty_card { :no_funds } else { none })
@@ -161,6 +163,10 @@ fn Model.make_move(edit self, day: Int, move: Move) {
     :transfer => @end(day, :transferred)
     :call_bank => if @faults[@card - 1] is some(:no_funds | :declined) { @faults[@card - 1] = none }
     :close_card => @faults[@card - 1] = :closed
+  }
+
+  if move is :call_bank | :close_card and @faults[@card - 1] != before {
+    @private_moves.push((day, move))
   }
 }
 
@@ -240,6 +246,7 @@ fn expect_as_modeled(story: Story, clauses: [Clause], customer: Customer, last_d
   expect invoice.days_overdue == model.today
   expect invoice.is_suspended == (model.cue_day(:suspension) is not none)
   expect story.good_days == model.good_days
+  expect story.private_moves.map(it => (it.day, it.move)) == model.private_moves
 
   bookings = if model.is_over { invoice.canceled } else { invoice.pending }
   expect Set.of(bookings.map(it => (it.day, Int(it.action))))
