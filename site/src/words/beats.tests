@@ -1,6 +1,7 @@
 import ../rules/clause { Clause, Days }
-import ../rules/customer { Customer }
+import ../rules/customer { Customer, Step }
 import ../rules/run { run }
+import ../rules/story { play }
 
 const silent = Customer { name: "Nell", plan: :team, reason: :declined }
 
@@ -13,4 +14,62 @@ test "what a write-off cancels is listed once, and its clause isn't counted as i
     (9, "The write-off canceled this reminder"),
   ]
   expect played.involves(1)
+}
+
+test "a payment shows each action that it canceled, on each of its days" {
+  payer = Customer { ..silent, steps: [Step { move: :transfer, days: 1, after: :renewal }] }
+  clauses = [on_day(2, :retry)] + Action.all.map(action => on_day(9, action))
+  expect beats(play(clauses, payer))[2..].map(beat => (beat.day, beat.symbol, beat.state)) == [
+    (2, :retry, :canceled),
+    (9, :retry, :canceled),
+    (9, :remind, :canceled),
+    (9, :ask_for_card, :canceled),
+    (9, :warn, :canceled),
+    (9, :suspend, :canceled),
+    (9, :write_off, :canceled),
+  ]
+}
+
+test "each thing that happens has its own symbol" {
+  steps = [
+    Step { move: :call_bank, days: 1, after: :renewal },
+    Step { move: :close_card, days: 2, after: :renewal },
+    Step { move: :good_card, days: 6, after: :renewal },
+  ]
+  clauses = [2, 3, 6].map(day => on_day(day, :retry))
+    + [on_day(4, :remind), on_day(4, :ask_for_card), on_day(4, :warn), on_day(5, :suspend)]
+  expect beats(play(clauses, Customer { ..silent, steps })).map(beat => (beat.day, beat.symbol))
+    == [
+      (0, :declined),
+      (1, :call_bank),
+      (2, :close_card),
+      (2, :declined),
+      (3, :blocked),
+      (4, :remind),
+      (4, :ask_for_card),
+      (4, :warn),
+      (5, :suspend),
+      (6, :new_card),
+      (6, :paid),
+    ]
+}
+
+test "whatever the policy, no event or booking is left out or made up" (
+  clauses: List<Clause>,
+  customer: Customer,
+  day: Days,
+) {
+  story = play(clauses, customer, last_day: day)
+  all = beats(story)
+  expect all.count(beat => beat.state is :happened)
+    == story.invoice.log.size + story.private_moves.size
+
+  for (state, bookings) in [
+    (State.pending, story.invoice.pending),
+    (State.canceled, story.invoice.canceled),
+  ] {
+    shown = all.filter(beat => beat.state == state).map(beat => (beat.day, "{beat.symbol.name}"))
+    booked = Set.of(bookings.map(booking => (booking.day, "{booking.action.name}")))
+    expect Set.of(shown) == booked and shown.size == booked.size
+  }
 }

@@ -1,4 +1,4 @@
-import ../rules/clause { Action, Clause, Days }
+import ../rules/clause { Action, Clause, Days, Span }
 import ../rules/customer { Customer }
 import ../rules/story { play }
 
@@ -18,6 +18,25 @@ test "endless retries don't stretch the axis, but a late suspension among them d
   endless = Clause { action: :retry, trigger: :failure, days: 2 }
   expect last_day([endless]) == 35
   expect last_day([endless, on_day(50, :suspend)]) == 56
+}
+
+test "the axis has room for what was canceled, and stops at 13 weeks" {
+  expect last_day([on_day(5, :write_off), on_day(30, :remind)]) == 35
+  chase = Clause { action: :retry, trigger: :failure, days: 45, attempts: Span { from: 1, to: 3 } }
+  expect last_day([chase]) == 91
+}
+
+test "a mark on the last day of the axis is drawn, and a later one isn't" {
+  story = play([on_day(14, :remind), on_day(15, :warn)], silent)
+  expect marks(beats.beats(story), Axis { last_day: 14 }).map(mark => mark.beat.day) == [0, 14]
+}
+
+test "nothing is drawn after a write-off" {
+  invoice = play([on_day(4, :suspend), on_day(9, :write_off)], silent).invoice
+  expect stretches(invoice, Axis { last_day: 14 }) == [
+    Stretch { standing: :overdue, from: 0, to: 4 },
+    Stretch { standing: :suspended, from: 4, to: 9 },
+  ]
 }
 
 test "marks that would cover each other are numbered, so that they can be fanned out" {

@@ -13,6 +13,11 @@ expect timing(Clause { ..retry, weekday: :friday })
 expect timing(Clause { ..retry, trigger: :calendar, weekday: :monday })
   == "on the first Monday from day 3"
 
+expect timing(Clause { ..retry, days: 0, trigger: :new_card, weekday: :friday })
+  == "on the first Friday from a card change"
+
+expect overdue(Span { from: 5 }) == "5 days overdue or more"
+
 test "only the conditions that leave somebody out are listed" {
   expect conditions(retry) == []
   narrow = Clause {
