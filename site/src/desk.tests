@@ -22,6 +22,14 @@ test "an example replaces the rules, and can be undone and redone" {
   expect outcome(tab, "Maya") == "Written off on day 25"
 }
 
+test "an example leaves the length of warning as it was, and so does a reload" {
+  tab = open_tab("/")
+  tab.type("Flag a cut-off unless warned", "5 days ahead")
+  choose(tab, "Strict")
+  tab.reload()
+  expect tab.value("Flag a cut-off unless warned") == "5"
+}
+
 test "the rules outlast a reload" {
   tab = open_tab("/")
   choose(tab, "Strict")

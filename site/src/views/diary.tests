@@ -40,3 +40,14 @@ test "the diary stops where the timelines do" {
   tab.type("Stop at day", "2")
   expect tab.texts(css(".diary .line"))[1..] == ["A reminder is sent", "A retry is scheduled"]
 }
+
+test "a year of daily retries is cut to 60 lines, and the rest are counted" {
+  tab = open_tab("/")
+  click_clause(tab, "R1")
+  tab.type("Days to wait", "1")
+  tab.type("Attempts so far, to", "20")
+  tab.click(in_row("Viktor", "Day by day"))
+
+  // There are 366 attempts, a reminder, a warning and tomorrow's retry.
+  expect tab.count(css(".diary .line")) == 60 and tab.is_visible("…and 309 more.")
+}

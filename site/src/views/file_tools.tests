@@ -22,6 +22,14 @@ test "a download brings back its rules and customers after starting over" {
   expect tab.count(css(".lane")) == 5 and outcome(tab, "Omar") == "Written off on day 25"
 }
 
+test "a file brings its own length of warning, and opening it can be undone" {
+  tab = open_tab("/")
+  open_text(tab, `{"clauses":[],"customers":[],"warning_days":9}`)
+  expect tab.value("Flag a cut-off unless warned") == "9" and tab.count(css(".lane")) == 0
+  tab.click("Undo")
+  expect tab.value("Flag a cut-off unless warned") == "3" and tab.count(css(".lane")) == 6
+}
+
 test "a file that isn't valid changes nothing, and says so" {
   backward = `{"action":"retry","trigger":"failure","days":1,"attempts":{"from":5,"to":2}}`
   text = each("", "hello", `{}`, `{"customers":[],"clauses":[` + backward + `]}`)

@@ -1,5 +1,5 @@
 import test_tabs { css, open_tab }
-import ./page_helpers { in_lane, outcome }
+import ./page_helpers { click_clause, in_lane, outcome }
 
 with test_tabs
 
@@ -47,4 +47,32 @@ test "the three suggested fixes clear the first draft's flags" {
   expect tab.count(css(".flag")) == 0 and tab.count(css(".clause")) == 9
   expect outcome(tab, "Viktor") == "Written off on day 28"
   expect outcome(tab, "Theo") == "Paid on day 16"
+}
+
+test "a suggested warning comes as far ahead as is asked for" {
+  tab = open_tab("/")
+  tab.type("Flag a cut-off unless warned", "14 days ahead")
+  tab.click(in_lane("Nell", ".fix"))
+  expect tab.is_visible("Added: Warn of suspension on day 0 (Card closed; Starter or Team).")
+  expect tab.count(in_lane("Nell", ".flag")) == 0
+}
+
+test "a card change on day 59 doesn't put off a suspension on day 60, which is flagged" {
+  tab = open_tab("/")
+  tab.click("Follow C2")
+  click_clause(tab, "C1")
+  tab.type("Day", "60")
+  tab.click("Edit Nell")
+  tab.click("Add a step")
+  tab.type("Step 1, days", "59")
+  tab.click("Save")
+  expect tab.texts(in_lane("Nell", ".flag p")) == [
+    "Suspended without warning. Service stops on day 60, and no warning came first.",
+    "Overdue forever. Your rules do nothing after day 60, and the invoice stays open.",
+    "New card never tried. The card changes on day 59, and no retry follows.",
+  ]
+  tab.type("Stop at day", "59")
+  expect outcome(tab, "Nell") == "Overdue"
+  tab.type("Stop at day", "60")
+  expect outcome(tab, "Nell") == "Suspended"
 }

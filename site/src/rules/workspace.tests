@@ -1,0 +1,3 @@
+test "any workspace reads back as it was written" (workspace: Workspace) {
+  expect json.decode<Workspace>(json.pretty(json.encode(workspace))) == workspace
+}
