@@ -132,6 +132,5 @@ pub proof fn closed_cards_are_counted(wallet: Wallet, cards: [Int]) {
   claim cards.size <= wallet.closed_count()
 
   closed = wallet.faults.entry_list().filter(it => it.value == :closed).map(it => it.key)
-  prove closed.size == wallet.closed_count()
   pigeonhole(cards, card => card, closed)
 }

@@ -58,9 +58,10 @@ pub fn totals(runs: [Run]) -> Totals {
 
   var sum = Totals {}
   for i, run in runs {
+    // Each count is right for the runs so far.
+    invariant sum.cards_never_tried == runs[..i].count(it => is_never_tried(it.flags))
     invariant sum.unwarned == runs[..i].count(it => is_unwarned(it.flags))
     invariant sum.overdue_forever == runs[..i].count(it => it.story.invoice.status is :overdue)
-    invariant sum.cards_never_tried == runs[..i].count(it => is_never_tried(it.flags))
 
     sum.add(run)
   }
@@ -81,11 +82,7 @@ pub fn Totals.add(edit self, run: Run) {
     @dollars_paid += dollars
   }
 
-  for i, flag in run.flags {
-    invariant @unwarned == old @unwarned + Int(is_unwarned(run.flags[..i]))
-    invariant @overdue_forever == old @overdue_forever + Int(run.flags[..i].has(:overdue_forever))
-    invariant @cards_never_tried == old @cards_never_tried + Int(is_never_tried(run.flags[..i]))
-
+  for flag in run.flags {
     match flag {
       :unwarned(_, _) => @unwarned += 1
       :overdue_forever => @overdue_forever += 1

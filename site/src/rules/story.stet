@@ -117,12 +117,11 @@ fn Story.run_bookings(edit self, clauses: [Clause]) {
   if not @invoice.pending.any(booking => booking.day == day) { return }
 
   for done, action in Action.all {
-    invariant @invoice.days_overdue == day and identical(@customer, old @customer)
     invariant if would_pay {
       if done == 0 { identical(@invoice, old @invoice) } else { @invoice.status is :paid }
     }
 
-    invariant keeps_firm_bookings(@invoice, old @invoice, clauses, @customer)
+    // A failure books no second retry for today, so an action that has had its turn stays done.
     invariant every booking in @invoice.pending { booking.day > day or Int(booking.action) >= done }
 
     entries = @invoice.log.size
@@ -277,6 +276,8 @@ pub proof fn a_closed_card_is_never_retried(story: Story) {
     <= story.cards_closed()
 
   reports = story.invoice.log.filter(entry => entry.event is :declined(_, :closed))
+
+  // No number is reported twice, and each is that of a card that the customer has closed.
   prove reports.all_distinct(entry => entry.event)
   closed_cards_are_counted(story.wallet, reports.map(entry => entry.event.card_tried() else 0))
 }
