@@ -1,5 +1,5 @@
 import ./clause { Action }
-import ./customer { Customer }
+import ./customer { Customer, Step }
 
 const silent = Customer { name: "Nell", plan: :team, reason: :closed }
 
@@ -41,4 +41,13 @@ test "a suggestion takes a flag away, whatever the policy" (
 
 test "a write-off leaves a week after the last notice" {
   expect suggestion([on_day(30, :warn)]) == [Clause { ..on_day(37, :write_off), plans: [:team] }]
+}
+
+test "a fix is offered even though it leaves the customer's other flags" {
+  swapper = Customer { ..silent, steps: [Step { move: :empty_card, days: 4, after: :renewal }] }
+  clauses = [on_day(14, :suspend)]
+  flagged = run(clauses, swapper, 3)
+  expect flagged.flags == [:unwarned(14, none), :overdue_forever, :card_never_tried(4)]
+  expect suggest(clauses, flagged, flagged.flags[0], 3)
+    == [Clause { ..on_day(11, :warn), reasons: [:closed] }]
 }

@@ -95,3 +95,8 @@ fn untried_card(invoice: Invoice) -> Int? {
   latest = try invoice.log.last_where(entry => entry.event is :card_changed(_) | :declined(_, _))
   if latest.event is :card_changed(_) { latest.day } else { none }
 }
+
+// Suggested fixes go by `is_same_kind`, and their claim by `severity`, so the two have to agree.
+pub proof fn kinds_agree(a: Flag, b: Flag) {
+  claim is_same_kind(a, b) == (severity(a) == severity(b))
+}
