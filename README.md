@@ -29,28 +29,55 @@ It opens on a first draft that looks sensible and has three holes in it.
 
 ## The rules that it keeps
 
-These are proved for every policy and every customer, in `site/src/rules/invoice.stet`, `story.stet`
-and `flags.stet`.
+These are proved for every policy and every customer, on every day of a story. The claims are in
+`site/src/rules`, and `stet prove --list-claims` prints them.
 
 - **An invoice is never collected twice.** Once it's paid, by card or by transfer, nothing is left
-  pending, and no retry, notice or suspension follows.
+  pending, and no retry, notice or suspension follows. Everything that was still scheduled is
+  recorded as canceled, as it is at a write-off.
 - **A card reported as closed is never retried,** even if the customer changes to another card and
-  back. A retry that's due on any other card does collect, if the bank would accept it.
-- **Changing cards never resets the days overdue.** The change leaves the count, the attempts and
-  everything that's scheduled as they were, and an open invoice is always as many days overdue as
-  have gone by.
-- **The two main flags are exact.** Given a story, "Suspended without warning" is raised just when
-  service was cut off with no warning far enough ahead, and "Overdue forever" just when the invoice
-  is still open at its end.
+  back. The first card keeps its number when it's put back, and the bank never answers "closed" more
+  often than the customer has closed cards. A retry that's due on any other card does collect, if
+  the bank would accept it.
+- **Changing cards never resets the days overdue.** Whatever a customer does to their cards leaves
+  the count, the attempts and everything that's scheduled as they were, and only adds what the
+  clauses for a card change ask for. An open invoice is always as many days overdue as have gone by,
+  and that's the count that clauses go by.
+- **Nobody can put off a deadline.** A clause such as "Suspend on day 14", with no limit on reason or
+  attempts and no weekday, is carried out on that day for everyone on its plans, unless the invoice
+  is settled first or they're suspended already.
+- **What's scheduled isn't passed over.** No day ends with one of its actions still pending, and a
+  booking can only be taken back straight after a failed attempt. That's when the clauses for a set
+  day are tested afresh, even if the attempt was on a new card.
+- **The three flags are exact.** They're read from a story that's played for 365 days, or until it's
+  settled, and a suspension or a write-off is always in the log that they read.
+  - "Suspended without warning": service was cut off with no warning far enough ahead.
+  - "Overdue forever": the invoice is still open on day 365.
+  - "New card never tried": the invoice is unpaid, there's been no attempt since the last card
+    change, and the card on file isn't one that was reported as closed.
+- **The scorecard's totals and the stress test's verdicts** agree with the stories and their flags.
 
-The rest is only tested:
+It's also proved whether a clause fits given facts, and which day it then picks. The proofs stop
+there, and at the values that the page is given to draw. The rest is only tested:
 
-- Which clauses apply, the days that they choose, and what scripted customers and their banks do.
-  That's compared with a separate, slow model on generated policies (`rules/model.tests`).
-- The third flag, the totals, the wording, the drawing, saving and undo. Page tests read those back,
-  and compare them with answers worked out by hand.
-- The suggested fixes. Each is played through before it's offered, and is only offered if it clears
-  that flag for that customer without raising another kind. It may change things for other customers.
+- That each failure and card change sets off the right clauses, that a clause for a set day is
+  dropped when it no longer fits, and the order of a day's actions. The same goes for when scripted
+  customers act, when they have money and what their banks answer. All of that is compared with a
+  separate, slow model, on generated policies with waits of up to 60 days, both for a whole year and
+  stopped partway (`rules/model.tests`).
+- That the page passes the rules the right clauses, customers and length of warning, and which 273
+  customers the stress test has.
+- The wording, the drawing, the day that the third flag names, saving and undo. Tests read those
+  back, and compare them with answers worked out by hand.
+- That the page doesn't panic. The proofs are about calls that return.
+
+Two things are checked as it runs:
+
+- A suggested fix is played through before it's offered. It's proved that one is only offered if it
+  clears that flag for that customer without raising another kind, but that one is ever found is
+  only tested. It may change things for other customers.
+- Numbers and names that are typed, or read from a file or from storage, are checked against their
+  limits, and refused if they're outside them.
 
 ## Where the brief was silent
 
