@@ -1,7 +1,8 @@
 import ./clause { Action, Clause, Days, Span }
-import ./customer { Customer, Step }
+import ./customer { Customer, Delay, Move, Step }
 import ./run { run }
 import ./story { play }
+import ./terms { Reason }
 
 const silent = Customer { name: "Nell", plan: :team, reason: :expired }
 
@@ -34,16 +35,31 @@ test "silence, a suspension and endless retries all leave an invoice overdue for
   expect flags_for([Clause { action: :retry, trigger: :failure, days: 7 }]) == [:overdue_forever]
 }
 
-test "a new card that's never tried is flagged, unless it's a closed one put back" {
-  ending = [on_day(1, :warn), on_day(20, :write_off)]
-  swap = Step { move: :empty_card, days: 4, after: :renewal }
-  swapper = Customer { ..silent, steps: [swap] }
-  expect flags_for(ending, customer: swapper) == [:card_never_tried(4)]
-  expect flags_for(ending + [on_day(4, :retry)], customer: swapper) == []
+const write_off_on_day_20 = [on_day(1, :warn), on_day(20, :write_off)]
 
-  back = Step { move: :first_card, days: 6, after: :renewal }
-  expect flags_for(ending, customer: Customer { ..silent, reason: :closed, steps: [swap, back] })
-    == []
+fn step(move: Move, days: Delay) -> Step { Step { move, days, after: :renewal } }
+
+test "a new card is flagged until it's tried" {
+  swapper = Customer { ..silent, steps: [step(:empty_card, 4)] }
+  expect flags_for(write_off_on_day_20, customer: swapper) == [:card_never_tried(4)]
+  expect flags_for(write_off_on_day_20 + [on_day(4, :retry)], customer: swapper) == []
+}
+
+test "a new card that's never tried is flagged, though the customer goes back to their first" {
+  reason = each(Reason.closed, Reason.expired)
+  returner = Customer { ..silent, reason, steps: [step(:good_card, 4), step(:first_card, 6)] }
+  expect flags_for(write_off_on_day_20 + [on_day(8, :retry)], customer: returner)
+    == [:card_never_tried(4)]
+}
+
+test "going back to a card that has been tried isn't flagged" {
+  returner = Customer { ..silent, steps: [step(:empty_card, 4), step(:first_card, 10)] }
+  expect flags_for(write_off_on_day_20 + [on_day(8, :retry)], customer: returner) == []
+}
+
+test "a card that's replaced on the day that it's added isn't flagged, as no rule could try it" {
+  hopper = Customer { ..silent, steps: [step(:good_card, 4), step(:empty_card, 4)] }
+  expect flags_for(write_off_on_day_20 + [on_day(4, :retry)], customer: hopper) == []
 }
 
 test "a late warning doesn't suspend anyone" {
