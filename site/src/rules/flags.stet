@@ -28,14 +28,17 @@ pub spec fn is_cut_off_unwarned(log: [Entry], warning_days: Int) -> Bool {
   }
 }
 
-// The card on file might have paid, but nothing has gone to the bank since the customer chose it.
+// The invoice is unpaid, and a card that might have paid it never went to the bank.
 pub spec fn has_untried_card(invoice: Invoice) -> Bool {
-  log = invoice.log
-  invoice.status is not :paid
-    and not log.any(entry => entry.event == :declined(invoice.card, :closed))
-    and any i, change in log {
-      change.event is :card_changed(_)
-        and every later in i..log.size { log[later].event is not :declined(_, _) }
+  invoice.status is not :paid and any i in 0..invoice.log.size { adds_untried_card(invoice.log, i) }
+}
+
+// No clause could try a card that's replaced on the same morning, so that one doesn't count.
+spec fn adds_untried_card(log: [Entry], i: Int) -> Bool {
+  log[i].event is :card_changed(card)
+    and (every entry in log { entry.event.card_tried() != card })
+    and every later in i + 1..log.size {
+      if log[later].event is :card_changed(_) { log[later].day != log[i].day }
     }
 }
 
@@ -62,6 +65,12 @@ pub fn flags(invoice: Invoice, warning_days: WarningDays) -> List<Flag> {
     == is_cut_off_unwarned(invoice.log, warning_days)
   claim result.has(:overdue_forever) == (invoice.status is :overdue)
   claim result.any(flag => flag is :card_never_tried(_)) == has_untried_card(invoice)
+  claim every flag in result {
+    if flag is :card_never_tried(day) {
+      any i, entry in invoice.log { entry.day == day and adds_untried_card(invoice.log, i) }
+    }
+  }
+
   claim is_worst_first(result)
 
   var found = List<Flag>()

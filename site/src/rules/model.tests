@@ -81,6 +81,8 @@ data Model {
   events: List<(Int, Event)> = [],
   good_days: List<Int> = [],
   private_moves: List<(Int, Move)> = [],
+  // Each card that was on file when it was the vendor's turn.
+  on_file: Set<Int> = Set(),
   // The day that the story has reached, and how many of that day's actions have had their turn.
   today: Int = 0,
   turns_taken: Int = 0,
@@ -212,6 +214,7 @@ fn modeled(clauses: [Clause], customer: Customer, last_day: Int) -> Model {
       if model.is_over { return model }
     }
 
+    model.on_file.add(model.card)
     fault = model.faults[model.card - 1]
     if fault is none or (fault == :no_funds and model.has_money(day)) { model.good_days.push(day) }
 
@@ -274,4 +277,27 @@ test "a story that's stopped on any day is what the slow model says" (
 ) {
   (clauses, customer) = (scene.clauses(pace), scene.customer(pace))
   expect_as_modeled(play(clauses, customer, last_day: day), clauses, customer, day)
+}
+
+// A scene seldom has several cards and few retries, so this draws its own.
+test "a customer is flagged just if they never paid, and a card that they had on file wasn't tried" (
+  reason: Reason,
+  changes: List<(Few, Few)>,
+  retry_days: (Few, Few),
+) {
+  moves = [Move.good_card, Move.empty_card, Move.first_card]
+  steps =
+    changes.map(((move, day)) => Step { move: moves[move % 3], days: day + 1, after: :renewal })
+  customer = Customer { name: "Sam", plan: :team, reason, steps }
+  clauses =
+    [retry_days.0, retry_days.1].map(days => Clause { action: :retry, trigger: :calendar, days })
+  model = modeled(clauses, customer, 365)
+  has_paid = model.events.any(((_, event)) => event is :charged(_) | :transferred)
+  tried = Set.of(model.events.filter_map(((_, event)) => match event {
+    :declined(card, _) => some(card)
+    else => none
+  }))
+
+  expect run(clauses, customer, 3).flags.any(flag => flag is :card_never_tried(_))
+    == (not has_paid and tried != model.on_file)
 }
