@@ -53,8 +53,8 @@ These are proved for every policy and every customer, on every day of a story. T
   settled, and a suspension or a write-off is always in the log that they read.
   - "Suspended without warning": service was cut off with no warning far enough ahead.
   - "Overdue forever": the invoice is still open on day 365.
-  - "New card never tried": the invoice is unpaid, there's been no attempt since the last card
-    change, and the card on file isn't one that was reported as closed.
+  - "New card never tried": the invoice is unpaid, and a card that the customer added on the day
+    that it names never went to the bank. One that's replaced on that same day doesn't count.
 - **The scorecard's totals and the stress test's verdicts** agree with the stories and their flags.
 
 It's also proved whether a clause fits given facts, and which day it then picks. The proofs stop
@@ -67,8 +67,8 @@ there, and at the values that the page is given to draw. The rest is only tested
   stopped partway (`rules/model.tests`).
 - That the page passes the rules the right clauses, customers and length of warning, and which 273
   customers the stress test has.
-- The wording, the drawing, the day that the third flag names, saving and undo. Tests read those
-  back, and compare them with answers worked out by hand.
+- The wording, the drawing, saving and undo. Tests read those back, and compare them with answers
+  worked out by hand.
 - That the page doesn't panic. The proofs are about calls that return.
 
 Two things are checked as it runs:

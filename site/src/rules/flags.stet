@@ -96,13 +96,24 @@ fn unwarned(invoice: Invoice, warning_days: WarningDays) -> Flag? {
   :unwarned(cut_off.day, warning?.day)
 }
 
-// The day on which an unpaid customer last changed their card, if nothing was charged to it after.
+// The day on which an unpaid customer added a card that was never tried, or the last such card.
 fn untried_card(invoice: Invoice) -> Int? {
   claim (result is not none) == has_untried_card(invoice)
+  claim if result is some(day) {
+    any i, entry in invoice.log { entry.day == day and adds_untried_card(invoice.log, i) }
+  }
 
-  if invoice.status is :paid or invoice.is_reported_closed(invoice.card) { return none }
-  latest = try invoice.log.last_where(entry => entry.event is :card_changed(_) | :declined(_, _))
-  if latest.event is :card_changed(_) { latest.day } else { none }
+  if invoice.status is :paid { return none }
+  log = invoice.log
+  for i, entry in reverse log {
+    invariant every later in i + 1..log.size { not adds_untried_card(log, later) }
+
+    :card_changed(card) = entry.event else continue
+    is_replaced = log[i + 1..].any(it => it.day == entry.day and it.event is :card_changed(_))
+    if not is_replaced and not log.any(it => it.event.card_tried() == card) { return entry.day }
+  }
+
+  none
 }
 
 // Suggested fixes go by `is_same_kind`, and their claim by `severity`, so the two have to agree.

@@ -38,7 +38,7 @@ pub view Help(on.close) {
         </li>
         <li>
           <strong>"New card never tried:"</strong>
-          " the customer changed their card, and the invoice went unpaid without another attempt."
+          " the invoice went unpaid, and a card that the customer added was never tried."
         </li>
       </ul>
       <button class="primary end" on.click={on.close()}>"Close"</button>

@@ -17,7 +17,7 @@ test "the first draft's outcomes, flags and totals are those worked out by hand"
   expect tab.texts(css(".flag p")) == [
     "Suspended without warning. Service stops on day 14, and no warning came first.",
     "Overdue forever. Your rules do nothing after day 10, and service stays on for free.",
-    "New card never tried. The card changes on day 16, and no retry follows.",
+    "New card never tried. A card is added on day 16, and no retry reaches it.",
   ]
 
   // Omar's $99 and Priya's $1,200, out of $19, three times $99 and twice $1,200.
@@ -69,7 +69,7 @@ test "a card change on day 59 doesn't put off a suspension on day 60, which is f
   expect tab.texts(in_lane("Nell", ".flag p")) == [
     "Suspended without warning. Service stops on day 60, and no warning came first.",
     "Overdue forever. Your rules do nothing after day 60, and the invoice stays open.",
-    "New card never tried. The card changes on day 59, and no retry follows.",
+    "New card never tried. A card is added on day 59, and no retry reaches it.",
   ]
   tab.type("Stop at day", "59")
   expect outcome(tab, "Nell") == "Overdue"

@@ -49,7 +49,7 @@ pub fn flag_detail(flag: Flag, invoice: Invoice) -> Text {
     :unwarned(day, some(warned_on)) =>
       "Service stops on day {day}, only {days(day - warned_on)} after the warning."
     :overdue_forever => why_unsettled(invoice)
-    :card_never_tried(day) => "The card changes on day {day}, and no retry follows."
+    :card_never_tried(day) => "A card is added on day {day}, and no retry reaches it."
   }
 }
 
