@@ -82,3 +82,15 @@ test "the dialog closes if another tab removes its customer" {
   other.click("Remove")
   expect tab.count(css("dialog")) == 0 and names(tab).size == 5
 }
+
+test "a customer who's being scripted outlasts a change to the rules in another tab" {
+  tab = open_tab("/")
+  tab.click("Script a customer")
+  tab.type("Name", "Ines")
+  tab.click("Add a step")
+  open_tab("/").click("Follow R1")
+  expect tab.count(css("dialog")) == 1
+  tab.click("Save")
+  expect tab.texts(in_lane("Ines", ".script"))
+    == ["Adds a working card 2 days after the first notice."]
+}
