@@ -14,13 +14,15 @@ live saved = storage.slot("workspace", Workspace.example(), on.outside_change: f
 pub type Field = days | attempts | overdue
 
 // A sample is a customer from the stress test, who can be added to the timelines.
-pub type Subject = newcomer | sample(Customer) | existing(position: Size)
+pub type Subject = newcomer | sample(Customer) | existing(position: Size, Customer)
 
 var history = History<Workspace>.new()
 var last_field: Field? = none
 
-// What's being edited is known by its position, so it's closed whenever positions may have moved.
+// The open clause is known by its position, so it's closed whenever positions may have moved.
 pub var open_clause: Size? = none
+
+// The dialog holds work that isn't saved yet, so only its own buttons close it.
 pub var open_customer: Subject? = none
 
 pub live workspace = @saved.value
@@ -31,6 +33,14 @@ pub live runs = @customers.map(customer => run(@clauses, customer, @warning_days
 pub live can_undo = @history.can_undo()
 pub live can_redo = @history.can_redo()
 pub live is_unreadable = @saved.is_unreadable
+
+// Where the customer who's being edited is now. It's none if another tab has changed or removed
+// them.
+pub live open_position: Size? = match @open_customer {
+  some(:existing(position, customer)) if @customers.get(position) == customer => position
+  some(:existing(_, customer)) => @customers.find(customer)
+  else => none
+}
 
 // With a `field`, a run of changes to that field is a single step, as when a slider is dragged.
 fn change(take next: Workspace, field: Field? = none) {
@@ -51,23 +61,18 @@ pub fn redo() {
 }
 
 fn restore(restored: Workspace) {
-  close_editors()
+  close_clause()
   @saved.set(restored)
 }
 
 // Undo would otherwise erase what another tab has done.
 fn forget_history() {
-  close_editors()
+  close_clause()
   @history.clear()
 }
 
-fn close_editors() {
-  close_clause()
-  @open_customer = none
-}
-
 pub fn replace_workspace(next: Workspace) {
-  close_editors()
+  close_clause()
   change(next)
 }
 
@@ -109,11 +114,13 @@ pub fn remove_clause(position: Size) {
 
 pub fn edit_customer(subject: Subject?) { @open_customer = subject }
 
-pub fn save_customer(subject: Subject, customer: Customer) {
+// Puts this customer in place of the one who's being edited, or else adds them.
+pub fn save_customer(customer: Customer) {
   var next = copy @workspace
-  match subject {
-    :newcomer | :sample(_) => next.customers.push(customer)
-    :existing(position) => next.customers[position] = customer
+  if @open_position is some(position) {
+    next.customers[position] = customer
+  } else {
+    next.customers.push(customer)
   }
 
   @open_customer = none

@@ -15,8 +15,7 @@ const usual_step = Step { move: :good_card, days: 2, after: :any_notice }
 pub view CustomerEditor(subject: Subject, on.add) {
   var draft = match subject {
     :newcomer => newcomer
-    :sample(customer) => customer
-    :existing(position) => desk.customers[position]
+    :sample(customer) | :existing(_, customer) => customer
   }
 
   // This is kept apart from the draft, since it may be blank while it's being typed.
@@ -24,14 +23,15 @@ pub view CustomerEditor(subject: Subject, on.add) {
 
   fn save() {
     valid_name = Name.of(@name.trim()) else return
-    desk.save_customer(subject, Customer { ..@draft, name: valid_name })
-    if subject is not :existing(_) { on.add() }
+    is_new = desk.open_position is none
+    desk.save_customer(Customer { ..@draft, name: valid_name })
+    if is_new { on.add() }
   }
 
   title = match subject {
     :newcomer => "Script a customer"
     :sample(_) => "From the stress test"
-    :existing(_) => "Edit {@draft.name}"
+    :existing(_, _) => "Edit {@draft.name}"
   }
 
   <dialog.AlertDialog
@@ -41,6 +41,11 @@ pub view CustomerEditor(subject: Subject, on.add) {
   >
     <form on.submit={save()}>
       <h2>{title}</h2>
+      if subject is :existing(_, _) and desk.open_position is none {
+        <p class="alert warning" role="status">
+          "Another tab has changed or removed this customer, so saving will add a new one."
+        </p>
+      }
       <div class="fields">
         <label>"Name" <input required autofocus value={edit @name}/></label>
         <Circumstances draft={edit @draft}/>
@@ -48,7 +53,7 @@ pub view CustomerEditor(subject: Subject, on.add) {
       <Steps steps={edit @draft.steps}/>
       <Preview customer={@draft}/>
       <footer>
-        if subject is :existing(position) {
+        if desk.open_position is some(position) {
           <button type="button" class="ghost remove" on.click={desk.remove_customer(position)}>
             <Icon name={icons.trash_2}/>
             "Remove"

@@ -50,7 +50,7 @@ pub view Lane(position: Size, run: Run) {
         <button
           class="link"
           aria-label="Edit {customer.name}"
-          on.click={desk.edit_customer(:existing(position))}
+          on.click={desk.edit_customer(:existing(position, customer))}
         >
           "Edit"
         </button>
