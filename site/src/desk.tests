@@ -58,3 +58,20 @@ test "the page goes on working when storage is full" {
   choose(tab, "Strict")
   expect outcome(tab, "Maya") == "Written off on day 10"
 }
+
+// Another tab saves one customer and no rules, while this one is asleep and doesn't hear of it.
+fn miss_a_save(tab: BrowserTab) {
+  text = `{"clauses":[],"customers":[{"name":"Ines","plan":"team","reason":"closed"}]}`
+  tab.store(:local, "workspace", text, is_heard: false)
+}
+
+test "a tab that has missed a save catches up and says so, and doesn't write over it" {
+  tab = open_tab("/")
+  miss_a_save(tab)
+  tab.click("Follow R1")
+  expect tab.texts(css(".lane h3")) == ["Ines"] and tab.is_disabled("Undo")
+  expect tab.has_text(css(".toast"), "Another tab got there first")
+  tab.click("Add a retry")
+  tab.reload()
+  expect tab.texts(css(".lane h3")) == ["Ines"] and tab.count(css(".clause")) == 1
+}
