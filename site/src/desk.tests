@@ -1,3 +1,4 @@
+import json
 import test_tabs { BrowserTab, css, open_tab }
 import ./views/page_helpers { outcome }
 
@@ -74,4 +75,53 @@ test "a tab that has missed a save catches up and says so, and doesn't write ove
   tab.click("Add a retry")
   tab.reload()
   expect tab.texts(css(".lane h3")) == ["Ines"] and tab.count(css(".clause")) == 1
+}
+
+// Each of these ends in a click that would save something.
+const ways_to_save: List<List<Text>> = [
+  ["Undo"],
+  ["Redo"],
+  ["Add a retry"],
+  ["Add a warning"],
+  ["Examples", "Strict"],
+  ["Examples", "Start over"],
+  ["Edit Maya", "Remove"],
+  ["Edit Maya", "Add a step", "Save"],
+]
+
+test "no way of saving writes over a save that was missed, or says that it has worked" {
+  clicks = ways_to_save[each(0..ways_to_save.size)]
+  tab = open_tab("/")
+  tab.click("Follow N1")
+  tab.click("Follow N2")
+  tab.click("Undo")
+  miss_a_save(tab)
+  theirs = tab.stored(:local, "workspace") else panic("it has just been stored")
+  for target in clicks { tab.click(target) }
+
+  ours = tab.stored(:local, "workspace") else panic("nothing removes it")
+  expect json.decode<Workspace>(ours) == json.decode<Workspace>(theirs)
+  expect tab.count(css(".toast")) == 1 and tab.has_text(css(".toast"), "Another tab")
+  expect tab.count(css(".editor")) == 0
+}
+
+test "a customer who couldn't be saved over a missed save is still there to save again" {
+  tab = open_tab("/")
+  tab.click("Script a customer")
+  tab.type("Name", "Kit")
+  miss_a_save(tab)
+  tab.click("Save")
+  tab.click("Save")
+  expect tab.texts(css(".lane h3")) == ["Ines", "Kit"]
+}
+
+test "changes add up, and can be undone, while storage is full" {
+  tab = open_tab("/")
+  tab.click("Follow C1")
+  tab.set_storage_full(true)
+  tab.click("Follow R1")
+  tab.click("Follow N1")
+  expect tab.texts(css(".clause.off .tag")) == ["R1", "N1", "C1"]
+  tab.click("Undo")
+  expect tab.texts(css(".clause.off .tag")) == ["R1", "C1"]
 }
