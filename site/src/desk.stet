@@ -2,6 +2,7 @@
 // makes it a step that can be undone.
 import storage
 import extra/undo { History }
+import widgets/toasts
 import ./rules/clause { Clause }
 import ./rules/customer { Customer }
 import ./rules/flags { WarningDays }
@@ -22,7 +23,7 @@ var last_field: Field? = none
 // The open clause is known by its position, so it's closed whenever positions may have moved.
 pub var open_clause: Size? = none
 
-// The dialog holds work that isn't saved yet, so only its own buttons close it.
+// The dialog holds work that isn't saved yet, so nothing outside it closes it.
 pub var open_customer: Subject? = none
 
 pub live workspace = @saved.value
@@ -43,11 +44,31 @@ pub live open_position: Size? = match @open_customer {
 }
 
 // With a `field`, a run of changes to that field is a single step, as when a slider is dragged.
-fn change(take next: Workspace, field: Field? = none) {
-  if next == @workspace { return }
-  if field is none or field != @last_field { @history.record(@workspace) }
+// Like the functions that call it, it returns false if `save` refuses.
+fn change(next: Workspace, field: Field? = none) -> ignorable Bool {
+  before = copy @workspace
+  if next == before { return true }
+  if not save(next) { return false }
+  if field is none or field != @last_field { @history.record(before) }
   @last_field = field
-  @saved.set(next)
+  true
+}
+
+// A tab that's frozen can miss another's save, and mustn't write its own older work over that.
+fn save(next: Workspace) -> ignorable Bool {
+  seen = copy @workspace
+  is_saved = @saved.change(it => {
+    is_as_seen = it == seen
+    if is_as_seen { it = copy next }
+    is_as_seen
+  })
+
+  if not is_saved {
+    forget_history()
+    toasts.show("Another tab got there first. This is its work, so please try again.", kind: :error)
+  }
+
+  is_saved
 }
 
 pub fn undo() {
@@ -62,7 +83,7 @@ pub fn redo() {
 
 fn restore(restored: Workspace) {
   close_clause()
-  @saved.set(restored)
+  save(restored)
 }
 
 // Undo would otherwise erase what another tab has done.
@@ -71,7 +92,7 @@ fn forget_history() {
   @history.clear()
 }
 
-pub fn replace_workspace(next: Workspace) {
+pub fn replace_workspace(next: Workspace) -> Bool {
   close_clause()
   change(next)
 }
@@ -80,7 +101,7 @@ pub fn set_warning_days(warning_days: WarningDays) {
   change(Workspace { ..@workspace, warning_days })
 }
 
-pub fn replace_clauses(clauses: [Clause]) {
+pub fn replace_clauses(clauses: [Clause]) -> ignorable Bool {
   close_clause()
   change(Workspace { ..@workspace, clauses })
 }
@@ -96,11 +117,10 @@ pub fn close_clause() {
 }
 
 pub fn add_clause(clause: Clause) {
-  add_clauses([clause])
-  open(@clauses.size - 1)
+  if add_clauses([clause]) { open(@clauses.size - 1) }
 }
 
-pub fn add_clauses(added: [Clause]) { replace_clauses(@clauses + copy added) }
+pub fn add_clauses(added: [Clause]) -> Bool { replace_clauses(@clauses + copy added) }
 
 pub fn set_clause(position: Size, clause: Clause, field: Field? = none) {
   var next = copy @workspace
@@ -115,7 +135,7 @@ pub fn remove_clause(position: Size) {
 pub fn edit_customer(subject: Subject?) { @open_customer = subject }
 
 // Puts this customer in place of the one who's being edited, or else adds them.
-pub fn save_customer(customer: Customer) {
+pub fn save_customer(customer: Customer) -> Bool {
   var next = copy @workspace
   if @open_position is some(position) {
     next.customers[position] = customer
@@ -123,8 +143,9 @@ pub fn save_customer(customer: Customer) {
     next.customers.push(customer)
   }
 
+  if not change(next) { return false }
   @open_customer = none
-  change(next)
+  true
 }
 
 pub fn remove_customer(position: Size) {

@@ -81,7 +81,7 @@ test "a tab that has missed a save catches up and says so, and doesn't write ove
 const ways_to_save: List<List<Text>> = [
   ["Undo"],
   ["Redo"],
-  ["Add a retry"],
+  ["Add a cut-off"],
   ["Add a warning"],
   ["Examples", "Strict"],
   ["Examples", "Start over"],

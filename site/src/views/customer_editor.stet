@@ -24,8 +24,7 @@ pub view CustomerEditor(subject: Subject, on.add) {
   fn save() {
     valid_name = Name.of(@name.trim()) else return
     is_new = desk.open_position is none
-    desk.save_customer(Customer { ..@draft, name: valid_name })
-    if is_new { on.add() }
+    if desk.save_customer(Customer { ..@draft, name: valid_name }) and is_new { on.add() }
   }
 
   title = match subject {

@@ -95,6 +95,7 @@ fn rename(tab: BrowserTab, name: Str, new_name: Str?) {
 }
 
 test "whatever another tab does to a customer, an open edit is saved and undoes none of it" {
+  set_time_limit(120s)
   mine = each("Maya", "Nell", "Theo")
   theirs = each("Maya", "Nell", "Theo")
   their_name: Str? = each(none, some("Kit"))

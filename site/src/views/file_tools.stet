@@ -20,7 +20,7 @@ action open_file(file: File) {
     )
   }
 
-  desk.replace_workspace(opened)
+  if not desk.replace_workspace(opened) { return }
   toasts.show("Opened. Undo brings back what you had.", kind: :success)
 }
 

@@ -83,6 +83,6 @@ view FlagNote(flag: Flag, run: Run) {
 }
 
 fn apply(added: [Clause]) {
+  if not desk.add_clauses(added) { return }
   toasts.show("Added: {clause_words.in_full(added)}", kind: :success)
-  desk.add_clauses(added)
 }

@@ -6,12 +6,12 @@ import ../rules/examples { Preset }
 import ../rules/workspace { Workspace }
 
 fn use_preset(preset: Preset) {
-  desk.replace_clauses(preset.clauses())
+  if not desk.replace_clauses(preset.clauses()) { return }
   toasts.show("Switched to “{preset.label}”. Undo brings back the rules that you had.")
 }
 
 fn start_over() {
-  desk.replace_workspace(Workspace.example())
+  if not desk.replace_workspace(Workspace.example()) { return }
   toasts.show("Started over. Undo brings back what you had.")
 }
 
