@@ -1,5 +1,5 @@
 import ../rules/clause { Action, Clause, Days, Span }
-import ../rules/customer { Customer }
+import ../rules/customer { Customer, Step }
 import ../rules/story { play }
 
 const silent = Customer { name: "Nell", plan: :team, reason: :declined }
@@ -18,6 +18,15 @@ test "endless retries don't stretch the axis, but a late suspension among them d
   endless = Clause { action: :retry, trigger: :failure, days: 2 }
   expect last_day([endless]) == 35
   expect last_day([endless, on_day(50, :suspend)]) == 56
+}
+
+test "a late warning or card change among endless retries is on the axis" {
+  weekly = Clause { action: :retry, trigger: :failure, days: 7 }
+  expect last_day([weekly, on_day(45, :warn)]) == 49
+
+  // The new card is first tried on day 56.
+  swapper = Customer { ..silent, steps: [Step { move: :empty_card, days: 50, after: :renewal }] }
+  expect axis_for([play([weekly], swapper)]).last_day == 63
 }
 
 test "the axis has room for what was canceled, and stops at 13 weeks" {
