@@ -72,3 +72,18 @@ test "whatever the policy, the marks are in order and everything is on the axis"
   expect days.all(day => 0.0 < axis.at(day) < 100.0)
   expect stretches(story.invoice, axis).all(it => 0 <= it.from < it.to <= axis.last_day)
 }
+
+test "in the first 13 weeks, a timeline only leaves out what a clause has been seen to do before" (
+  clauses: List<Clause>,
+  customer: Customer,
+  retry_gap: Days,
+) {
+  story = play(clauses + [Clause { action: :retry, trigger: :failure, days: retry_gap }], customer)
+  all = beats.beats(story)
+  drawn = marks(all, axis_for([story])).map(mark => mark.beat)
+  for beat in all {
+    if beat.state is not :happened or beat.day > 91 or drawn.has(beat) { continue }
+    expect beat.clause is not none
+    expect drawn.any(other => other.clause == beat.clause and other.symbol == beat.symbol)
+  }
+}
