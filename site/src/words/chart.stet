@@ -1,12 +1,12 @@
 // Lays stories out along a shared axis of days overdue.
-import ../rules/invoice { Invoice }
+import ../rules/invoice { Entry, Event, Invoice }
 import ../rules/story { Story }
 import ./beats { Beat }
 
 const shortest_axis = 14
 const longest_axis = 91
 
-// What a timeline shows of an invoice that's chased without end.
+// The least that a timeline shows of an invoice that's chased without end.
 const endless_axis = 35
 
 // The axis runs from day 0 to `last_day`, and each day has the same width.
@@ -20,14 +20,30 @@ pub fn axis_for(stories: [Story]) -> Axis {
 
 fn days_needed(story: Story) -> Int {
   invoice = story.invoice
-  if not invoice.pending.is_empty() { return max(endless_axis - 1, suspended_on(invoice) else 0) }
-  days = invoice.log.map(entry => entry.day)
+  logged: List<Int> = if invoice.pending.is_empty() {
+    invoice.log.map(entry => entry.day)
+  } else {
+    [endless_axis - 1, last_new_day(invoice.log)]
+  }
+
+  days = logged
     + invoice.canceled.map(booking => booking.day)
     + story.private_moves.map(move => move.day)
   days.max() else 0
 }
 
-pub fn suspended_on(invoice: Invoice) -> Int? {
+// After this day, the clauses only repeat themselves.
+fn last_new_day(log: [Entry]) -> Int {
+  var seen = Set<(Size?, Event)>(), day = 0
+  for entry in log {
+    if entry.clause is none or not seen.has((entry.clause, entry.event)) { day = entry.day }
+    seen.add((entry.clause, entry.event))
+  }
+
+  day
+}
+
+fn suspended_on(invoice: Invoice) -> Int? {
   invoice.log.first_where(entry => entry.event is :suspended)?.day
 }
 
