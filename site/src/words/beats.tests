@@ -1,5 +1,5 @@
 import ../rules/clause { Clause, Days }
-import ../rules/customer { Customer, Step }
+import ../rules/customer { Customer, Move, Step }
 import ../rules/run { run }
 import ../rules/story { play }
 
@@ -51,6 +51,16 @@ test "each thing that happens has its own symbol" {
       (5, :suspend),
       (6, :new_card),
       (6, :paid),
+    ]
+}
+
+test "a card that's added and closed on one day is added first" {
+  steps = [Move.good_card, Move.close_card].map(move => Step { move, days: 4, after: :renewal })
+  expect beats(play([on_day(4, :retry)], Customer { ..silent, steps }))[1..].map(beat => beat.text)
+    == [
+      "The customer changes to card 2",
+      "The customer closes the card",
+      "Attempt 2 fails on card 2: a closed card",
     ]
 }
 
