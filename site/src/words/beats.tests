@@ -83,3 +83,21 @@ test "whatever the policy, no event or booking is left out or made up" (
     expect Set.of(shown) == booked and shown.size == booked.size
   }
 }
+
+test "a customer's moves are told in the order in which they're made" (
+  customer: Customer,
+  moves: List<(Move, Bool)>,
+) {
+  steps = moves
+    .map(((move, is_later)) => Step { move, days: 1 + Int(is_later), after: :renewal })
+    .sorted_by(step => step.days)
+
+  // One more step at the end of a script can only add to the end of its story.
+  var told = List<Text>()
+  for count in 0..=steps.size {
+    story = play([], Customer { ..copy customer, steps: steps[..count] }, last_day: 2)
+    longer = beats(story).map(beat => beat.text)
+    expect longer[..told.size] == told
+    told = longer
+  }
+}
