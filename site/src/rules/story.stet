@@ -7,8 +7,9 @@ import ./terms { Reason }
 // An invoice that's still open after this many days counts as overdue forever.
 pub const horizon = 365
 
-// A move that the vendor doesn't hear of, so that it isn't in the invoice's log.
-pub data PrivateMove { day: Int, move: Move }
+// A move that the vendor doesn't hear of, so that it isn't in the invoice's log. It came after
+// the log's first `entries_before` entries.
+pub data PrivateMove { day: Int, move: Move, entries_before: Size }
 
 pub type Story {
   pub readonly customer: Customer,
@@ -82,7 +83,7 @@ fn Story.make_move(edit self, move: Move, clauses: [Clause]) {
     else => @invoice.card == old @invoice.card
   }
 
-  private_move = PrivateMove { day: @invoice.days_overdue, move }
+  private_move = PrivateMove { day: @invoice.days_overdue, move, entries_before: @invoice.log.size }
   match move {
     :good_card => @change_card(@wallet.add(none), clauses)
     :empty_card => @change_card(@wallet.add(:no_funds), clauses)

@@ -70,7 +70,7 @@ test "a card that's closed later is tried once more, since that's how the vendor
   closer = Customer { ..silent, steps: [Step { move: :close_card, days: 1, after: :renewal }] }
   story = play([retry_in_3_days], closer)
   expect events(story) == [(3, :declined(1, :closed)), (6, :retry_blocked(1))]
-  expect story.private_moves == [PrivateMove { day: 1, move: :close_card }]
+  expect story.private_moves == [PrivateMove { day: 1, move: :close_card, entries_before: 1 }]
 }
 
 test "a closed card that's put back after another is still the card that was closed" {

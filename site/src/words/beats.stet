@@ -31,14 +31,14 @@ pub data Beat {
   clause: Size? = none,
 }
 
-// In order of day. On each, the customer's private moves come first and what never happened last.
+// In the order in which things happened. On each day, what never happened comes last.
 pub fn beats(story: Story) -> List<Beat> {
   invoice = story.invoice
-  var all = story.private_moves.map(private_beat)
-  var attempts = 0
-  for entry in invoice.log {
+  var all = List<Beat>(), attempts = 0
+  for i, entry in invoice.log {
     if entry.event.card_tried() is not none { attempts += 1 }
     all.push(logged_beat(entry, attempts))
+    all.append(story.private_moves.filter(move => move.entries_before == i + 1).map(private_beat))
   }
 
   all.append(booked_beats(invoice, invoice.pending, :pending))
