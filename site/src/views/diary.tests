@@ -51,3 +51,20 @@ test "a year of daily retries is cut to 60 lines, and the rest are counted" {
   // There are 366 attempts, a reminder, a warning and tomorrow's retry.
   expect tab.count(css(".diary .line")) == 60 and tab.is_visible("…and 309 more.")
 }
+
+test "a suspension that comes after the diary's first 60 lines can be read with the keyboard" {
+  tab = open_tab("/")
+  tab.click("Follow C2")
+  click_clause(tab, "R1")
+  tab.type("Days to wait", "1")
+  tab.type("Attempts so far, to", "20")
+  click_clause(tab, "C1")
+  tab.type("Day", "60")
+  tab.press_in(in_row("Maya", "Day by day"), "enter")
+  tab.click("Edit Maya")
+  tab.type("Gets paid", "No payday")
+  tab.click("Save")
+  expect not tab.is_visible("Service is suspended")
+  tab.press_in("Show the rest", "enter")
+  expect tab.is_visible("Service is suspended") and tab.is_visible("Edit C1")
+}
