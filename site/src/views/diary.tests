@@ -1,5 +1,5 @@
 import test_tabs { css, in_row, open_tab }
-import ./page_helpers { click_clause, in_lane }
+import ./page_helpers { click_clause, in_lane, marks }
 
 with test_tabs
 
@@ -67,4 +67,23 @@ test "a suspension that comes after the diary's first 60 lines can be read with 
   expect not tab.is_visible("Service is suspended")
   tab.press_in("Show the rest", "enter")
   expect tab.is_visible("Service is suspended") and tab.is_visible("Edit C1")
+}
+
+test "all that a mouse can read from a timeline's marks, a keyboard can read from its diary" {
+  // With a retry each day, these stories end on either side of the diary's 60th line.
+  write_off_day = each(5, 55, 56, 60)
+  tab = open_tab("/")
+  click_clause(tab, "R1")
+  tab.type("Days to wait", "1")
+  tab.type("Attempts so far, to", "20")
+  click_clause(tab, "C2")
+  tab.type("Day", "{write_off_day}")
+  tab.click("Enterprise")
+  tab.press_in(in_row("Viktor", "Day by day"), "enter")
+  if tab.is_visible("Show the rest") { tab.press_in("Show the rest", "enter") }
+
+  lines = tab.texts(css(".diary .line"))
+  tips = marks(tab, "Viktor")
+  expect lines.size == tips.size
+  for i, tip in tips { expect tip.contains(lines[i]) }
 }
