@@ -91,8 +91,8 @@ Two things are checked as it runs:
 - The renewal is attempt 1, on day 0. Attempts are counted for the invoice, across all its cards.
 - Every clause that fits is followed. On each day the customer acts first, and then come the retry,
   the notices, a suspension and a write-off, each at most once.
-- A clause or a script can name up to 60 days. A timeline draws up to 13 weeks, and a diary lists up
-  to 60 lines. There are three plans, with fixed prices.
+- A clause or a script can name up to 60 days. A timeline draws up to 13 weeks, and a diary lists 60
+  lines until you ask for the rest. There are three plans, with fixed prices.
 
 ## The code
 

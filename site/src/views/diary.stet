@@ -5,14 +5,17 @@ import ../rules/story { Story }
 import ../words/beats { beats }
 import ./track { Glyph }
 
-// A year of daily retries says no more than its first weeks do.
-const most_lines = 60
+// A year of daily retries would push the other customers far down the page.
+const first_lines = 60
 
 pub view Diary(story: Story) {
+  var shows_all = false
+
   live lines = beats(story)
+  live shown = if @shows_all { @lines.size } else { min(@lines.size, first_lines) }
 
   <ol class="diary" aria-label="{story.customer.name}, day by day">
-    for i, beat in @lines[..min(@lines.size, most_lines)] key i {
+    for i, beat in @lines[..@shown] key i {
       <li class.unreal={beat.state is not :happened}>
         <span class="date">
           <b>"Day {beat.day}"</b>
@@ -23,8 +26,11 @@ pub view Diary(story: Story) {
         if beat.clause is some(position) { <ClauseLink position={position}/> }
       </li>
     }
-    if @lines.size > most_lines {
-      <li class="unreal">"…and {@lines.size - most_lines} more."</li>
+    if @lines.size > @shown {
+      <li class="unreal">
+        <span>"…and {@lines.size - @shown} more."</span>
+        <button class="link" on.click={@shows_all = true}>"Show the rest"</button>
+      </li>
     }
   </ol>
 }
