@@ -1,4 +1,6 @@
+import json
 import test_tabs { BrowserTab, css, open_tab }
+import ../rules/workspace { Workspace }
 import ./page_helpers { click_clause, flag_titles, in_lane, outcome }
 
 with test_tabs
@@ -135,4 +137,20 @@ test "a slider that's dragged with the pointer is one step to undo" {
   tab.click("Undo")
   expect tab.is_disabled("Undo")
     and tab.count(css(".clause:first-child .conditions > span", text: "0 days overdue")) == 0
+}
+
+// Opens a retry with these limits, as a file might have them.
+fn open_retry(attempts: Span, overdue: Span) -> BrowserTab {
+  retry = Clause { action: :retry, trigger: :failure, days: 1, attempts, overdue }
+  tab = open_tab("/")
+  tab.store(:local, "workspace", json.encode(Workspace { clauses: [retry], customers: [] }))
+  click_clause(tab, "R1")
+  tab
+}
+
+test "moving a slider's lower end keeps an upper limit that's beyond the slider" {
+  tab = open_retry(Span { from: 1, to: 30 }, Span { from: 0, to: 60 })
+  tab.type("Attempts so far, from", "2")
+  tab.type("Days overdue, from", "2")
+  expect open_conditions(tab) == ["Attempts 2 to 30", "2 to 60 days overdue"]
 }
