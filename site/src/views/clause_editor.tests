@@ -154,3 +154,15 @@ test "moving a slider's lower end keeps an upper limit that's beyond the slider"
   tab.type("Days overdue, from", "2")
   expect open_conditions(tab) == ["Attempts 2 to 30", "2 to 60 days overdue"]
 }
+
+test "moving one end of a slider leaves the other as it was" {
+  from: Days = each(0, 3)
+  to: Days? = each(none, some(19), some(20), some(60))
+  (thumb, moved) = each(("from", Span { from: 7, to }), ("to", Span { from, to: 7 }))
+  tab = open_retry(Span { from, to }, Span { from, to })
+  tab.type("Attempts so far, {thumb}", "7")
+  tab.type("Days overdue, {thumb}", "7")
+  stored = tab.stored(:local, "workspace") else panic("open_retry stored it")
+  clause = json.decode<Workspace>(stored).clauses[0]
+  expect clause.attempts == moved and clause.overdue == moved
+}
