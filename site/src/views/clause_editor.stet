@@ -112,11 +112,27 @@ view Choice(label: Str, is_chosen: Bool, on.toggle) {
   <label><input type="checkbox" checked={is_chosen} on.change={on.toggle()}/>{label}</label>
 }
 
+fn thumbs(span: Span, least: Days, most: Days) -> Range {
+  Range { low: span.from.clamp(least, most), high: (span.to else most).clamp(least, most) }
+}
+
 // The top of the slider stands for "no limit".
 view SpanField(label: Str, words: Str, span: Span, least: Days, most: Days, on.slide: Span) {
-  var range = Range {
-    low: span.from.clamp(least, most),
-    high: (span.to else most).clamp(least, most),
+  var range = thumbs(span, least, most)
+
+  // A file may have limits that are beyond the slider, so an end that hasn't moved is kept.
+  fn slide() {
+    before = thumbs(span, least, most)
+    from = if @range.low == before.low { span.from } else { @range.low }
+    to: Days? = if @range.high == before.high {
+      span.to
+    } else if @range.high < most {
+      @range.high
+    } else {
+      none
+    }
+
+    on.slide(Span { from, to })
   }
 
   <div class="span-field">
@@ -129,10 +145,7 @@ view SpanField(label: Str, words: Str, span: Span, least: Days, most: Days, on.s
       min={least}
       max={most}
       value={edit @range}
-      on.input={on.slide(Span {
-        from: @range.low,
-        to: if @range.high < most { @range.high } else { none },
-      })}
+      on.input={slide()}
     />
   </div>
 }
