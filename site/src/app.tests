@@ -50,3 +50,15 @@ test "random clicking and typing never breaks the page" {
   set_time_limit(120s)
   open_tab("/").run_random_steps(60)
 }
+
+test "a long name with no spaces fits a phone, on its timeline and in its dialog" {
+  name = "accounts.payable.international.holdings@subsidiary.example"
+  tab = open_tab("/")
+  tab.resize(360, 740)
+  tab.click("Edit Maya")
+  tab.type("Name", name)
+  tab.click("Save")
+  expect not tab.overflows_horizontally(css("html"))
+  tab.click("Edit {name}")
+  expect not tab.overflows_horizontally(css("dialog"))
+}
