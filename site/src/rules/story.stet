@@ -33,6 +33,9 @@ pub fn play(clauses: [Clause], customer: Customer, last_day: Size = horizon) -> 
   claim if result.invoice.status is :overdue { result.invoice.days_overdue == last_day }
   claim result.invoice.days_overdue <= last_day and identical(result.customer, customer)
 
+  // The last day is played to its end, like the others.
+  claim every booking in result.invoice.pending { booking.day > last_day }
+
   // The harm: nobody puts off a deadline, whatever they do with their cards.
   claim every booking: Booking {
     if is_deadline(booking, clauses, customer) { result.invoice.honors(booking) }
@@ -75,6 +78,9 @@ fn Story.run_script(edit self, clauses: [Clause]) {
 fn Story.make_move(edit self, move: Move, clauses: [Clause]) {
   proved require @invoice.status is :overdue
   claim is_undisturbed(@invoice, old @invoice, clauses)
+
+  // The harm: a transfer that isn't recorded, so that the card is charged as well.
+  claim (@invoice.status is :paid) == (move is :transfer)
 
   // The first card keeps its number when it's put back, and only a new card gets a new one.
   claim match move {
