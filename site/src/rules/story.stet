@@ -62,11 +62,11 @@ pub fn play(clauses: [Clause], customer: Customer, last_day: Size = horizon) -> 
 
 // Customers act in the morning, before anything that the vendor has booked for that day.
 fn Story.run_script(edit self, clauses: [Clause]) {
-  claim is_undisturbed(@invoice, old @invoice, clauses)
+  claim is_undisturbed(@invoice, old @invoice, clauses, @customer)
   claim identical(@customer, old @customer)
 
   for i in 0..@customer.steps.size {
-    invariant is_undisturbed(@invoice, old @invoice, clauses)
+    invariant is_undisturbed(@invoice, old @invoice, clauses, @customer)
 
     step = @customer.steps[i]
     cue = @invoice.log.first_where(entry => is_cue(step.after, entry.event)) else continue
@@ -77,7 +77,7 @@ fn Story.run_script(edit self, clauses: [Clause]) {
 
 fn Story.make_move(edit self, move: Move, clauses: [Clause]) {
   proved require @invoice.status is :overdue
-  claim is_undisturbed(@invoice, old @invoice, clauses)
+  claim is_undisturbed(@invoice, old @invoice, clauses, @customer)
 
   // The harm: a transfer that isn't recorded, so that the card is charged as well.
   claim (@invoice.status is :paid) == (move is :transfer)
@@ -102,7 +102,7 @@ fn Story.make_move(edit self, move: Move, clauses: [Clause]) {
 
 fn Story.change_card(edit self, card: Int, clauses: [Clause]) {
   proved require @wallet.has(card)
-  claim is_undisturbed(@invoice, old @invoice, clauses)
+  claim is_undisturbed(@invoice, old @invoice, clauses, @customer)
 
   if card == @invoice.card { return }
   @invoice.change_card(card)
@@ -213,7 +213,20 @@ fn Story.facts(self) -> Facts {
 
 // Whatever a customer does, card changes included, leaves the days overdue, the attempts and all
 // that was scheduled as they were. All that it can add is what the clauses for a card change book.
-spec fn is_undisturbed(invoice: Invoice, earlier: Invoice, clauses: [Clause]) -> Bool {
+spec fn is_undisturbed(
+  invoice: Invoice,
+  earlier: Invoice,
+  clauses: [Clause],
+  customer: Customer,
+) -> Bool {
+  facts = Facts {
+    plan: customer.plan,
+    reason: earlier.reason,
+    attempts: earlier.attempts(),
+    days_overdue: earlier.days_overdue,
+    due_on: customer.due_on,
+  }
+
   schedule = invoice.schedule()
   invoice.days_overdue == earlier.days_overdue
     and invoice.reason == earlier.reason
@@ -221,7 +234,7 @@ spec fn is_undisturbed(invoice: Invoice, earlier: Invoice, clauses: [Clause]) ->
     and continues(invoice.log, earlier.log)
     and continues(schedule, earlier.schedule())
     and every i in earlier.schedule().size..schedule.size {
-      clauses.get(schedule[i].clause)?.trigger == :new_card
+      is_called_for(schedule[i], clauses, :new_card, facts)
     }
 }
 
