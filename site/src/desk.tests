@@ -51,6 +51,9 @@ test "damaged storage gives the examples, and says so" {
   tab.reload()
   expect tab.is_visible("Your saved rules couldn't be read, so these are the examples.")
   expect tab.count(css(".clause")) == 6
+  tab.click("Add a cut-off")
+  tab.reload()
+  expect tab.count(css(".clause")) == 7 and tab.stored(:local, "workspace.unread") is not none
 }
 
 test "the page goes on working when storage is full" {

@@ -60,6 +60,18 @@ test "changing cards doesn't put off a suspension" {
   ]
 }
 
+// README.md asks the owner whether this should be so.
+test "a new card that fails for another reason can slip between two suspensions for set days" {
+  clauses = [
+    retry_new_card,
+    Clause { ..on_day(7, :suspend), reasons: [:no_funds] },
+    Clause { ..on_day(14, :suspend), reasons: [:declined, :expired, :closed] },
+  ]
+  expect events(play(clauses, silent)) == [(14, :suspended)]
+  hopper = Customer { ..silent, steps: [Step { move: :empty_card, days: 10, after: :renewal }] }
+  expect events(play(clauses, hopper)) == [(10, :card_changed(2)), (10, :declined(2, :no_funds))]
+}
+
 test "a card change on day 59 leaves what's booked for day 60" {
   late = Customer { ..silent, steps: [Step { move: :empty_card, days: 59, after: :renewal }] }
   clauses = [on_day(60, :suspend), Clause { action: :warn, trigger: :failure, days: 60 }]

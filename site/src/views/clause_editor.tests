@@ -155,6 +155,15 @@ test "moving a slider's lower end keeps an upper limit that's beyond the slider"
   expect open_conditions(tab) == ["Attempts 2 to 30", "2 to 60 days overdue"]
 }
 
+test "a thumb that's pushed past the other never turns a file's limits back to front" {
+  limits = each(Span { from: 0, to: 0 }, Span { from: 25, to: 30 }, Span { from: 25 })
+  (thumb, key) = each(("from", "end"), ("to", "home"))
+  tab = open_retry(limits, Span { from: 0 })
+  before = open_conditions(tab)
+  tab.press_in("Attempts so far, {thumb}", key)
+  expect open_conditions(tab) == before
+}
+
 test "moving one end of a slider leaves the other as it was" {
   from: Days = each(0, 3)
   to: Days? = each(none, some(19), some(20), some(60))
