@@ -12,6 +12,24 @@ It's written in Stet, whose pages are experimental. It has only been tried in Ch
     stet test           # runs the tests
     stet release        # writes the site to site/dist
 
+## Open questions for the owner
+
+1. **Should a new card be able to get a customer out of a suspension?** Take "Suspend on day 7 (No
+   funds)" and "Suspend on day 14" for every other reason. A customer with a bank block adds an empty
+   card on day 10, and it's tried. Their latest failure is now "No funds", and day 7 has passed, so
+   they're never suspended. The days overdue aren't reset, but they get free service, and no flag is
+   raised if a write-off follows. Instead, such a clause could act on its day *or as soon afterward
+   as it fits*, or could go by the renewal's reason.
+2. **Should a suggested fix be held back if it harms someone else?** It's only tried on the flagged
+   customer. On the first draft, Viktor's "Add a write-off" takes the stress test's unwarned
+   cut-offs from 42 to 63, and a write-off can also come before another customer would have paid.
+   Instead, it could be tried on everyone, and would be offered less often.
+3. **Should a warning expire?** Today one on day 1 excuses a cut-off on day 300.
+4. **Should replaced work be kept for longer?** Examples, Start over and Open replace it without
+   asking, and Undo is forgotten at a reload or when another tab saves. Escape or a reload drops a
+   customer who isn't saved yet, and a browser that's killed can lose its last minute. Saved text
+   that can't be read is set aside as `workspace.unread`, but the page has no way to get it back.
+
 ## Using it
 
 It opens on a first draft that looks sensible and has three holes in it.
@@ -27,14 +45,18 @@ It opens on a first draft that looks sensible and has three holes in it.
 - **Export** downloads the rules and customers, or copies the rules as text. Undo takes back any
   change to them.
 
+Tabs share their work. One that has missed another's save catches up and asks you to make your change
+again. If another tab changes the customer who's in your dialog, saving keeps both versions.
+
 ## The rules that it keeps
 
 These are proved for every policy and every customer, on every day of a story. The claims are in
 `site/src/rules`, and `stet prove --list-claims` prints them.
 
-- **An invoice is never collected twice.** Once it's paid, by card or by transfer, nothing is left
-  pending, and no retry, notice or suspension follows. Everything that was still scheduled is
-  recorded as canceled, as it is at a write-off.
+- **An invoice is never collected twice.** A transfer that a customer makes is always recorded. Once
+  the invoice is paid, by card or by transfer, nothing is left pending, and no retry, notice or
+  suspension follows. Everything that was still scheduled is recorded as canceled, as it is at a
+  write-off.
 - **A card reported as closed is never retried,** even if the customer changes to another card and
   back. The first card keeps its number when it's put back, and the bank never answers "closed" more
   often than the customer has closed cards. A retry that's due on any other card does collect, if
@@ -53,8 +75,8 @@ These are proved for every policy and every customer, on every day of a story. T
   settled, and a suspension or a write-off is always in the log that they read.
   - "Suspended without warning": service was cut off with no warning far enough ahead.
   - "Overdue forever": the invoice is still open on day 365.
-  - "New card never tried": the invoice is unpaid, and a card that the customer added on the day
-    that it names never went to the bank. One that's replaced on that same day doesn't count.
+  - "New card never tried": the invoice is unpaid, and a card that the customer added never went to
+    the bank. It names the day of such a card. One that's replaced on that same day doesn't count.
 - **The scorecard's totals and the stress test's verdicts** agree with the stories and their flags.
 
 It's also proved whether a clause fits given facts, and which day it then picks. The proofs stop
@@ -91,8 +113,9 @@ Two things are checked as it runs:
 - The renewal is attempt 1, on day 0. Attempts are counted for the invoice, across all its cards.
 - Every clause that fits is followed. On each day the customer acts first, and then come the retry,
   the notices, a suspension and a write-off, each at most once.
-- A clause or a script can name up to 60 days. A timeline draws up to 13 weeks, and a diary lists 60
-  lines until you ask for the rest. There are three plans, with fixed prices.
+- A clause or a script can name up to 60 days. There are three plans, with fixed prices.
+- A timeline draws up to 13 weeks. One that's chased without end stops sooner, once its clauses only
+  repeat themselves. A diary lists 60 lines until you ask for the rest.
 
 ## The code
 
