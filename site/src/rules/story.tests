@@ -1,6 +1,7 @@
 import ./clause { Span }
 import ./customer { Step }
 import ./invoice { Event }
+import ./run { run }
 
 const silent = Customer { name: "Nell", plan: :team, reason: :declined }
 const paid_on_friday = Customer { ..silent, reason: :no_funds, payday: :weekly }
@@ -60,16 +61,62 @@ test "changing cards doesn't put off a suspension" {
   ]
 }
 
-// README.md asks the owner whether this should be so.
-test "a new card that fails for another reason can slip between two suspensions for set days" {
-  clauses = [
-    retry_new_card,
-    Clause { ..on_day(7, :suspend), reasons: [:no_funds] },
-    Clause { ..on_day(14, :suspend), reasons: [:declined, :expired, :closed] },
+// No funds gets a week less than the other reasons.
+const two_deadlines: List<Clause> = [
+  retry_new_card,
+  Clause { ..on_day(4, :warn), reasons: [:no_funds] },
+  Clause { ..on_day(7, :suspend), reasons: [:no_funds] },
+  Clause { ..on_day(11, :warn), reasons: [:declined, :expired, :closed] },
+  Clause { ..on_day(14, :suspend), reasons: [:declined, :expired, :closed] },
+  on_day(30, :write_off),
+]
+
+fn starter(reason: Reason, moves: [(Int, Move)]) -> Customer {
+  steps = moves.map(((days, move)) => Step { move, days, after: :renewal })
+  Customer { name: "Sam", plan: :starter, reason, steps }
+}
+
+test "a new card that fails for another reason neither escapes a suspension nor brings it forward" {
+  day = each(10, 5)
+  played = run(two_deadlines, starter(:declined, [(day, :empty_card)]), 3)
+  expect events(played.story) == [
+    (day, :card_changed(2)),
+    (day, :declined(2, :no_funds)),
+    (11, :warned),
+    (14, :suspended),
+    (30, :written_off),
   ]
-  expect events(play(clauses, silent)) == [(14, :suspended)]
-  hopper = Customer { ..silent, steps: [Step { move: :empty_card, days: 10, after: :renewal }] }
-  expect events(play(clauses, hopper)) == [(10, :card_changed(2)), (10, :declined(2, :no_funds))]
+  expect played.flags == []
+}
+
+test "a working card on the day of the renewal's suspension cancels it" {
+  story = play(two_deadlines, starter(:declined, [(10, :empty_card), (14, :good_card)]))
+  expect events(story)[2..] == [(11, :warned), (14, :card_changed(3)), (14, :charged(3))]
+  expect story.invoice.canceled.map(it => (it.day, it.action)) == [(14, :suspend), (30, :write_off)]
+}
+
+test "a card that's found closed brings a request for another, and leaves the deadline alone" {
+  added = [on_day(3, :retry), Clause { ..on_day(5, :ask_for_card), reasons: [:closed] }]
+  played = run(two_deadlines + added, starter(:no_funds, [(2, :close_card)]), 3)
+  expect events(played.story) == [
+    (3, :declined(1, :closed)),
+    (4, :warned),
+    (5, :asked_for_card),
+    (7, :suspended),
+    (30, :written_off),
+  ]
+  expect played.flags == []
+}
+
+test "an attempt on a new card can bring someone under a suspension, or take them out" {
+  (hopper, idle) = (starter(:declined, [(10, :empty_card)]), starter(:declined, []))
+  spared: List<(Int, Event)> = [(11, :warned), (30, :written_off)]
+  suspended: List<(Int, Event)> = [(11, :warned), (14, :suspended), (30, :written_off)]
+  var clauses = copy two_deadlines
+  clauses[4].attempts = Span { from: 2 }
+  expect events(play(clauses, hopper))[2..] == suspended and events(play(clauses, idle)) == spared
+  clauses[4].attempts = Span { from: 1, to: 1 }
+  expect events(play(clauses, hopper))[2..] == spared and events(play(clauses, idle)) == suspended
 }
 
 test "a card change on day 59 leaves what's booked for day 60" {
