@@ -98,9 +98,17 @@ fn Model.occasion(self, trigger: Trigger, day: Int) -> Occasion {
   Occasion { trigger, day, reason: @reason, attempts: @attempts }
 }
 
+// A warning, suspension or write-off for a set day goes by the reason that the renewal failed.
+fn Model.reason_for(self, clause: Clause, occasion: Occasion) -> Reason {
+  match (clause.trigger, clause.action) {
+    (:calendar, :warn | :suspend | :write_off) => @customer.reason
+    else => occasion.reason
+  }
+}
+
 fn Model.is_due(self, clause: Clause, occasion: Occasion, today: Int) -> Bool {
   if clause.trigger != occasion.trigger or not clause.plans.has(@customer.plan) { return false }
-  if not clause.reasons.has(occasion.reason) { return false }
+  if not clause.reasons.has(@reason_for(clause, occasion)) { return false }
   if not within(clause.attempts, occasion.attempts) { return false }
   if clause.trigger != :calendar and not within(clause.overdue, occasion.day) { return false }
 
@@ -277,6 +285,24 @@ test "a story that's stopped on any day is what the slow model says" (
 ) {
   (clauses, customer) = (scene.clauses(pace), scene.customer(pace))
   expect_as_modeled(play(clauses, customer, last_day: day), clauses, customer, day)
+}
+
+// A scene seldom changes its reason before a clause that cares, so this tries each way of doing so.
+test "a failure for a new reason affects each kind of clause as the slow model says" {
+  (action, trigger) = (Action.all[each(0..Action.all.size)], Trigger.all[each(0..Trigger.all.size)])
+  weekday: Weekday? = each(none, some(Weekday.thursday))
+  retry = Clause { action: :retry, trigger: :calendar, days: 2 }
+  for reason in Reason.all {
+    clauses = [retry, Clause { action, trigger, days: 5, weekday, reasons: [reason] }]
+    for move in [Move.empty_card, Move.close_card] {
+      steps: List<Step> = [
+        Step { move, days: 1, after: :renewal },
+        Step { move: :empty_card, days: 3, after: :renewal },
+      ]
+      customer = Customer { name: "Sam", plan: :team, reason: :declined, steps }
+      expect_as_modeled(play(clauses, customer, last_day: 20), clauses, customer, 20)
+    }
+  }
 }
 
 // A scene seldom has several cards and few retries, so this draws its own.

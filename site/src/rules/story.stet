@@ -262,18 +262,31 @@ spec fn is_called_for(booking: Booking, clauses: [Clause], trigger: Trigger, fac
     and booking.day == clause.due_day(facts)
 }
 
-// Whether a clause names this day for everyone on the customer's plan, as in "Suspend on day 14".
+// Whether a clause names this day for this customer, whatever they go on to do, as in "Suspend on
+// day 14". A warning or a cut-off only has to fit the reason that their renewal failed.
 spec fn is_deadline(booking: Booking, clauses: [Clause], customer: Customer) -> Bool {
-  clauses.get(booking.clause) is some(clause)
-    and clause.is_on
+  clause = clauses.get(booking.clause) else return false
+  fits_reason = if clause.action is :warn | :suspend | :write_off {
+    clause.reasons.has(customer.reason)
+  } else {
+    every reason: Reason { clause.reasons.has(reason) }
+  }
+
+  is_its_day = if clause.weekday is some(weekday) {
+    clause.delay() <= booking.day < clause.delay() + 7
+      and (Int(customer.due_on) + booking.day).floor_mod(7) == Int(weekday)
+  } else {
+    booking.day == clause.delay()
+  }
+
+  clause.is_on
     and clause.trigger is :calendar
     and clause.plans.has(customer.plan)
-    and (every reason: Reason { clause.reasons.has(reason) })
+    and fits_reason
     and clause.attempts.from <= 1
     and clause.attempts.to is none
-    and clause.weekday is none
     and booking.action == clause.action
-    and booking.day == clause.delay()
+    and is_its_day
 }
 
 // A failed attempt can change a booking only if it's from a calendar clause that isn't a deadline.
