@@ -14,18 +14,12 @@ It's written in Stet, whose pages are experimental. It has only been tried in Ch
 
 ## Open questions for the owner
 
-1. **Should a new card be able to get a customer out of a suspension?** Take "Suspend on day 7 (No
-   funds)" and "Suspend on day 14" for every other reason. A customer with a bank block adds an empty
-   card on day 10, and it's tried. Their latest failure is now "No funds", and day 7 has passed, so
-   they're never suspended. The days overdue aren't reset, but they get free service, and no flag is
-   raised if a write-off follows. Instead, such a clause could act on its day *or as soon afterward
-   as it fits*, or could go by the renewal's reason.
-2. **Should a suggested fix be held back if it harms someone else?** It's only tried on the flagged
+1. **Should a suggested fix be held back if it harms someone else?** It's only tried on the flagged
    customer. On the first draft, Viktor's "Add a write-off" takes the stress test's unwarned
    cut-offs from 42 to 63, and a write-off can also come before another customer would have paid.
    Instead, it could be tried on everyone, and would be offered less often.
-3. **Should a warning expire?** Today one on day 1 excuses a cut-off on day 300.
-4. **Should replaced work be kept for longer?** Examples, Start over and Open replace it without
+2. **Should a warning expire?** Today one on day 1 excuses a cut-off on day 300.
+3. **Should replaced work be kept for longer?** Examples, Start over and Open replace it without
    asking, and Undo is forgotten at a reload or when another tab saves. Escape or a reload drops a
    customer who isn't saved yet, and a browser that's killed can lose its last minute. Saved text
    that can't be read is set aside as `workspace.unread`, but the page has no way to get it back.
@@ -48,6 +42,14 @@ It opens on a first draft that looks sensible and has three holes in it.
 Tabs share their work. One that has missed another's save catches up and asks you to make your change
 again. If another tab changes the customer who's in your dialog, saving keeps both versions.
 
+## Which failure a clause goes by
+
+- A warning, suspension or write-off for a set day goes by the reason that the renewal failed, on day
+  0, even if it's held to a weekday. No later failure changes that, on any card.
+- Every other clause goes by the latest failure.
+- A limit on attempts goes by the attempts made by the clause's day. So a further attempt, as on a new
+  card, can still bring someone under a deadline that has such a limit, or take them out of it.
+
 ## The rules that it keeps
 
 These are proved for every policy and every customer, on every day of a story. The claims are in
@@ -65,9 +67,11 @@ These are proved for every policy and every customer, on every day of a story. T
   the count, the attempts and everything that's scheduled as they were, and only adds what the
   clauses for a card change ask for. An open invoice is always as many days overdue as have gone by,
   and that's the count that clauses go by.
-- **Nobody can put off a deadline.** A clause such as "Suspend on day 14", with no limit on reason or
-  attempts and no weekday, is carried out on that day for everyone on its plans, unless the invoice
-  is settled first or they're suspended already.
+- **Nobody can put off a deadline.** A warning, suspension or write-off for a set day, with no limit on
+  attempts, comes on its day for everyone whose plan and renewal it fits, whatever they do with their
+  cards, unless the invoice is settled first or it would suspend them a second time. That includes
+  one that's held to a weekday. So does any other clause for a set day that has no limit on reason
+  or attempts.
 - **What's scheduled isn't passed over.** No day ends with one of its actions still pending, and a
   booking can only be taken back straight after a failed attempt. That's when the clauses for a set
   day are tested afresh, even if the attempt was on a new card.

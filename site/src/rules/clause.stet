@@ -53,9 +53,15 @@ pub Trigger is Json
 pub Span is Json
 pub Clause is Json
 
-// What the vendor knows of an invoice. `reason` is that of the latest failure, and `attempts`
-// counts the renewal itself.
-pub data Facts { plan: Plan, reason: Reason, attempts: Int, days_overdue: Int, due_on: Weekday }
+// What the vendor knows of an invoice. `attempts` counts the renewal itself.
+pub data Facts {
+  plan: Plan,
+  renewal_reason: Reason,
+  latest_reason: Reason,
+  attempts: Int,
+  days_overdue: Int,
+  due_on: Weekday,
+}
 
 pub fn Span.has(self, n: Int) -> Bool { @from <= n <= (@to else n) }
 
@@ -63,20 +69,31 @@ spec fn is_within(n: Int, span: Span) -> Bool {
   n >= span.from and if span.to is some(to) { n <= to }
 }
 
+// Whether its reasons are those for which the renewal failed, and not the latest attempt. That
+// keeps a later failure from moving a customer's deadline, or the warning of it.
+pub fn Clause.goes_by_renewal(self) -> Bool {
+  @trigger is :calendar and @action is :warn | :suspend | :write_off
+}
+
 pub fn Clause.applies(self, facts: Facts) -> Bool {
-  // The claims about bookings lean on this, so it's stated here without `Span.has`.
+  // The claims about bookings lean on this, so it's stated here without the code's helpers.
+  spec reason = match (@trigger, @action) {
+    (:calendar, :warn | :suspend | :write_off) => facts.renewal_reason
+    else => facts.latest_reason
+  }
+
   spec is_within_attempts = is_within(facts.attempts, @attempts)
   spec is_within_days = @trigger is :calendar or is_within(facts.days_overdue, @overdue)
   claim result
     == (@is_on
       and @plans.has(facts.plan)
-      and @reasons.has(facts.reason)
+      and @reasons.has(reason)
       and is_within_attempts
       and is_within_days)
 
   @is_on
     and @plans.has(facts.plan)
-    and @reasons.has(facts.reason)
+    and @reasons.has(if @goes_by_renewal() { facts.renewal_reason } else { facts.latest_reason })
     and @attempts.has(facts.attempts)
     and (@trigger is :calendar or @overdue.has(facts.days_overdue))
 }

@@ -1,4 +1,12 @@
-const facts = Facts { plan: :team, reason: :expired, attempts: 3, days_overdue: 8, due_on: :monday }
+const facts = Facts {
+  plan: :team,
+  renewal_reason: :no_funds,
+  latest_reason: :expired,
+  attempts: 3,
+  days_overdue: 8,
+  due_on: :monday,
+}
+
 const retry = Clause { action: :retry, trigger: :failure, days: 2 }
 
 test "a clause applies only if each of its conditions holds" {

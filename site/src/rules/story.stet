@@ -137,8 +137,8 @@ fn Story.run_bookings(edit self, clauses: [Clause]) {
   }
 }
 
-// Only a failure changes the reason and the attempts, so booking the calendar clauses afresh at
-// each one comes to the same as testing them on their day. It also lets a payment show what it
+// Only a failure changes the latest reason and the attempts, so booking the calendar clauses afresh
+// at each one comes to the same as testing them on their day. It also lets a payment show what it
 // has spared the customer.
 fn Story.book_after_failure(edit self, clauses: [Clause]) {
   proved require @invoice.has_just_failed()
@@ -204,7 +204,8 @@ fn Story.facts(self) -> Facts {
 
   Facts {
     plan: @customer.plan,
-    reason: @invoice.reason,
+    renewal_reason: @customer.reason,
+    latest_reason: @invoice.reason,
     attempts: @invoice.attempts(),
     days_overdue: @invoice.days_overdue,
     due_on: @customer.due_on,
@@ -221,7 +222,8 @@ spec fn is_undisturbed(
 ) -> Bool {
   facts = Facts {
     plan: customer.plan,
-    reason: earlier.reason,
+    renewal_reason: customer.reason,
+    latest_reason: earlier.reason,
     attempts: earlier.attempts(),
     days_overdue: earlier.days_overdue,
     due_on: customer.due_on,
