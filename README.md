@@ -45,7 +45,8 @@ again. If another tab changes the customer who's in your dialog, saving keeps bo
 ## Which failure a clause goes by
 
 - A warning, suspension or write-off for a set day goes by the reason that the renewal failed, on day
-  0, even if it's held to a weekday. No later failure changes that, on any card.
+  0, even if it's held to a weekday. No later failure changes that, on any card. The page writes its
+  reasons as "Renewal failed: No funds".
 - Every other clause goes by the latest failure.
 - A limit on attempts goes by the attempts made by the clause's day. So a further attempt, as on a new
   card, can still bring someone under a deadline that has such a limit, or take them out of it.

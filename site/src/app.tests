@@ -30,6 +30,7 @@ test "the help opens and closes" {
   tab = open_tab("/")
   tab.click("How it works")
   expect tab.is_visible("Each day")
+  expect tab.has_text(css("dialog"), "for a set day goes by the reason that the renewal failed")
   tab.press("escape")
   expect not tab.is_visible("Each day")
 }

@@ -53,7 +53,9 @@ pub view ClauseEditor(position: Size, clause: Clause, on.done) {
       <small class="muted">"A card is tried at most once a day, so this counts as 1."</small>
     }
     <fieldset class="choices">
-      <legend>"Latest failure"</legend>
+      <legend>
+        if clause.goes_by_renewal() { "Why the renewal failed" } else { "Latest failure" }
+      </legend>
       for reason in Reason.all {
         <Choice
           label={reason.label}

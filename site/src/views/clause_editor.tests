@@ -28,7 +28,7 @@ test "ticking a plan brings its customers under the clause" {
   tab.click("Enterprise")
   expect outcome(tab, "Viktor") == "Written off on day 25"
   tab.click("Card closed")
-  expect open_conditions(tab) == ["No funds or Bank block or Card expired"]
+  expect open_conditions(tab) == ["Renewal failed: No funds or Bank block or Card expired"]
   expect outcome(tab, "Nell") == "Never settled"
 }
 
@@ -58,6 +58,20 @@ test "a new notice can be made into a warning" {
   tab.click("Done")
   expect flag_titles(tab, "Nell") == [] and tab.count(css(".editor")) == 0
   expect sentences(tab)[4] == "Warn of suspension on day 11"
+}
+
+test "the form and the list say whose reasons they are, as the action and the timing change" {
+  tab = open_tab("/")
+  click_clause(tab, "N1")
+  tab.type("When", "On a set day overdue")
+  expect tab.texts(css(".editor legend")) == ["Latest failure", "Plan"]
+  tab.type("Action", "Warn of suspension")
+  tab.type("Then hold until", "Friday")
+  expect tab.texts(css(".editor legend")) == ["Why the renewal failed", "Plan"]
+  expect open_conditions(tab) == ["Renewal failed: No funds or Bank block", "Attempt 1"]
+  tab.type("When", "After a failed attempt")
+  expect tab.texts(css(".editor legend")) == ["Latest failure", "Plan"]
+  expect open_conditions(tab) == ["No funds or Bank block", "Attempt 1"]
 }
 
 test "a number that's typed a key at a time is one step to undo" {

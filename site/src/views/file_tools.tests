@@ -1,5 +1,5 @@
 import test_tabs { BrowserTab, css, open_tab }
-import ./page_helpers { outcome }
+import ./page_helpers { marks, outcome }
 
 with test_tabs
 
@@ -51,6 +51,36 @@ test "the text that's copied has the clauses that are switched on" {
     N3. Warn of suspension 1 day after a failed attempt (Attempt 4).
     C1. Suspend service on day 14 (Starter or Team).
     C2. Cancel and write off on day 25 (Starter or Team).
+
+    """
+}
+
+// It's written out, so that it stays as an earlier version of the page would have saved it.
+const earlier_work = `{"warning_days":3,"clauses":[`
+  + `{"action":"retry","trigger":"new_card","days":0},`
+  + `{"action":"remind","trigger":"calendar","days":11,"reasons":["no_funds"]},`
+  + `{"action":"suspend","trigger":"calendar","days":14,"reasons":["declined"]}],`
+  + `"customers":[{"name":"Sam","plan":"starter","reason":"declined",`
+  + `"steps":[{"move":"empty_card","days":10,"after":"renewal"}]}]}`
+
+test "saved and exported work goes by the renewal's reason, and its copied text says where" {
+  tab = open_tab("/")
+  if each(true, false) {
+    open_text(tab, earlier_work)
+  } else {
+    tab.store(:local, "workspace", earlier_work)
+    tab.reload()
+  }
+
+  expect marks(tab, "Sam")[3..]
+    == ["Day 11, Friday. A reminder is sent (N1)", "Day 14, Monday. Service is suspended (C1)"]
+  tab.click("Export")
+  tab.click("Copy the rules as text")
+  expect tab.copied() == """
+    When a renewal fails:
+    R1. Retry the card on the day of a card change.
+    N1. Send a reminder on day 11 (No funds).
+    C1. Suspend service on day 14 (Renewal failed: Bank block).
 
     """
 }

@@ -14,7 +14,15 @@ pub view Help(on.close) {
           "One that follows a failed attempt or a card change is tested at that moment. Its action "
           "then stays scheduled until its day, unless the invoice is settled first."
         </li>
-        <li>"One for a set day goes by the latest failure and the attempts made by that day."</li>
+        <li>
+          "A warning, suspension or write-off for a set day goes by the reason that the renewal "
+          "failed, even if it's held to a weekday. No later failure changes that, on any card. "
+          "Every other clause goes by the latest failure."
+        </li>
+        <li>
+          "Any clause for a set day goes by the attempts made by that day, so a further attempt can "
+          "bring someone under it or take them out."
+        </li>
         <li>
           "A retry that's blocked by a closed card isn't an attempt, so nothing follows from it."
         </li>

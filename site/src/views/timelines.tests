@@ -41,7 +41,9 @@ test "each script is given in words" {
 test "the three suggested fixes clear the first draft's flags" {
   tab = open_tab("/")
   tab.click("Add a warning")
-  expect tab.is_visible("Added: Warn of suspension on day 11 (Card closed; Starter or Team).")
+  expect tab.is_visible(
+    "Added: Warn of suspension on day 11 (Renewal failed: Card closed; Starter or Team)."
+  )
   tab.click("Add a write-off")
   tab.click(in_lane("Theo", ".fix"))
   expect tab.count(css(".flag")) == 0 and tab.count(css(".clause")) == 9
@@ -53,7 +55,9 @@ test "a suggested warning comes as far ahead as is asked for" {
   tab = open_tab("/")
   tab.type("Flag a cut-off unless warned", "14 days ahead")
   tab.click(in_lane("Nell", ".fix"))
-  expect tab.is_visible("Added: Warn of suspension on day 0 (Card closed; Starter or Team).")
+  expect tab.is_visible(
+    "Added: Warn of suspension on day 0 (Renewal failed: Card closed; Starter or Team)."
+  )
   expect tab.count(in_lane("Nell", ".flag")) == 0
 }
 

@@ -54,7 +54,8 @@ pub fn conditions(clause: Clause) -> List<Text> {
   var found = List<Text>()
   reasons = Reason.all.filter(reason => clause.reasons.has(reason))
   if reasons.size < Reason.all.size {
-    found.push(either(reasons.map(reason => "{reason.label}"), "No reason chosen"))
+    whose = if clause.goes_by_renewal() { "Renewal failed: " } else { "" }
+    found.push(whose + either(reasons.map(reason => "{reason.label}"), "No reason chosen"))
   }
 
   plans = Plan.all.filter(plan => clause.plans.has(plan))

@@ -32,3 +32,15 @@ test "only the conditions that leave somebody out are listed" {
     == ["No funds or Card closed", "No plan chosen", "Attempt 2 or later", "0 to 9 days overdue"]
   expect conditions(Clause { ..narrow, trigger: :calendar }).size == 3
 }
+
+test "reasons are called the renewal's just for a warning or a cut-off on a set day" {
+  for action in clause.Action.all {
+    for trigger in clause.Trigger.all {
+      clause = Clause { action, trigger, days: 7, reasons: [:no_funds, :closed] }
+      expect conditions(clause) == match (trigger, action) {
+        (:calendar, :warn | :suspend | :write_off) => ["Renewal failed: No funds or Card closed"]
+        else => ["No funds or Card closed"]
+      }
+    }
+  }
+}
