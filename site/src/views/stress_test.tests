@@ -67,3 +67,36 @@ test "the squares and their previews go by the length of warning that's asked fo
   tab.click(in_row("Silent, no funds", "Team, Monday: Suspended without warning"))
   expect tab.texts(css(".preview .badge")) == ["Suspended without warning"]
 }
+
+// Dollars recovered, and then the unwarned, the overdue forever and the cards never tried.
+fn totals_after_fix(tab: BrowserTab, name: Str) -> List<Text> {
+  tab.click("Timelines")
+  tab.click(in_lane(name, ".fix"))
+  tab.click("Stress test")
+  tab.texts(css(".scorecard dt + dd"))
+}
+
+test "Viktor's write-off brings a warning, and cuts nobody else off unwarned" {
+  tab = open_tab("/")
+  expect totals_after_fix(tab, "Viktor") == ["$36,904", "42", "0", "56"]
+  expect tab.is_visible(
+    "Added: Warn of suspension on day 25 (Enterprise). Cancel and write off on day 28 (Enterprise)."
+  )
+}
+
+test "Viktor's write-off comes alone if everyone is warned on day 11" {
+  tab = open_tab("/")
+  tab.click("Add a notice")
+  tab.type("Action", "Warn of suspension")
+  tab.type("Day", "11")
+  tab.click("Add a write-off")
+  expect tab.is_visible("Added: Cancel and write off on day 28 (Enterprise).")
+}
+
+test "Nell's warning is for every reason, and the three fixes leave nobody flagged" {
+  tab = open_tab("/")
+  expect totals_after_fix(tab, "Nell") == ["$36,904", "0", "63", "56"]
+  expect tab.is_visible("Added: Warn of suspension on day 11 (Starter or Team).")
+  expect totals_after_fix(tab, "Viktor") == ["$36,904", "0", "0", "56"]
+  expect totals_after_fix(tab, "Theo") == ["$46,956", "0", "0", "0"]
+}
