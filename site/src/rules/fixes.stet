@@ -1,6 +1,7 @@
 // Suggests clauses that would clear a flag. The guesses are rough, so each is played through before
 // it's offered.
 import ./clause { Clause, Days, max_days }
+import ./customer { Customer }
 import ./flags { Flag, WarningDays, is_cut_off, is_same_kind, severity }
 import ./run { Run, run }
 import ./story { Story, play }
@@ -18,6 +19,18 @@ pub fn suggest(
   claim if result is some(added) {
     every left in run(clauses + added, flagged.story.customer, warning_days).flags {
       severity(left) != severity(flag) and flagged.flags.any(it => severity(it) == severity(left))
+    }
+  }
+
+  // The harm: whoever the customer is, a write-off that's added never takes them by surprise.
+  claim if result is some(added) {
+    every anyone: Customer {
+      log = play(clauses + added, anyone).invoice.log
+      every entry in log {
+        if entry.event is :written_off and entry.clause is some(by) and by >= clauses.size {
+          log.any(it => it.event is :warned and it.day + warning_days <= entry.day)
+        }
+      }
     }
   }
 

@@ -1,5 +1,6 @@
-import ./clause { Action }
-import ./customer { Customer, Step }
+import ./clause { Action, Span }
+import ./customer { Step }
+import ./stress
 
 const silent = Customer { name: "Nell", plan: :team, reason: :closed }
 
@@ -50,4 +51,24 @@ test "a fix is offered even though it leaves the customer's other flags" {
   expect flagged.flags == [:unwarned(14, none), :overdue_forever, :card_never_tried(4)]
   expect suggest(clauses, flagged, flagged.flags[0], 3)
     == [Clause { ..on_day(11, :warn), reasons: [:closed] }]
+}
+
+// Each of these reaches Nell, and misses somebody else on her plan or comes too late for them.
+const narrow_warnings: List<Clause> = [
+  Clause { ..on_day(5, :warn), reasons: [:closed] },
+  Clause { ..on_day(5, :warn), attempts: Span { from: 1, to: 1 } },
+  Clause { ..on_day(21, :warn), weekday: :monday },
+  Clause { action: :warn, trigger: :failure, days: 5, reasons: [:closed] },
+]
+
+test "a suggested write-off takes nobody by surprise, however the flagged customer was warned" {
+  warning_days: WarningDays = each(1, 3, 14)
+  clauses = [on_day(3, :retry), narrow_warnings[each(0..narrow_warnings.size)]]
+  added = suggest(clauses, run(clauses, silent, warning_days), :overdue_forever, warning_days)
+    else panic("there's a fix for each of these")
+  for base in stress.scripts {
+    for played in stress.variations(clauses + added, base, warning_days) {
+      expect not played.flags.any(flag => flag is :unwarned(_, _))
+    }
+  }
 }
