@@ -14,12 +14,8 @@ It's written in Stet, whose pages are experimental. It has only been tried in Ch
 
 ## Open questions for the owner
 
-1. **Should a suggested fix be held back if it harms someone else?** It's only tried on the flagged
-   customer. On the first draft, Viktor's "Add a write-off" takes the stress test's unwarned
-   cut-offs from 42 to 63, and a write-off can also come before another customer would have paid.
-   Instead, it could be tried on everyone, and would be offered less often.
-2. **Should a warning expire?** Today one on day 1 excuses a cut-off on day 300.
-3. **Should replaced work be kept for longer?** Examples, Start over and Open replace it without
+1. **Should a warning expire?** Today one on day 1 excuses a cut-off on day 300.
+2. **Should replaced work be kept for longer?** Examples, Start over and Open replace it without
    asking, and Undo is forgotten at a reload or when another tab saves. Escape or a reload drops a
    customer who isn't saved yet, and a browser that's killed can lose its last minute. Saved text
    that can't be read is set aside as `workspace.unread`, but the page has no way to get it back.
@@ -30,7 +26,7 @@ It opens on a first draft that looks sensible and has three holes in it.
 
 - **Open a clause** to change its timing, or limit it by failure reason, plan, attempts and days
   overdue. The timelines follow at once, and the clause's own marks light up.
-- **Read the flags.** Most come with a button that adds a clause to clear them.
+- **Read the flags.** Most come with a button that adds a clause or two to clear them.
 - **Press Play,** or drag along the ruler, to see what's scheduled on each day and what a payment
   cancels. **Day by day** tells the same story in words.
 - **Script a customer** of your own, or edit one of the six.
@@ -50,6 +46,16 @@ again. If another tab changes the customer who's in your dialog, saving keeps bo
 - Every other clause goes by the latest failure.
 - A limit on attempts goes by the attempts made by the clause's day. So a further attempt, as on a new
   card, can still bring someone under a deadline that has such a limit, or take them out of it.
+
+## Suggested fixes
+
+- A suggested warning is for every reason. It covers the same plans as the cut-off, and comes just far
+  enough ahead of the flagged customer's.
+- A suggested write-off comes with a warning for its plan, as many days ahead as you've asked warnings
+  to be. That's left out only if a set-day warning that's switched on, with no weekday and no limit on
+  reason or attempts, already reaches the plan at least that far ahead. So some customers get two.
+- A fix is only tried on the flagged customer, and may change things for others. A write-off can come
+  before someone else would have paid, for instance.
 
 ## The rules that it keeps
 
@@ -73,6 +79,8 @@ These are proved for every policy and every customer, on every day of a story. T
   cards, unless the invoice is settled first or it would suspend them a second time. That includes
   one that's held to a weekday. So does any other clause for a set day that has no limit on reason
   or attempts.
+- **Nobody is written off by a suggested write-off without a warning far enough ahead.** That holds
+  for every customer, under the rules as the fix leaves them and the length of warning at the time.
 - **What's scheduled isn't passed over.** No day ends with one of its actions still pending, and a
   booking can only be taken back straight after a failed attempt. That's when the clauses for a set
   day are tested afresh, even if the attempt was on a new card.
@@ -102,7 +110,7 @@ Two things are checked as it runs:
 
 - A suggested fix is played through before it's offered. It's proved that one is only offered if it
   clears that flag for that customer without raising another kind, but that one is ever found is
-  only tested. It may change things for other customers.
+  only tested.
 - Numbers and names that are typed, or read from a file or from storage, are checked against their
   limits, and refused if they're outside them.
 

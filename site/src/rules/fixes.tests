@@ -12,20 +12,49 @@ fn suggestion(clauses: [Clause]) -> List<Clause>? {
   suggest(clauses, flagged, flagged.flags[0], 3)
 }
 
-test "a missing warning is put just early enough" {
+test "a missing warning is put just early enough, for every reason" {
   suspension = Clause { ..on_day(14, :suspend), plans: [:starter, :team] }
-  expect suggestion([suspension])
-    == [Clause { ..on_day(11, :warn), plans: [:starter, :team], reasons: [:closed] }]
+  expect suggestion([suspension]) == [Clause { ..on_day(11, :warn), plans: [:starter, :team] }]
 }
 
 test "nothing is offered when a suspension comes too early for any warning" {
   expect suggestion([on_day(2, :suspend)]) is none
 }
 
-test "a write-off comes with a warning, unless the customer has had one" {
+test "a write-off comes with a warning, unless everyone on the plan gets one in time" {
   write_off = Clause { ..on_day(28, :write_off), plans: [:team] }
+  warning = Clause { ..on_day(25, :warn), plans: [:team] }
+  early = Clause { ..warning, days: 5 }
   expect suggestion([on_day(5, :warn)]) == [write_off]
-  expect suggestion([]) == [Clause { ..on_day(25, :warn), plans: [:team] }, write_off]
+  expect suggestion([early]) == [write_off]
+  expect suggestion([]) == [warning, write_off]
+
+  // A file can say "no limit" in other ways, and a set day takes no notice of the days overdue.
+  from_file = Clause {
+    ..early,
+    reasons: [:closed, :expired, :declined, :no_funds, :closed],
+    attempts: Span { from: 0 },
+    overdue: Span { from: 1, to: 2 },
+  }
+
+  expect suggestion([from_file]) == [write_off]
+
+  near_misses: List<Clause> = [
+    Clause { ..early, is_on: false },
+    Clause { ..early, plans: [:starter, :enterprise] },
+    Clause { ..early, attempts: Span { from: 2 } },
+    on_day(5, :remind),
+  ]
+  for clause in near_misses + narrow_warnings {
+    expect suggestion([clause]) == [warning, write_off]
+  }
+}
+
+test "a write-off on the last day gets its own warning if the other is a day too late" {
+  write_off = Clause { ..on_day(60, :write_off), plans: [:team] }
+  expect suggestion([on_day(57, :warn)]) == [write_off]
+  expect suggestion([on_day(58, :warn)])
+    == [Clause { ..on_day(57, :warn), plans: [:team] }, write_off]
 }
 
 test "a suggestion takes a flag away, whatever the policy" (
@@ -49,8 +78,7 @@ test "a fix is offered even though it leaves the customer's other flags" {
   clauses = [on_day(14, :suspend)]
   flagged = run(clauses, swapper, 3)
   expect flagged.flags == [:unwarned(14, none), :overdue_forever, :card_never_tried(4)]
-  expect suggest(clauses, flagged, flagged.flags[0], 3)
-    == [Clause { ..on_day(11, :warn), reasons: [:closed] }]
+  expect suggest(clauses, flagged, flagged.flags[0], 3) == [on_day(11, :warn)]
 }
 
 // Each of these reaches Nell, and misses somebody else on her plan or comes too late for them.

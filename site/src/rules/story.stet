@@ -41,12 +41,16 @@ pub fn play(clauses: [Clause], customer: Customer, last_day: Size = horizon) -> 
     if is_deadline(booking, clauses, customer) { result.invoice.honors(booking) }
   }
 
+  // Nobody is written off early, or by a clause for another plan.
+  claim is_all_warranted(result.invoice, clauses, customer)
+
   var story = Story { customer, invoice: Invoice(customer.reason), wallet: Wallet(customer.reason) }
   story.book_after_failure(clauses)
   story.run_bookings(clauses)
   for day in 0..last_day {
     invariant if story.invoice.status is :overdue { story.invoice.days_overdue == day }
     invariant story.invoice.days_overdue <= day and identical(story.customer, customer)
+    invariant is_all_warranted(story.invoice, clauses, customer)
     invariant every booking: Booking {
       if is_deadline(booking, clauses, customer) { story.invoice.honors(booking) }
     }
@@ -110,8 +114,10 @@ fn Story.change_card(edit self, card: Int, clauses: [Clause]) {
 }
 
 fn Story.run_bookings(edit self, clauses: [Clause]) {
+  proved require is_all_warranted(@invoice, clauses, @customer)
   claim @invoice.days_overdue == old @invoice.days_overdue
   claim every booking in @invoice.pending { booking.day > @invoice.days_overdue }
+  claim is_all_warranted(@invoice, clauses, @customer)
   claim keeps_firm_bookings(@invoice, old @invoice, clauses, @customer)
 
   // A retry that's due does collect, if the bank would accept the card on file.
@@ -141,7 +147,8 @@ fn Story.run_bookings(edit self, clauses: [Clause]) {
 // at each one comes to the same as testing them on their day. It also lets a payment show what it
 // has spared the customer.
 fn Story.book_after_failure(edit self, clauses: [Clause]) {
-  proved require @invoice.has_just_failed()
+  proved require @invoice.has_just_failed() and is_all_warranted(@invoice, clauses, @customer)
+  claim is_all_warranted(@invoice, clauses, @customer)
   claim @invoice.differs_only_in_pending(old @invoice)
   claim every booking in @invoice.pending {
     (old @invoice.pending).has(booking) or not is_retry_on(booking, @invoice.days_overdue)
@@ -231,6 +238,7 @@ spec fn is_undisturbed(
 
   schedule = invoice.schedule()
   invoice.days_overdue == earlier.days_overdue
+    and (invoice.status is :written_off) == (earlier.status is :written_off)
     and invoice.reason == earlier.reason
     and invoice.attempts() == earlier.attempts()
     and continues(invoice.log, earlier.log)
@@ -262,6 +270,29 @@ spec fn is_called_for(booking: Booking, clauses: [Clause], trigger: Trigger, fac
     and clause.applies(facts)
     and booking.action == clause.action
     and booking.day == clause.due_day(facts)
+}
+
+// Whether its clause has this action, covers the customer's plan and has waited its days.
+spec fn is_warranted(booking: Booking, clauses: [Clause], customer: Customer) -> Bool {
+  clauses.get(booking.clause) is some(clause)
+    and clause.action == booking.action
+    and clause.plans.has(customer.plan)
+    and clause.days <= booking.day
+}
+
+// Whether that's true of all that's pending, and of any write-off.
+spec fn is_all_warranted(invoice: Invoice, clauses: [Clause], customer: Customer) -> Bool {
+  (every booking in invoice.pending { is_warranted(booking, clauses, customer) })
+    and every entry in invoice.log {
+      if entry.event is :written_off {
+        entry.clause is some(clause)
+          and is_warranted(
+            Booking { day: entry.day, action: :write_off, clause },
+            clauses,
+            customer,
+          )
+      }
+    }
 }
 
 // Whether a clause names this day for this customer, whatever they go on to do, as in "Suspend on

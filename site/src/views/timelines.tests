@@ -41,12 +41,10 @@ test "each script is given in words" {
 test "the three suggested fixes clear the first draft's flags" {
   tab = open_tab("/")
   tab.click("Add a warning")
-  expect tab.is_visible(
-    "Added: Warn of suspension on day 11 (Renewal failed: Card closed; Starter or Team)."
-  )
-  tab.click("Add a write-off")
+  expect tab.is_visible("Added: Warn of suspension on day 11 (Starter or Team).")
+  tab.click("Add a warning and a write-off")
   tab.click(in_lane("Theo", ".fix"))
-  expect tab.count(css(".flag")) == 0 and tab.count(css(".clause")) == 9
+  expect tab.count(css(".flag")) == 0 and tab.count(css(".clause")) == 10
   expect outcome(tab, "Viktor") == "Written off on day 28"
   expect outcome(tab, "Theo") == "Paid on day 16"
 }
@@ -55,9 +53,7 @@ test "a suggested warning comes as far ahead as is asked for" {
   tab = open_tab("/")
   tab.type("Flag a cut-off unless warned", "14 days ahead")
   tab.click(in_lane("Nell", ".fix"))
-  expect tab.is_visible(
-    "Added: Warn of suspension on day 0 (Renewal failed: Card closed; Starter or Team)."
-  )
+  expect tab.is_visible("Added: Warn of suspension on day 0 (Starter or Team).")
   expect tab.count(in_lane("Nell", ".flag")) == 0
 }
 
