@@ -96,6 +96,25 @@ test "a day that's blank or out of range is refused, and keeps the form open" {
   expect sentences(tab)[4] == "Suspend service on day 14"
 }
 
+test "a refused day leaves nothing to undo or redo" {
+  tab = open_tab("/")
+  click_clause(tab, "C1")
+  tab.type("Day", "90")
+  expect sentences(tab)[4] == "Suspend service on day 14"
+  expect tab.is_disabled("Undo") and tab.is_disabled("Redo")
+}
+
+test "Undo after a refused day takes back the change before it" {
+  tab = open_tab("/")
+  click_clause(tab, "C2")
+  tab.type("Day", "40")
+  click_clause(tab, "C1")
+  tab.type("Day", "90")
+  tab.click("Undo")
+  expect sentences(tab)[4..] == ["Suspend service on day 14", "Cancel and write off on day 25"]
+  expect tab.is_disabled("Undo")
+}
+
 test "a clause can be switched off, duplicated and deleted" {
   tab = open_tab("/")
   tab.click("Follow R1")
