@@ -1,6 +1,6 @@
 import json
 import test_tabs { BrowserTab, css, open_tab }
-import ./views/page_helpers { outcome }
+import ./views/page_helpers { click_clause, outcome }
 
 with test_tabs
 
@@ -127,4 +127,76 @@ test "changes add up, and can be undone, while storage is full" {
   expect tab.texts(css(".clause.off .tag")) == ["R1", "N1", "C1"]
   tab.click("Undo")
   expect tab.texts(css(".clause.off .tag")) == ["R1", "C1"]
+}
+
+// There are so few values that an edit often ends where it began.
+type Value = first | other | extreme
+type Gesture = enter(Field, Value, Value) | flip_switch | press_undo | press_redo
+type Gestures = List<Gesture> where it.size <= 6
+
+// Each of R1's fields, and what to type for each Value. A wait of 90 days is refused.
+table keys_for(field: Field) -> (Str, List<Text>) {
+  :days     => ("Days to wait", ["3", "12", "90"])
+  :attempts => ("Attempts so far, to", ["3", "6", "20"])
+  :overdue  => ("Days overdue, from", ["0", "6", "60"])
+}
+
+fn stored_work(tab: BrowserTab) -> Workspace {
+  json.decode<Workspace>(tab.stored(:local, "workspace") else return Workspace.example())
+}
+
+// The model is a list of versions, each of which differs from the one before it.
+fn expect_steps_as_modeled(gestures: [Gesture]) {
+  tab = open_tab("/")
+  var versions: List<Workspace> = [Workspace.example()], at = 0
+  var previous: Field? = none
+  for gesture in gestures {
+    match gesture {
+      :enter(field, passing, last) => {
+        // Otherwise this would be more of the same edit.
+        if previous == field and tab.is_visible("Done") { click_clause(tab, "R1") }
+        if not tab.is_visible("Done") { click_clause(tab, "R1") }
+        (label, keys) = keys_for(field)
+        for value in [passing, last] { tab.type(label, keys[Int(value)]) }
+        previous = field
+      }
+      :flip_switch => tab.click("Follow N1")
+      :press_undo => if at > 0 {
+        tab.click("Undo")
+        at -= 1
+      }
+      :press_redo => if at < versions.size - 1 {
+        tab.click("Redo")
+        at += 1
+      }
+    }
+
+    if gesture is :enter(_, _, _) | :flip_switch and stored_work(tab) != versions[at] {
+      at += 1
+      versions.truncate(at)
+      versions.push(stored_work(tab))
+    }
+
+    expect stored_work(tab) == versions[at]
+    expect tab.is_disabled("Undo") == (at == 0)
+    expect tab.is_disabled("Redo") == (at == versions.size - 1)
+  }
+}
+
+test "every Undo and Redo changes something, and no edit is passed over" (gestures: Gestures) {
+  set_time_limit(120s)
+  expect_steps_as_modeled(gestures)
+}
+
+test "an edit of any field that ends where it began leaves Undo and Redo as they were" {
+  there_and_back = Gesture.enter(each(Field.days, Field.attempts, Field.overdue), :other, :first)
+  expect_steps_as_modeled([
+    :flip_switch,
+    there_and_back,
+    :flip_switch,
+    :press_undo,
+    :press_undo,
+    there_and_back,
+    :press_redo,
+  ])
 }
