@@ -33,7 +33,7 @@ It opens on a first draft that looks sensible and has three holes in it.
 - **Stress test** runs 13 scripts on every plan, with the renewal on every weekday. Pick any of its
   273 squares to see that story. The scripts are made up, so the totals aren't a forecast.
 - **Export** downloads the rules and customers, or copies the rules as text. Undo takes back any
-  change to them.
+  change to them, and an edit that ends where it began leaves no step to undo.
 
 Tabs share their work. One that has missed another's save catches up and asks you to make your change
 again. If another tab changes the customer who's in your dialog, saving keeps both versions.

@@ -17,8 +17,14 @@ pub type Field = days | attempts | overdue
 // A sample is a customer from the stress test, who can be added to the timelines.
 pub type Subject = newcomer | sample(Customer) | existing(position: Size, Customer)
 
+// A run of changes to one field, and the work as it was before them.
+data Burst { field: Field, before: Workspace }
+
 var history = History<Workspace>.new()
-var last_field: Field? = none
+
+// A burst may end where it began, so it's kept out of the history until it's over.
+var burst: Burst? = none
+live burst_is_step = @burst is some(burst) and burst.before != @workspace
 
 // The open clause is known by its position, so it's closed whenever positions may have moved.
 pub var open_clause: Size? = none
@@ -31,8 +37,8 @@ pub live clauses = @workspace.clauses
 pub live customers = @workspace.customers
 pub live warning_days = @workspace.warning_days
 pub live runs = @customers.map(customer => run(@clauses, customer, @warning_days))
-pub live can_undo = @history.can_undo()
-pub live can_redo = @history.can_redo()
+pub live can_undo = @burst_is_step or @history.can_undo()
+pub live can_redo = not @burst_is_step and @history.can_redo()
 pub live is_unreadable = @saved.is_unreadable
 
 // Where the customer who's being edited is now. It's none if another tab has changed or removed
@@ -48,10 +54,19 @@ pub live open_position: Size? = match @open_customer {
 fn change(next: Workspace, field: Field? = none) -> ignorable Bool {
   before = copy @workspace
   if next == before { return true }
+  if field != @burst?.field { end_burst() }
   if not save(next) { return false }
-  if field is none or field != @last_field { @history.record(before) }
-  @last_field = field
+  match field {
+    some(changed) => if @burst is none { @burst = Burst { field: changed, before } }
+    none => @history.record(before)
+  }
+
   true
+}
+
+fn end_burst() {
+  if @burst_is_step and @burst is some(burst) { @history.record(burst.before) }
+  @burst = none
 }
 
 // A tab that's frozen can miss another's save, and mustn't write its own older work over that.
@@ -72,11 +87,13 @@ fn save(next: Workspace) -> ignorable Bool {
 }
 
 pub fn undo() {
+  end_burst()
   var restored = copy @workspace
   if @history.undo(edit restored) { restore(restored) }
 }
 
 pub fn redo() {
+  if not @can_redo { return }
   var restored = copy @workspace
   if @history.redo(edit restored) { restore(restored) }
 }
@@ -108,12 +125,12 @@ pub fn replace_clauses(clauses: [Clause]) -> ignorable Bool {
 
 pub fn open(position: Size) {
   @open_clause = position
-  @last_field = none
+  end_burst()
 }
 
 pub fn close_clause() {
   @open_clause = none
-  @last_field = none
+  end_burst()
 }
 
 pub fn add_clause(clause: Clause) {

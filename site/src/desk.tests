@@ -1,5 +1,5 @@
 import json
-import test_tabs { BrowserTab, css, open_tab }
+import test_tabs { BrowserTab, css, open_blank_tab, open_tab }
 import ./views/page_helpers { click_clause, outcome }
 
 with test_tabs
@@ -142,13 +142,17 @@ table keys_for(field: Field) -> (Str, List<Text>) {
 }
 
 fn stored_work(tab: BrowserTab) -> Workspace {
-  json.decode<Workspace>(tab.stored(:local, "workspace") else return Workspace.example())
+  json.decode<Workspace>(tab.stored(:local, "workspace") else panic("something has been saved"))
 }
 
 // The model is a list of versions, each of which differs from the one before it.
 fn expect_steps_as_modeled(gestures: [Gesture]) {
-  tab = open_tab("/")
-  var versions: List<Workspace> = [Workspace.example()], at = 0
+  // Timelines would only slow this down.
+  start = Workspace { ..Workspace.example(), customers: [] }
+  tab = open_blank_tab()
+  tab.store(:local, "workspace", json.encode(start))
+  tab.visit("/")
+  var versions: List<Workspace> = [start], at = 0
   var previous: Field? = none
   for gesture in gestures {
     match gesture {
@@ -184,7 +188,6 @@ fn expect_steps_as_modeled(gestures: [Gesture]) {
 }
 
 test "every Undo and Redo changes something, and no edit is passed over" (gestures: Gestures) {
-  set_time_limit(120s)
   expect_steps_as_modeled(gestures)
 }
 
@@ -199,4 +202,31 @@ test "an edit of any field that ends where it began leaves Undo and Redo as they
     there_and_back,
     :press_redo,
   ])
+}
+
+test "an edit that's still under way rules out Redo, even by its keys" {
+  tab = open_tab("/")
+  tab.click("Follow N1")
+  tab.click("Undo")
+  click_clause(tab, "R1")
+  tab.type("Days to wait", "5")
+  edited = stored_work(tab)
+  tab.press_in("Done", "ctrl+shift+z")
+  expect stored_work(tab) == edited and tab.is_disabled("Redo")
+  tab.press_in("Done", "ctrl+z")
+  expect stored_work(tab) == Workspace.example() and tab.is_disabled("Undo")
+}
+
+test "an edit that's under way when another tab saves can't be undone over that tab's work" {
+  tab = open_tab("/")
+  click_clause(tab, "R1")
+  tab.type("Days to wait", "5")
+  if each(true, false) {
+    choose(open_tab("/"), "No rules")
+  } else {
+    miss_a_save(tab)
+    tab.press("0")
+  }
+
+  expect tab.count(css(".clause")) == 0 and tab.is_disabled("Undo")
 }
