@@ -12,14 +12,6 @@ It's written in Stet, whose pages are experimental. It has only been tried in Ch
     stet test           # runs the tests
     stet release        # writes the site to site/dist
 
-## Open questions for the owner
-
-1. **Should a warning expire?** Today one on day 1 excuses a cut-off on day 300.
-2. **Should replaced work be kept for longer?** Examples, Start over and Open replace it without
-   asking, and Undo is forgotten at a reload or when another tab saves. Escape or a reload drops a
-   customer who isn't saved yet, and a browser that's killed can lose its last minute. Saved text
-   that can't be read is set aside as `workspace.unread`, but the page has no way to get it back.
-
 ## Using it
 
 It opens on a first draft that looks sensible and has three holes in it.
@@ -95,15 +87,16 @@ These are proved for every policy and every customer, on every day of a story. T
 It's also proved whether a clause fits given facts, and which day it then picks. The proofs stop
 there, and at the values that the page is given to draw. The rest is only tested:
 
-- That each failure and card change sets off the right clauses, that a clause for a set day is
-  dropped when it no longer fits, and the order of a day's actions. The same goes for when scripted
-  customers act, when they have money and what their banks answer. All of that is compared with a
-  separate, slow model, on generated policies with waits of up to 60 days, both for a whole year and
-  stopped partway (`rules/model.tests`).
+- That each failure and card change sets off the right clauses, that a clause for a set day leaves
+  alone anyone whose reason or attempts it doesn't fit, and the order of a day's actions. The same goes
+  for when scripted customers act, when they have money and what their banks answer. All of that is
+  compared with a separate, slow model, on generated policies with waits of up to 60 days, both for a
+  whole year and stopped partway (`rules/model.tests`).
+- Which days and plans a fix picks, and that it leaves out a warning that isn't needed.
 - That the page passes the rules the right clauses, customers and length of warning, and which 273
   customers the stress test has.
 - The wording, the drawing, saving and undo. Tests read those back, and compare them with answers
-  worked out by hand.
+  worked out by hand. That every Undo changes something is tested on generated edits.
 - That the page doesn't panic. The proofs are about calls that return.
 
 Two things are checked as it runs:
@@ -114,13 +107,14 @@ Two things are checked as it runs:
 - Numbers and names that are typed, or read from a file or from storage, are checked against their
   limits, and refused if they're outside them.
 
-## Where the brief was silent
+## Other rules and limits
 
 - "Forever" means 365 days. An invoice that would be settled later than that is flagged too.
 - Only a payment or a write-off ends an invoice, so a customer who's suspended and never written off
   is overdue forever. Retries go on during a suspension.
 - Only a warning counts as a warning, and it has to come 3 days ahead, which you can change. It
-  doesn't expire. A write-off cancels the subscription, so it needs a warning too.
+  doesn't expire, so one on day 1 covers a cut-off on day 300. A write-off cancels the subscription, so
+  it needs a warning too.
 - A card is reported as closed when an attempt fails for that reason. A retry that's blocked isn't an
   attempt, and sets off no further clause.
 - The renewal is attempt 1, on day 0. Attempts are counted for the invoice, across all its cards.
@@ -129,6 +123,11 @@ Two things are checked as it runs:
 - A clause or a script can name up to 60 days. There are three plans, with fixed prices.
 - A timeline draws up to 13 weeks. One that's chased without end stops sooner, once its clauses only
   repeat themselves. A diary lists 60 lines until you ask for the rest.
+- Examples, Start over and Open replace your work without asking. Undo brings it back, but is forgotten
+  at a reload or when another tab saves. Escape or a reload drops a customer who isn't saved yet, and
+  a browser that's killed can lose its last minute.
+- Saved text that can't be read is set aside as `workspace.unread`, and the page starts from the
+  examples and says so. It has no way to get that text back.
 
 ## The code
 
