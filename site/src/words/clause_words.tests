@@ -1,3 +1,5 @@
+import ../rules/clause { Action, Trigger }
+
 const retry = Clause { action: :retry, trigger: :failure, days: 3 }
 
 expect sentence(retry) == "Retry the card 3 days after a failed attempt"
@@ -34,8 +36,8 @@ test "only the conditions that leave somebody out are listed" {
 }
 
 test "reasons are called the renewal's just for a warning or a cut-off on a set day" {
-  for action in clause.Action.all {
-    for trigger in clause.Trigger.all {
+  for action in Action.all {
+    for trigger in Trigger.all {
       clause = Clause { action, trigger, days: 7, reasons: [:no_funds, :closed] }
       expect conditions(clause) == match (trigger, action) {
         (:calendar, :warn | :suspend | :write_off) => ["Renewal failed: No funds or Card closed"]
