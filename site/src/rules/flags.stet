@@ -106,6 +106,7 @@ fn untried_card(invoice: Invoice) -> Int? {
   if invoice.status is :paid { return none }
   log = invoice.log
   for i, entry in reverse log {
+    // Nothing after this entry adds a card that went untried.
     invariant every later in i + 1..log.size { not adds_untried_card(log, later) }
 
     :card_changed(card) = entry.event else continue
