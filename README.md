@@ -36,8 +36,8 @@ again. If another tab changes the customer who's in your dialog, saving keeps bo
   0, even if it's held to a weekday. No later failure changes that, on any card. The page writes its
   reasons as "Renewal failed: No funds".
 - Every other clause goes by the latest failure.
-- A limit on attempts goes by the attempts made by the clause's day. So a further attempt, as on a new
-  card, can still bring someone under a deadline that has such a limit, or take them out of it.
+- In a clause for a set day, a limit on attempts goes by the attempts made by that day. So a further
+  attempt, as on a new card, can still bring someone under such a clause, or take them out of it.
 
 ## Suggested fixes
 
