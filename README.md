@@ -39,6 +39,39 @@ again. If another tab changes the customer who's in your dialog, saving keeps bo
 - In a clause for a set day, a limit on attempts goes by the attempts made by that day. So a further
   attempt, as on a new card, can still bring someone under such a clause, or take them out of it.
 
+## Comparing with the rules in force
+
+- **Mark as in force** keeps a copy of the draft's clauses, even of none, in place of any earlier copy.
+  You can read the copy, but edits, fixes and examples change only the draft. **Go back to the rules in
+  force** makes it the draft again, and **Stop comparing** drops it. Each is one step to undo, or none
+  if nothing changes.
+- The copy is saved, shared between tabs, downloaded and opened with the rest of your work. A fresh
+  page, Start over and older work have none.
+- Both policies are played on today's customers, and judged by today's length of warning. It's a
+  **loss** if a customer pays only under the rules in force, has a kind of flag only under the draft, or
+  pays under both but is suspended first only under the draft. A **gain** is the reverse.
+- A customer is **Worse** with only losses, **Better** with only gains, and **Mixed** with both. With
+  neither, they're **Same** if the same things happen on the same days, blocked retries included, and
+  otherwise **Changed**. Which clause acted, and what was canceled, don't count.
+- Every total shows its value in force and the difference, and each view counts its grades.
+- A timeline gives its grade, gains and losses. Like its flags, those are for the whole story, wherever
+  Play has got to. Unless it's Same, the timeline in force is drawn under the draft's. Day by day tells
+  either story. Fixes and lit marks belong to the draft alone.
+- The stress test's squares can show grades, and picking one shows both stories.
+- Clauses that read the same are the same, so an edited clause is one added and one removed. Order,
+  repeats and clauses that are switched off don't count.
+- **Copy the comparison as text,** under Export, gives those clauses, both views' totals and counts, and
+  every Worse or Mixed customer with their losses.
+
+## What chasing and waiting cost
+
+Both scorecards have these totals, whether or not you're comparing.
+
+- **Attempts** include the renewal and one that succeeds, but no blocked retry or transfer.
+- **Notices sent** are reminders, requests for a card and warnings.
+- **Days of unpaid service** are, for each customer, the day of their payment, suspension or write-off,
+  whichever is first, or 365 without one.
+
 ## Suggested fixes
 
 - A suggested warning is for every reason. It covers the same plans as the cut-off, and comes just far
@@ -47,7 +80,8 @@ again. If another tab changes the customer who's in your dialog, saving keeps bo
   to be. That's left out only if a set-day warning that's switched on, with no weekday and no limit on
   reason or attempts, already reaches the plan at least that far ahead. So some customers get two.
 - A fix is only tried on the flagged customer, and may change things for others. A write-off can come
-  before someone else would have paid, for instance.
+  before someone else would have paid, for instance. So the message after a fix says how many of the
+  stress test's 273 it gave a loss. That's against the draft just before it, whatever is in force.
 
 ## The rules that it keeps
 
@@ -123,6 +157,7 @@ Two things are checked as it runs:
 - A clause or a script can name up to 60 days. There are three plans, with fixed prices.
 - A timeline draws up to 13 weeks. One that's chased without end stops sooner, once its clauses only
   repeat themselves. A diary lists 60 lines until you ask for the rest.
+- Notices and cut-offs that would cover each other on a timeline are stacked, each above its own day.
 - Examples, Start over and Open replace your work without asking. Undo brings it back, but is forgotten
   at a reload or when another tab saves. Escape or a reload drops a customer who isn't saved yet, and
   a browser that's killed can lose its last minute.
