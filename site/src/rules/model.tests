@@ -3,7 +3,7 @@
 import ./clause { Action, Clause, Days, Span, Trigger }
 import ./customer { Cue, Customer, Move, MoneyDays, Payday, Step }
 import ./invoice { Event }
-import ./run { run }
+import ./run { run, totals }
 import ./story { Story, play }
 import ./terms { Plan, Reason, Weekday }
 
@@ -326,4 +326,24 @@ test "a customer is flagged just if they never paid, and a card that they had on
 
   expect run(clauses, customer, 3).flags.any(flag => flag is :card_never_tried(_))
     == (not has_paid and tried != model.on_file)
+}
+
+test "attempts, notices and days of unpaid service are what the slow model says" (
+  scene: Scene,
+  pace: Pace,
+) {
+  set_time_limit(120s)
+  (clauses, customer) = (scene.clauses(pace), scene.customer(pace))
+  model = modeled(clauses, customer, 365)
+  var attempts = model.attempts, notices = 0, unpaid_days = 365
+  for (day, event) in model.events {
+    if event is :charged(_) { attempts += 1 }
+    if event is :reminded | :asked_for_card | :warned { notices += 1 }
+    if event is :charged(_) | :transferred | :suspended | :written_off {
+      unpaid_days = min(unpaid_days, day)
+    }
+  }
+
+  sum = totals([run(clauses, customer, 3)])
+  expect (sum.attempts, sum.notices, sum.unpaid_days) == (attempts, notices, unpaid_days)
 }

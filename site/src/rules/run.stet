@@ -1,7 +1,8 @@
 // Whole stories with their flags, and what a number of them add up to.
 import ./clause { Clause }
 import ./customer { Customer }
-import ./flags { Flag, WarningDays, flags, has_untried_card, is_cut_off_unwarned, is_worst_first }
+import ./flags { Flag, WarningDays, flags, has_untried_card, is_cut_off, is_cut_off_unwarned, is_worst_first }
+import ./invoice { Entry }
 import ./story { Story, play }
 
 // Only `run` makes one, so the page can't pair a story with another's flags.
@@ -24,6 +25,23 @@ pub fn run(clauses: [Clause], customer: Customer, warning_days: WarningDays) -> 
 
 pub fn Run.is_paid(self) -> Bool { @story.invoice.status is :paid }
 
+pub fn Run.notices(self) -> Int {
+  @story.invoice.log.count(entry => entry.event is :reminded | :asked_for_card | :warned)
+}
+
+// How long the customer had service without having paid for it.
+pub fn Run.unpaid_days(self) -> Int {
+  spec log = @story.invoice.log
+  claim every entry in log { if ends_unpaid_service(entry) { result <= entry.day } }
+  claim if log.any(ends_unpaid_service) {
+    log.any(entry => ends_unpaid_service(entry) and entry.day == result)
+  } else {
+    result == 365
+  }
+
+  @story.invoice.log.first_where(is_cut_off)?.day else @story.invoice.days_overdue
+}
+
 // Whether this clause acted, or was about to when the invoice was settled.
 pub fn Run.involves(self, clause: Size) -> Bool {
   invoice = @story.invoice
@@ -39,6 +57,9 @@ pub data Totals {
   unwarned: Int = 0,
   overdue_forever: Int = 0,
   cards_never_tried: Int = 0,
+  attempts: Int = 0,
+  notices: Int = 0,
+  unpaid_days: Int = 0,
 }
 
 pub fn totals(runs: [Run]) -> Totals {
@@ -55,6 +76,10 @@ pub fn totals(runs: [Run]) -> Totals {
   claim result.unwarned == runs.count(run => is_unwarned(run.flags))
   claim result.overdue_forever == runs.count(run => run.story.invoice.status is :overdue)
   claim result.cards_never_tried == runs.count(run => is_never_tried(run.flags))
+
+  claim result.attempts == runs.sum(run => run.story.invoice.log.count(is_attempt))
+  claim result.notices == runs.sum(run => run.story.invoice.log.count(is_notice))
+  claim result.unpaid_days == runs.sum(run => run.unpaid_days())
 
   var sum = Totals {}
   for i, run in runs {
@@ -77,6 +102,9 @@ pub fn Totals.add(edit self, run: Run) {
   dollars = run.story.customer.plan.dollars
   @customers += 1
   @dollars_due += dollars
+  @attempts += run.story.invoice.attempts()
+  @notices += run.notices()
+  @unpaid_days += run.unpaid_days()
   if run.is_paid() {
     @paid += 1
     @dollars_paid += dollars
@@ -94,3 +122,11 @@ pub fn Totals.add(edit self, run: Run) {
 spec fn is_unwarned(found: [Flag]) -> Bool { found.any(flag => flag is :unwarned(_, _)) }
 
 spec fn is_never_tried(found: [Flag]) -> Bool { found.any(flag => flag is :card_never_tried(_)) }
+
+spec fn is_attempt(entry: Entry) -> Bool { entry.event is :declined(_, _) | :charged(_) }
+
+spec fn is_notice(entry: Entry) -> Bool { entry.event is :reminded | :asked_for_card | :warned }
+
+spec fn ends_unpaid_service(entry: Entry) -> Bool {
+  entry.event is :charged(_) | :transferred | :suspended | :written_off
+}

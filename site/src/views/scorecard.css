@@ -9,7 +9,9 @@
   .scorecard { grid-template-columns: 1.35fr 1.1fr 1fr 1fr }
 }
 
-.scorecard > div {
+.costs { display: grid; grid-template-columns: repeat(3, 1fr); gap: 0.5rem; margin: -0.25rem 0 0 }
+
+:is(.scorecard, .costs) > div {
   display: flex;
   flex-wrap: wrap;
   gap: 0 0.5rem;
@@ -33,3 +35,9 @@
 dt { flex-basis: 100%; color: inherit; font-size: 0.8125rem; font-weight: 600 }
 dd { margin: 0; color: var(--muted-foreground); font-size: 0.8125rem }
 dt + dd { color: inherit; font-size: 1.625rem; font-weight: 650; line-height: 1.25 }
+.costs dt + dd { font-size: 1.125rem }
+
+@container (min-width: 46rem) {
+  .costs > div { padding-block: 0.25rem }
+  .costs dt { flex-basis: auto }
+}

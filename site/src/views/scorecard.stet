@@ -21,6 +21,11 @@ pub view Scorecard(totals: Totals) {
       <Count count={totals.cards_never_tried}/>
     </div>
   </dl>
+  <dl class="costs">
+    <div><dt>"Attempts"</dt><dd>{totals.attempts.with_commas()}</dd></div>
+    <div><dt>"Notices sent"</dt><dd>{totals.notices.with_commas()}</dd></div>
+    <div><dt>"Days of unpaid service"</dt><dd>{totals.unpaid_days.with_commas()}</dd></div>
+  </dl>
 }
 
 view Count(count: Int) {

@@ -25,6 +25,17 @@ test "the first draft's outcomes, flags and totals are those worked out by hand"
     == ["$1,299", "of $2,716 · 2 of 6 paid", "1", "customer", "1", "customer", "1", "customer"]
 }
 
+test "attempts, notices and days of unpaid service are those worked out by hand" {
+  tab = open_tab("/")
+
+  // Maya, Viktor, Priya and Theo are tried four times, Omar three times and Nell once. Service
+  // goes unpaid for 14 days three times, 6 for Omar, 11 for Priya and 365 for Viktor.
+  expect tab.texts(css(".costs dt")) == ["Attempts", "Notices sent", "Days of unpaid service"]
+  expect tab.texts(css(".costs dd")) == ["20", "10", "424"]
+  tab.click("Stress test")
+  expect tab.texts(css(".costs dd")) == ["834", "420", "25,308"]
+}
+
 test "each script is given in words" {
   tab = open_tab("/")
   expect tab.texts(css(".case"))[0] == "Starter · No funds on a Monday"
