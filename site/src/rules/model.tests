@@ -1,7 +1,9 @@
 // Compares `play` with a slow model that has no queue. Each day the model looks back over all that
 // has happened, and asks of every clause whether it comes due. It shares no code with `play`.
 import ./clause { Action, Clause, Days, Span, Trigger }
+import ./comparison { Grade, Harm, compare }
 import ./customer { Cue, Customer, Move, MoneyDays, Payday, Step }
+import ./flags { WarningDays }
 import ./invoice { Event }
 import ./run { run, totals }
 import ./story { Story, play }
@@ -346,4 +348,65 @@ test "attempts, notices and days of unpaid service are what the slow model says"
 
   sum = totals([run(clauses, customer, 3)])
   expect (sum.attempts, sum.notices, sum.unpaid_days) == (attempts, notices, unpaid_days)
+}
+
+fn Model.has_paid(self) -> Bool {
+  @events.any(((_, event)) => event is :charged(_) | :transferred)
+}
+
+fn Model.flagged(self, warning_days: Int) -> List<Harm> {
+  var found = List<Harm>()
+  if @events.first_where(((_, event)) => event is :suspended | :written_off) is some((day, _)) {
+    if (@cue_day(:warning) else day) + warning_days > day { found.push(:unwarned) }
+  }
+
+  if not @is_over { found.push(:overdue_forever) }
+  for card in @on_file {
+    is_tried = @events.any(((_, event)) => event is :declined(tried, _) and tried == card)
+    if not is_tried and not @has_paid() and not found.has(:card_never_tried) {
+      found.push(:card_never_tried)
+    }
+  }
+
+  found
+}
+
+fn modeled_losses(in_force: Model, draft: Model, warning_days: Int) -> List<Harm> {
+  var found = List<Harm>()
+  if in_force.has_paid() and not draft.has_paid() { found.push(:unpaid) }
+  found.append(draft.flagged(warning_days).filter(it => not in_force.flagged(warning_days).has(it)))
+  is_newly_suspended =
+    draft.cue_day(:suspension) is not none and in_force.cue_day(:suspension) is none
+  if in_force.has_paid() and draft.has_paid() and is_newly_suspended {
+    found.push(:suspended_first)
+  }
+
+  found
+}
+
+// The draft is the scene's policy with a few clauses added and removed, as a real one would be.
+test "gains, losses and grades are what the slow model says" (
+  scene: Scene,
+  added: List<Sketch>,
+  removed: Few,
+  warning_days: WarningDays,
+) {
+  set_time_limit(120s)
+  (in_force, customer) = (scene.clauses(1), scene.customer(1))
+  draft = added.map(sketch => sketch.clause(1)) + in_force[min(removed, in_force.size)..]
+  (before, after) = (modeled(in_force, customer, 365), modeled(draft, customer, 365))
+  gains = modeled_losses(after, before, warning_days)
+  losses = modeled_losses(before, after, warning_days)
+  grade: Grade = if not losses.is_empty() {
+    if gains.is_empty() { :worse } else { :mixed }
+  } else if not gains.is_empty() {
+    :better
+  } else if before.events == after.events and before.private_moves == after.private_moves {
+    :same
+  } else {
+    :changed
+  }
+
+  found = compare(run(in_force, customer, warning_days), run(draft, customer, warning_days))
+  expect found.grade == grade and found.gains == gains and found.losses == losses
 }

@@ -42,6 +42,11 @@ pub fn variations(clauses: [Clause], base: Customer, warning_days: WarningDays) 
   runs
 }
 
+// Everyone's runs, a script at a time.
+pub fn all_runs(clauses: [Clause], warning_days: WarningDays) -> List<Run> {
+  scripts.flat_map(base => variations(clauses, base, warning_days))
+}
+
 pub table Verdict  | label: Str {
   paid             | "Paid"
   written_off      | "Written off"
