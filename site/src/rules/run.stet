@@ -84,6 +84,8 @@ pub fn totals(runs: [Run]) -> Totals {
   var sum = Totals {}
   for i, run in runs {
     // Each count is right for the runs so far.
+    invariant sum.attempts == runs[..i].sum(it => it.story.invoice.log.count(is_attempt))
+    invariant sum.notices == runs[..i].sum(it => it.story.invoice.log.count(is_notice))
     invariant sum.cards_never_tried == runs[..i].count(it => is_never_tried(it.flags))
     invariant sum.unwarned == runs[..i].count(it => is_unwarned(it.flags))
     invariant sum.overdue_forever == runs[..i].count(it => it.story.invoice.status is :overdue)
@@ -98,6 +100,8 @@ pub fn Totals.add(edit self, run: Run) {
   claim @unwarned == old @unwarned + Int(is_unwarned(run.flags))
   claim @overdue_forever == old @overdue_forever + Int(run.flags.has(:overdue_forever))
   claim @cards_never_tried == old @cards_never_tried + Int(is_never_tried(run.flags))
+  claim @attempts == old @attempts + run.story.invoice.log.count(is_attempt)
+  claim @notices == old @notices + run.story.invoice.log.count(is_notice)
 
   dollars = run.story.customer.plan.dollars
   @customers += 1
