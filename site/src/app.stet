@@ -6,6 +6,7 @@ import ./desk
 import ./views/clause_list { ClauseList }
 import ./views/customer_editor { CustomerEditor }
 import ./views/ground_rules { GroundRules }
+import ./views/in_force { InForce }
 import ./views/presets { PresetMenu }
 import ./views/stress_test { StressTest }
 import ./views/timelines { Timelines }
@@ -50,6 +51,7 @@ view Page() {
           </p>
         }
         <ClauseList/>
+        <InForce/>
         <GroundRules/>
       </aside>
       <section id="outcomes" class="results" aria-label="Results">

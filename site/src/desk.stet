@@ -34,6 +34,7 @@ pub var open_customer: Subject? = none
 
 pub live workspace = @saved.value
 pub live clauses = @workspace.clauses
+pub live in_force = @workspace.in_force
 pub live customers = @workspace.customers
 pub live warning_days = @workspace.warning_days
 pub live runs = @customers.map(customer => run(@clauses, customer, @warning_days))
@@ -120,8 +121,12 @@ pub fn set_warning_days(warning_days: WarningDays) {
 
 pub fn replace_clauses(clauses: [Clause]) -> ignorable Bool {
   close_clause()
-  change(Workspace { ..@workspace, clauses })
+  change(@workspace.with_draft(clauses))
 }
+
+pub fn mark_in_force() -> Bool { change(Workspace { ..@workspace, in_force: @clauses }) }
+
+pub fn stop_comparing() -> Bool { change(Workspace { ..@workspace, in_force: none }) }
 
 pub fn open(position: Size) {
   @open_clause = position
@@ -140,9 +145,9 @@ pub fn add_clause(clause: Clause) {
 pub fn add_clauses(added: [Clause]) -> Bool { replace_clauses(@clauses + copy added) }
 
 pub fn set_clause(position: Size, clause: Clause, field: Field? = none) {
-  var next = copy @workspace
-  next.clauses[position] = clause
-  change(next, field: field)
+  var edited = copy @clauses
+  edited[position] = clause
+  change(@workspace.with_draft(edited), field: field)
 }
 
 pub fn remove_clause(position: Size) {

@@ -1,13 +1,8 @@
 import json
-import test_tabs { BrowserTab, css, open_blank_tab, open_tab }
-import ./views/page_helpers { click_clause, outcome }
+import test_tabs { BrowserTab, css, open_blank_tab, open_tab, wait }
+import ./views/page_helpers { choose, click_clause, outcome }
 
 with test_tabs
-
-fn choose(tab: BrowserTab, preset: Str) {
-  tab.click("Examples")
-  tab.click(preset)
-}
 
 test "an example replaces the rules, and can be undone and redone" {
   tab = open_tab("/")
@@ -86,6 +81,9 @@ const ways_to_save: List<List<Text>> = [
   ["Redo"],
   ["Add a cut-off"],
   ["Add a warning"],
+  ["Mark as in force"],
+  ["Go back to the rules in force"],
+  ["Stop comparing"],
   ["Examples", "Strict"],
   ["Examples", "Start over"],
   ["Edit Maya", "Remove"],
@@ -95,8 +93,12 @@ const ways_to_save: List<List<Text>> = [
 test "no way of saving writes over a save that was missed, or says that it has worked" {
   clicks = ways_to_save[each(0..ways_to_save.size)]
   tab = open_tab("/")
+  tab.click("Mark as in force")
   tab.click("Follow N1")
   tab.click("Follow N2")
+
+  // By then the message about marking has gone.
+  wait(10s)
   tab.click("Undo")
   miss_a_save(tab)
   theirs = tab.stored(:local, "workspace") else panic("it has just been stored")

@@ -1,4 +1,4 @@
-// Everything that's saved: the policy, the customers, and the standard that they're judged by.
+// Everything that's saved: the policies, the customers, and the standard that they're judged by.
 import json { Json }
 import ./clause { Clause }
 import ./customer { Customer }
@@ -10,10 +10,19 @@ pub data Workspace {
   customers: List<Customer>,
   // A warning is only fair if it comes at least this many days before service stops.
   warning_days: WarningDays = 3,
+  // The clauses that the draft is compared with. An empty list is a policy too.
+  in_force: List<Clause>? = none,
 }
 
 pub Workspace is Json
 
 pub fn Workspace.example() -> Workspace {
   Workspace { clauses: Preset.first_draft.clauses(), customers: examples.customers }
+}
+
+pub fn Workspace.with_draft(self, clauses: [Clause]) -> Workspace {
+  // No edit to the draft changes the rules in force.
+  claim result.clauses == clauses and result.in_force == @in_force
+
+  Workspace { ..self, clauses }
 }

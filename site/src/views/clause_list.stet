@@ -74,7 +74,7 @@ view ClauseCard(position: Size, clause: Clause) {
   </li>
 }
 
-view ClauseWords(clause: Clause, is_idle: Bool) {
+pub view ClauseWords(clause: Clause, is_idle: Bool = false) {
   <span class="clause-words">
     <span class="sentence">
       <strong>{clause.action.label}</strong>

@@ -1,12 +1,7 @@
-import test_tabs { BrowserTab, css, open_tab }
-import ./page_helpers { marks, outcome }
+import test_tabs { css, open_tab }
+import ./page_helpers { marks, open_text, outcome }
 
 with test_tabs
-
-fn open_text(tab: BrowserTab, text: [u8]) {
-  tab.add_file("rules.json", "application/json", text)
-  tab.type(css("input[type=file]"), "rules.json")
-}
 
 test "a download brings back its rules and customers after starting over" {
   tab = open_tab("/")

@@ -1,5 +1,5 @@
-// Reads a page's timelines back, for the page tests.
-import test_tabs { BrowserTab, css }
+// Drives a page and reads it back, for the page tests.
+import test_tabs { BrowserTab, css, open_tab }
 
 pub fn in_lane(name: Str, selector: Str) -> Text { css(".lane[aria-label='{name}'] {selector}") }
 
@@ -17,4 +17,27 @@ pub fn outcome(tab: BrowserTab, name: Str) -> Text { tab.texts(in_lane(name, ".o
 
 pub fn flag_titles(tab: BrowserTab, name: Str) -> List<Text> {
   tab.texts(in_lane(name, ".flag strong"))
+}
+
+pub fn choose(tab: BrowserTab, preset: Str) {
+  tab.click("Examples")
+  tab.click(preset)
+}
+
+pub fn open_text(tab: BrowserTab, text: [u8]) {
+  tab.add_file("rules.json", "application/json", text)
+  tab.type(css("input[type=file]"), "rules.json")
+}
+
+// A fresh page, with the first draft in force.
+pub fn open_marked() -> BrowserTab {
+  tab = open_tab("/")
+  tab.click("Mark as in force")
+  tab
+}
+
+// Opens a clause and types in one of its fields.
+pub fn edit_clause(tab: BrowserTab, tag: Str, field: Str, text: Str) {
+  click_clause(tab, tag)
+  tab.type(field, text)
 }
