@@ -14,3 +14,15 @@ li { display: flex; gap: 0.625rem; align-items: start; margin: 0 }
 .off { color: var(--muted-foreground) }
 .badge { flex: none; margin-inline-start: auto }
 .row { --gap: 0.25rem }
+
+.change {
+  display: grid;
+  gap: 0.375rem;
+  padding: 0.5rem 0.75rem;
+  border: 1px solid var(--border);
+  border-radius: var(--radius);
+}
+
+.added { background: var(--card) }
+.removed { border: 1px dashed var(--input) }
+h4 { display: flex; gap: 0.25rem; align-items: center; margin: 0; font-size: inherit }

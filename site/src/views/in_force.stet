@@ -4,6 +4,7 @@ import widgets/toasts
 import ../desk
 import ../rules/clause { Clause, Kind }
 import ../rules/policy
+import ../words/clause_words
 import ./clause_list { ClauseWords }
 
 fn mark() {
@@ -30,6 +31,7 @@ pub view InForce() {
       </button>
     </header>
     if desk.in_force is some(in_force) {
+      <Changes in_force={in_force} draft={desk.clauses}/>
       <details class="copy">
         <summary>"Read the rules in force"</summary>
         if in_force.is_empty() { <p>"They have no clauses."</p> }
@@ -49,6 +51,29 @@ pub view InForce() {
       <p>"Keep a copy of these rules, to see whom your next change helps and hurts."</p>
     }
   </section>
+}
+
+view Changes(in_force: [Clause], draft: [Clause]) {
+  live added = clause_words.only_in(draft, in_force)
+  live removed = clause_words.only_in(in_force, draft)
+
+  if @added.is_empty() and @removed.is_empty() { <p>"No clause is added or removed."</p> }
+  if not @added.is_empty() {
+    <section class="change added">
+      <h4><Icon name={icons.plus}/>"{@added.size.with_noun("clause", "clauses")} added"</h4>
+      <ul>
+        for position in @added { <ClauseLine clauses={draft} position={position}/> }
+      </ul>
+    </section>
+  }
+  if not @removed.is_empty() {
+    <section class="change removed">
+      <h4><Icon name={icons.minus}/>"{@removed.size.with_noun("clause", "clauses")} removed"</h4>
+      <ul>
+        for position in @removed { <ClauseLine clauses={in_force} position={position}/> }
+      </ul>
+    </section>
+  }
 }
 
 view ClauseLine(clauses: [Clause], position: Size) {

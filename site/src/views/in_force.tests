@@ -2,7 +2,7 @@ import json
 import test_tabs { BrowserTab, css, open_blank_tab, open_tab }
 import ../rules/examples { Preset }
 import ../rules/workspace { Workspace }
-import ./page_helpers { choose, edit_clause, open_marked, open_text }
+import ./page_helpers { choose, click_clause, edit_clause, open_marked, open_text }
 
 with test_tabs
 
@@ -64,6 +64,25 @@ test "Start over and an older file have no rules in force, and Undo brings them 
   expect not is_comparing(tab)
   tab.click("Undo")
   expect read_copy(tab) == marked
+}
+
+test "an edited clause is one added and one removed, each under its own policy's name" {
+  tab = open_marked()
+  click_clause(tab, "N1")
+  tab.click("Delete")
+  edit_clause(tab, "N2", "Days to wait", "2")
+  expect tab.texts(css(".change h4")) == ["1 clause added", "2 clauses removed"]
+  expect tab.texts(css(".added :is(.tag, .sentence, .conditions)"))
+    == ["N2", "Warn of suspension 2 days after a failed attempt", "Attempt 4"]
+  expect tab.texts(css(".removed :is(.tag, .sentence)")) == [
+    "N1",
+    "Send a reminder 1 day after a failed attempt",
+    "N3",
+    "Warn of suspension 1 day after a failed attempt",
+  ]
+  expect not tab.is_visible("No clause is added or removed.")
+  tab.click("Go back to the rules in force")
+  expect tab.is_visible("No clause is added or removed.")
 }
 
 type Gesture = mark | go_back | stop | undo | retime(Bool) | add | example(Preset)

@@ -28,11 +28,31 @@ pub fn as_document(clauses: [Clause]) -> Text {
   for kind in Kind.all {
     for i, clause in clauses {
       if not clause.is_on or clause.action.kind != kind { continue }
-      text.add("{policy.tag(clauses, i)}. {in_full(clauses[i..i + 1])}\n")
+      text.add("{tagged(clauses, i)}\n")
     }
   }
 
   text
+}
+
+// As in "C1. Suspend service on day 14 (Starter or Team)."
+pub fn tagged(clauses: [Clause], position: Size) -> Text {
+  "{policy.tag(clauses, position)}. {in_full(clauses[position..position + 1])}"
+}
+
+// The positions of the clauses that read like none of the others, in the order of their tags. Those
+// that are switched off don't count, on either side, and one that's repeated is only given once.
+pub fn only_in(clauses: [Clause], others: [Clause]) -> List<Size> {
+  var seen = Set.of(others.filter(other => other.is_on).map(other => in_full([other])))
+  var found = List<Size>()
+  for position, clause in clauses {
+    reading = in_full([clause])
+    if not clause.is_on or seen.has(reading) { continue }
+    seen.add(reading)
+    found.push(position)
+  }
+
+  found.sorted_by(position => Int(clauses[position].action.kind))
 }
 
 pub fn timing(clause: Clause) -> Text {

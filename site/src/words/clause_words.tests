@@ -1,4 +1,7 @@
 import ../rules/clause { Action, Trigger }
+import ../rules/comparison { compare }
+import ../rules/customer { Customer }
+import ../rules/run { run }
 
 const retry = Clause { action: :retry, trigger: :failure, days: 3 }
 
@@ -45,4 +48,34 @@ test "reasons are called the renewal's just for a warning or a cut-off on a set 
       }
     }
   }
+}
+
+test "order, repeats and clauses that are switched off are no change" {
+  warning = Clause { action: :warn, trigger: :calendar, days: 7 }
+  off = Clause { ..warning, is_on: false }
+  expect only_in([warning, retry, retry, Clause { ..off, days: 9 }], [retry, warning]) == []
+  expect only_in([off, warning, retry, warning], []) == [2, 1]
+  expect only_in([retry, warning], [retry, off]) == [1]
+}
+
+test "clauses that are stored differently but read the same are the same" {
+  daily = Clause { ..retry, days: 1, plans: [:starter, :team] }
+  expect only_in([Clause { ..daily, days: 0, plans: [:team, :starter, :team] }], [daily]) == []
+  expect only_in([Clause { ..daily, attempts: Span { from: 0 } }], [daily]) == []
+
+  // Only a clause for a set day takes no notice of the days overdue.
+  late = Clause { ..daily, overdue: Span { from: 5 } }
+  expect only_in([late], [daily]) == [0]
+  expect only_in([Clause { ..late, trigger: :calendar }], [Clause { ..daily, trigger: :calendar }])
+    == []
+}
+
+// The harm: the list of changes is empty, and yet somebody's story has changed.
+test "policies with no clause added or removed leave everyone Same" (
+  clauses: List<Clause>,
+  customer: Customer,
+) {
+  listed = only_in(clauses, []).map(position => clauses[position]).reversed()
+  expect only_in(clauses, listed) == [] and only_in(listed, clauses) == []
+  expect compare(run(clauses, customer, 3), run(listed, customer, 3)).grade is :same
 }
