@@ -37,6 +37,10 @@ dd { margin: 0; color: var(--muted-foreground); font-size: 0.8125rem }
 dt + dd { color: inherit; font-size: 1.625rem; font-weight: 650; line-height: 1.25 }
 .costs dt + dd { font-size: 1.125rem }
 
+.against { flex-basis: 100% }
+.against b { font-weight: inherit; white-space: nowrap }
+.against .moved { color: var(--foreground); font-weight: 650 }
+
 @container (min-width: 46rem) {
   .costs > div { padding-block: 0.25rem }
   .costs dt { flex-basis: auto }

@@ -1,30 +1,34 @@
-// What a set of stories adds up to.
+// What a set of stories adds up to, and what it would under the rules in force.
 import ../rules/run { Totals }
+import ../words/comparison_words { Measure }
 
-pub view Scorecard(totals: Totals) {
+pub view Scorecard(totals: Totals, in_force: Totals?) {
   <dl class="scorecard">
     <div>
-      <dt>"Recovered"</dt>
-      <dd>"${totals.dollars_paid.with_commas()}"</dd>
+      <dt>{Measure.dollars_paid.label}</dt>
+      <dd>{Measure.dollars_paid.figure(totals)}</dd>
       <dd>"of ${totals.dollars_due.with_commas()} · {totals.paid} of {totals.customers} paid"</dd>
+      <Against measure={:dollars_paid} in_force={in_force} draft={totals}/>
+      <Against measure={:paid} in_force={in_force} draft={totals}/>
     </div>
-    <div class.bad={totals.unwarned > 0}>
-      <dt>"Suspended without warning"</dt>
-      <Count count={totals.unwarned}/>
-    </div>
-    <div class.bad={totals.overdue_forever > 0}>
-      <dt>"Overdue forever"</dt>
-      <Count count={totals.overdue_forever}/>
-    </div>
-    <div class.caution={totals.cards_never_tried > 0}>
-      <dt>"New card never tried"</dt>
-      <Count count={totals.cards_never_tried}/>
-    </div>
+    for measure in [Measure.unwarned, Measure.overdue_forever, Measure.cards_never_tried] {
+      count = measure.amount(totals)
+      is_minor = measure is :cards_never_tried
+      <div class.bad={count > 0 and not is_minor} class.caution={count > 0 and is_minor}>
+        <dt>{measure.label}</dt>
+        <Count count={count}/>
+        <Against measure={measure} in_force={in_force} draft={totals}/>
+      </div>
+    }
   </dl>
   <dl class="costs">
-    <div><dt>"Attempts"</dt><dd>{totals.attempts.with_commas()}</dd></div>
-    <div><dt>"Notices sent"</dt><dd>{totals.notices.with_commas()}</dd></div>
-    <div><dt>"Days of unpaid service"</dt><dd>{totals.unpaid_days.with_commas()}</dd></div>
+    for measure in [Measure.attempts, Measure.notices, Measure.unpaid_days] {
+      <div>
+        <dt>{measure.label}</dt>
+        <dd>{measure.figure(totals)}</dd>
+        <Against measure={measure} in_force={in_force} draft={totals}/>
+      </div>
+    }
   </dl>
 }
 
@@ -32,5 +36,16 @@ view Count(count: Int) {
   <dd>"{count}"</dd>
   <dd>
     if count == 1 { "customer" } else { "customers" }
+  </dd>
+}
+
+view Against(measure: Measure, in_force: Totals?, draft: Totals) {
+  before = in_force else return
+
+  <dd class="against">
+    "{measure.figure(before)}{if measure is :paid { " paid" } else { "" }} in force, "
+    <b class.moved={measure.amount(before) != measure.amount(draft)}>
+      {measure.difference(before, draft)}
+    </b>
   </dd>
 }

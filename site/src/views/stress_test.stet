@@ -2,11 +2,13 @@
 import fields
 import extra/data_table
 import ../desk
+import ../rules/comparison { compare_all }
 import ../rules/customer { Customer }
 import ../rules/run { Run, totals }
 import ../rules/stress { Verdict }
 import ../rules/terms { Plan }
 import ../words/story_words
+import ./grades { GradeCounts }
 import ./scorecard { Scorecard }
 
 // `position` is that of the script.
@@ -16,14 +18,19 @@ Line is fields.Fields
 pub view StressTest() {
   live by_script =
     stress.scripts.map(base => stress.variations(desk.clauses, base, desk.warning_days))
-  live sum = totals(@by_script.flat_map(runs => runs))
+  live everyone = @by_script.flat_map(runs => runs)
+  live sum = totals(@everyone)
+  live in_force = desk.in_force.map(clauses => stress.all_runs(clauses, desk.warning_days))
+  live sum_in_force = @in_force.map(runs => totals(runs))
+  live comparisons = @in_force.map(before => compare_all(before, @everyone))
   live lines = List.filled_by(@by_script.size, position => line_for(position, @by_script[position]))
   live columns = [data_table.column("name", "Customer")]
     + Plan.all.map(plan => data_table.column(plan.name, plan.label, has_data: false))
     + [data_table.column("paid", "Paid"), data_table.column("flagged", "Flagged")]
   live table = data_table.table(@lines, line => line.name, @columns)
 
-  <Scorecard totals={@sum}/>
+  <Scorecard totals={@sum} in_force={@sum_in_force}/>
+  if @comparisons is some(comparisons) { <GradeCounts comparisons={comparisons}/> }
   <p class="muted lead">
     "Your rules against {@sum.customers} customers: {stress.scripts.size} scripts on each plan, "
     "with the renewal on each day from Monday to Sunday. A square shows the worst that happens. Pick one for its story."

@@ -2,13 +2,15 @@
 import icons { Icon }
 import ../desk
 import ../rules/run { totals }
+import ./grades { GradeCounts }
 import ./lane { Lane }
 import ./ruler { Ruler }
 import ./scorecard { Scorecard }
 import ./track { Legend }
 
 pub view Timelines() {
-  <Scorecard totals={totals(desk.runs)}/>
+  <Scorecard totals={totals(desk.runs)} in_force={desk.runs_in_force.map(runs => totals(runs))}/>
+  if desk.comparisons is some(comparisons) { <GradeCounts comparisons={comparisons}/> }
   <div class="board">
     <Ruler/>
     for position, run in desk.runs key position {

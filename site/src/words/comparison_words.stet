@@ -1,0 +1,40 @@
+// Puts the difference between the draft and the rules in force into words.
+import ../rules/run { Totals }
+
+// The totals that depend on the rules.
+pub table Measure   | label: Str {
+  dollars_paid      | "Recovered"
+  paid              | "Paid"
+  unwarned          | "Suspended without warning"
+  overdue_forever   | "Overdue forever"
+  cards_never_tried | "New card never tried"
+  attempts          | "Attempts"
+  notices           | "Notices sent"
+  unpaid_days       | "Days of unpaid service"
+}
+
+pub fn Measure.amount(self, totals: Totals) -> Int {
+  match self {
+    :dollars_paid => totals.dollars_paid
+    :paid => totals.paid
+    :unwarned => totals.unwarned
+    :overdue_forever => totals.overdue_forever
+    :cards_never_tried => totals.cards_never_tried
+    :attempts => totals.attempts
+    :notices => totals.notices
+    :unpaid_days => totals.unpaid_days
+  }
+}
+
+fn Measure.written(self, amount: Int) -> Text {
+  if self is :dollars_paid { "${amount.with_commas()}" } else { amount.with_commas() }
+}
+
+pub fn Measure.figure(self, totals: Totals) -> Text { @written(@amount(totals)) }
+
+// As in "up $7,908", from the rules in force to the draft.
+pub fn Measure.difference(self, in_force: Totals, draft: Totals) -> Text {
+  rise = @amount(draft) - @amount(in_force)
+  if rise == 0 { return "no change" }
+  "{if rise > 0 { "up" } else { "down" }} {@written(rise.abs())}"
+}
