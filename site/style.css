@@ -79,6 +79,16 @@ body { background: var(--paper) }
   background: var(--card);
 }
 
+/* The tint reaches past its sides, so that the timeline in it stays in line with the draft's. */
+.as-in-force {
+  display: grid;
+  gap: 0.375rem;
+  margin-inline: -0.625rem;
+  padding: 0.375rem 0.625rem;
+  border-radius: 0.5rem;
+  background: color-mix(in srgb, var(--cut-off) 6%, var(--card));
+}
+
 /* Where the rules and their results are stacked, this bar goes between them. */
 .jump-bar {
   position: sticky;

@@ -1,5 +1,6 @@
 // Plays the timelines out a day at a time.
 import ./desk
+import ./rules/story { Story }
 import ./words/chart
 
 const day_length = 400ms
@@ -7,7 +8,20 @@ const day_length = 400ms
 var chosen_day: Size? = none
 pub var is_playing = false
 
-pub live axis = chart.axis_for(desk.runs.map(run => run.story))
+// A customer who's Same has no timeline in force, so theirs needs no room on the axis.
+live drawn_in_force: List<Story> = match (desk.runs_in_force, desk.comparisons) {
+  (some(runs), some(comparisons)) => {
+    var stories = List<Story>()
+    for i, run in runs {
+      if comparisons[i].grade is not :same { stories.push(run.story) }
+    }
+
+    stories
+  }
+  else => []
+}
+
+pub live axis = chart.axis_for(desk.runs.map(run => run.story) + @drawn_in_force)
 
 // The day that the timelines are stopped at. At the end of the axis it's none, and they show all.
 pub live day: Size? = if @chosen_day is some(chosen) and chosen < @axis.last_day {

@@ -12,3 +12,4 @@ li { display: flex; gap: 0.5rem; align-items: center; margin: 0 }
 .date { flex: none; width: 5.5rem; font-variant-numeric: tabular-nums }
 .date b { color: var(--foreground); font-weight: 600 }
 button { width: auto }
+.segmented { justify-self: start }

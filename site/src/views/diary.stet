@@ -1,20 +1,49 @@
 // A story in words, with the clause that's behind each line.
 import ../desk
+import ../rules/clause { Clause }
 import ../rules/policy
 import ../rules/story { Story }
 import ../words/beats { beats }
+import ../words/clause_words
 import ./track { Glyph }
 
 // A year of daily retries would push the other customers far down the page.
 const first_lines = 60
 
-pub view Diary(story: Story) {
+// While there are rules in force, it can tell the story under either policy.
+pub view Diaries(draft: Story, in_force: Story?, clauses_in_force: [Clause]) {
+  var tells_in_force = false
+
+  if in_force is not none {
+    <div class="segmented" role="group" aria-label="Which story">
+      <button class="small" aria-pressed={not @tells_in_force} on.click={@tells_in_force = false}>
+        "Draft"
+      </button>
+      <button class="small" aria-pressed={@tells_in_force} on.click={@tells_in_force = true}>
+        "In force"
+      </button>
+    </div>
+  }
+  if @tells_in_force and in_force is some(story) {
+    <Diary story={story} label="{story.customer.name} in force, day by day">
+      view source(position) {
+        <ClauseName clauses={clauses_in_force} position={position}/>
+      }
+    </Diary>
+  } else {
+    <Diary story={draft} label="{draft.customer.name}, day by day">
+      view source(position) { <ClauseLink position={position}/> }
+    </Diary>
+  }
+}
+
+view Diary(story: Story, label: Str, source: view(Size)) {
   var shows_all = false
 
   live lines = beats(story)
   live shown = if @shows_all { @lines.size } else { min(@lines.size, first_lines) }
 
-  <ol class="diary" aria-label="{story.customer.name}, day by day">
+  <ol class="diary" aria-label={label}>
     for i, beat in @lines[..@shown] key i {
       <li class.unreal={beat.state is not :happened}>
         <span class="date">
@@ -23,7 +52,7 @@ pub view Diary(story: Story) {
         </span>
         <Glyph symbol={beat.symbol} state={beat.state}/>
         <span class="line">{beat.text}</span>
-        if beat.clause is some(position) { <ClauseLink position={position}/> }
+        if beat.clause is some(position) { source(position) }
       </li>
     }
     if @lines.size > @shown {
@@ -46,4 +75,13 @@ view ClauseLink(position: Size) {
   >
     {tag}
   </button>
+}
+
+// A clause in force can't be opened, so its words are in a tip.
+view ClauseName(clauses: [Clause], position: Size) {
+  clause = clauses[position]
+
+  <span class="tag {clause.action.kind.name}" data-tip={clause_words.in_full([clause])}>
+    {policy.tag(clauses, position)}
+  </span>
 }

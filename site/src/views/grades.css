@@ -8,6 +8,18 @@
 
 .grade-counts li { display: flex; gap: 0.375rem; align-items: center; margin: 0 }
 
+.grade-note {
+  display: flex;
+  flex-wrap: wrap;
+  gap: 0.125rem 1rem;
+  align-items: center;
+  font-size: 0.8125rem;
+}
+
+.grade { display: flex; gap: 0.375rem; align-items: center; font-size: 0.875rem }
+.loss b { color: var(--bad) }
+.gain b { color: var(--good) }
+
 .shape {
   display: inline-grid;
   flex: none;

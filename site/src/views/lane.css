@@ -24,6 +24,8 @@
 
 .happenings { display: grid; gap: 0.375rem; align-content: start }
 
+h4 { margin: 0; color: var(--muted-foreground); font: 400 0.75rem var(--font-sans) }
+
 .flag {
   --tone: var(--bad);
   display: flex;

@@ -4,37 +4,42 @@ import widgets/toasts
 import ../desk
 import ../playback
 import ../rules/clause { Clause }
+import ../rules/comparison { compare }
 import ../rules/fixes
 import ../rules/flags { Flag }
 import ../rules/run { Run }
 import ../rules/story { Story, play }
 import ../words/clause_words
 import ../words/story_words
-import ./diary { Diary }
+import ./diary { Diaries }
+import ./grades { GradeNote }
 import ./track { Track }
 
-pub view Lane(position: Size, run: Run) {
+// The story as far as the timelines have been played.
+fn played_to(day: Size?, whole: Run, clauses: [Clause]) -> Story {
+  play(clauses, whole.story.customer, last_day: day else return whole.story)
+}
+
+fn standing(story: Story, day: Size?) -> Text {
+  if day is none { story_words.outcome(story.invoice) } else { story_words.so_far(story.invoice) }
+}
+
+pub view Lane(position: Size, run: Run, in_force: Run?) {
   var shows_diary = false
 
-  live story: Story = if playback.day is some(day) {
-    play(desk.clauses, run.story.customer, last_day: day)
-  } else {
-    run.story
-  }
+  live story = played_to(playback.day, run, desk.clauses)
+  live clauses_in_force: List<Clause> = desk.in_force else []
+  live story_in_force = in_force.map(whole => played_to(playback.day, whole, @clauses_in_force))
+  live comparison = in_force.map(before => compare(before, run))
 
   customer = run.story.customer
   invoice = @story.invoice
+  shows_both = @comparison is some(found) and found.grade is not :same
 
   <article id="lane-{position}" class="lane" aria-label={customer.name} tabindex="-1">
     <header class="who">
       <h3>{customer.name}</h3>
-      <span class="outcome {invoice.status.name}">
-        if playback.day is none {
-          {story_words.outcome(invoice)}
-        } else {
-          {story_words.so_far(invoice)}
-        }
-      </span>
+      <span class="outcome {invoice.status.name}">{standing(@story, playback.day)}</span>
       <p class="case">
         "{customer.plan.label} · {customer.reason.label} on a {customer.due_on.label}"
       </p>
@@ -57,9 +62,26 @@ pub view Lane(position: Size, run: Run) {
       </div>
     </header>
     <div class="happenings">
+      if @comparison is some(comparison) { <GradeNote comparison={comparison}/> }
+      if shows_both { <h4><b>"Draft:"</b>" {standing(@story, playback.day)}"</h4> }
       <Track story={@story} axis={playback.axis} clauses={desk.clauses} today={playback.day}/>
+      if shows_both and @story_in_force is some(before) {
+        <div class="as-in-force">
+          <h4><b>"In force:"</b>" {standing(before, playback.day)}"</h4>
+          <Track
+            story={before}
+            axis={playback.axis}
+            clauses={@clauses_in_force}
+            today={playback.day}
+            is_in_force={true}
+          />
+        </div>
+        if not run.flags.is_empty() { <h4><b>"Flags under the draft"</b></h4> }
+      }
       for i, flag in run.flags key i { <FlagNote flag={flag} run={run}/> }
-      if @shows_diary { <Diary story={@story}/> }
+      if @shows_diary {
+        <Diaries draft={@story} in_force={@story_in_force} clauses_in_force={@clauses_in_force}/>
+      }
     </div>
   </article>
 }

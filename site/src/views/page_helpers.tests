@@ -4,9 +4,9 @@ import test_tabs { BrowserTab, css, open_tab }
 pub fn in_lane(name: Str, selector: Str) -> Text { css(".lane[aria-label='{name}'] {selector}") }
 
 // What each of a customer's marks says, in order.
-pub fn marks(tab: BrowserTab, name: Str) -> List<Text> {
-  List.filled_by(tab.count(in_lane(name, ".mark")), i => {
-    tab.name_of(in_lane(name, ":nth-child({i + 1} of .mark)"))
+pub fn marks(tab: BrowserTab, name: Str, track: Str = ".track") -> List<Text> {
+  List.filled_by(tab.count(in_lane(name, "{track} .mark")), i => {
+    tab.name_of(in_lane(name, "{track} :nth-child({i + 1} of .mark)"))
   })
 }
 

@@ -7,7 +7,13 @@ import ../spotlight
 import ../words/beats { Beat, State, Symbol, beats }
 import ../words/chart { Axis, Mark, Standing }
 
-pub view Track(story: Story, axis: Axis, clauses: [Clause], today: Size? = none) {
+pub view Track(
+  story: Story,
+  axis: Axis,
+  clauses: [Clause],
+  today: Size? = none,
+  is_in_force: Bool = false,
+) {
   live all_beats = beats(story)
   day_width = axis.day_width()
 
@@ -15,7 +21,7 @@ pub view Track(story: Story, axis: Axis, clauses: [Clause], today: Size? = none)
     class="track"
     style.--days={axis.last_day + 1}
     role="group"
-    aria-label="Timeline for {story.customer.name}"
+    aria-label="Timeline {if is_in_force { "in force " } else { "" }}for {story.customer.name}"
   >
     for day in axis.ticks() { <span class="week-line" style.left="{axis.at(day)}%"></span> }
     for day in 0..=axis.last_day if story.customer.due_on.plus(day) is :friday {
@@ -38,7 +44,12 @@ pub view Track(story: Story, axis: Axis, clauses: [Clause], today: Size? = none)
     }
     if today is some(day) { <span class="today" style.left="{axis.at(day)}%"></span> }
     for i, mark in chart.marks(@all_beats, axis) key i {
-      <PlacedMark mark={mark} axis={axis} tip={tip(mark.beat, story, clauses)}/>
+      <PlacedMark
+        mark={mark}
+        axis={axis}
+        tip={tip(mark.beat, story, clauses)}
+        can_light={not is_in_force}
+      />
     }
     if story.invoice.days_overdue > axis.last_day {
       <span class="goes-on" role="img" aria-label="Still overdue" data-tip="Still overdue">
@@ -53,11 +64,11 @@ fn tip(beat: Beat, story: Story, clauses: [Clause]) -> Text {
   "Day {beat.day}, {story.customer.due_on.plus(beat.day).label}. {beat.text}{source}"
 }
 
-view PlacedMark(mark: Mark, axis: Axis, tip: Str) {
+view PlacedMark(mark: Mark, axis: Axis, tip: Str, can_light: Bool) {
   <span
     class="mark {mark.beat.symbol.row.name}-row"
     class.squeezed={mark.is_squeezed and mark.beat.symbol is :declined}
-    class.lit={mark.beat.clause is some(clause) and clause == spotlight.clause}
+    class.lit={can_light and mark.beat.clause is some(clause) and clause == spotlight.clause}
     role="img"
     aria-label={tip}
     data-tip={tip}

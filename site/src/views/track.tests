@@ -1,5 +1,5 @@
 import test_tabs { BoundingBox, BrowserTab, css, open_tab }
-import ./page_helpers { in_lane, marks }
+import ./page_helpers { choose, in_lane, marks, open_marked }
 
 with test_tabs
 
@@ -80,4 +80,15 @@ test "the line for the chosen day is drawn under that day" {
   expect days_of(tab, in_lane("Maya", ".today")) == [10]
   expect ends_of(tab, in_lane("Maya", ".stretch")) == [(0, 10)]
   expect days_of(tab, in_lane("Maya", ".pending")) == [14, 25]
+}
+
+test "the timeline in force is drawn under the draft's, on the same ruler" {
+  tab = open_marked()
+  tab.resize(each(1440, 360), 900)
+  choose(tab, "Strict")
+  expect days_of(tab, in_lane("Maya", ".is-declined")) == [0, 1, 2, 3, 0, 3, 6, 9]
+  expect days_of(tab, in_lane("Maya", ".is-write_off")) == [10, 25]
+  [draft, in_force] = tab.bounding_boxes(in_lane("Maya", ".track")) else panic("Maya has two")
+  expect in_force.y >= draft.y + draft.height
+  expect in_force.x == draft.x and in_force.width == draft.width
 }

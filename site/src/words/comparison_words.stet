@@ -1,5 +1,22 @@
 // Puts the difference between the draft and the rules in force into words.
+import ../rules/comparison { Harm }
 import ../rules/run { Totals }
+
+pub table as_loss(harm: Harm) -> Str {
+  :unpaid           => "Stops paying"
+  :unwarned         => "Now suspended without warning"
+  :overdue_forever  => "Now overdue forever"
+  :card_never_tried => "Now left with a new card that's never tried"
+  :suspended_first  => "Now suspended before paying"
+}
+
+pub table as_gain(harm: Harm) -> Str {
+  :unpaid           => "Now pays"
+  :unwarned         => "No longer suspended without warning"
+  :overdue_forever  => "No longer overdue forever"
+  :card_never_tried => "No longer left with a new card that's never tried"
+  :suspended_first  => "No longer suspended before paying"
+}
 
 // The totals that depend on the rules.
 pub table Measure   | label: Str {
