@@ -2,11 +2,13 @@
 import icons { Icon }
 import widgets/dialog
 import ../desk { Subject }
+import ../rules/comparison { compare }
 import ../rules/customer { Cue, Customer, Move, Name, Payday, Step }
-import ../rules/run { run }
+import ../rules/run { Run, run }
 import ../rules/terms { Plan, Reason, Weekday }
 import ../words/chart
 import ../words/story_words
+import ./grades { GradeNote }
 import ./track { Track }
 
 const newcomer = Customer { name: "New customer", plan: :team, reason: :no_funds }
@@ -33,6 +35,9 @@ pub view CustomerEditor(subject: Subject, on.add) {
     :existing(_, _) => "Edit {@draft.name}"
   }
 
+  // A square is picked for its two stories, which on a phone would be out of sight below the form.
+  leads_with_preview = subject is :sample(_) and desk.in_force is not none
+
   <dialog.AlertDialog
     class="customer-dialog"
     aria-label={title}
@@ -45,12 +50,13 @@ pub view CustomerEditor(subject: Subject, on.add) {
           "Another tab has changed or removed this customer, so saving will add a new one."
         </p>
       }
+      if leads_with_preview { <Preview customer={@draft}/> }
       <div class="fields">
         <label>"Name" <input required autofocus value={edit @name}/></label>
         <Circumstances draft={edit @draft}/>
       </div>
       <Steps steps={edit @draft.steps}/>
-      <Preview customer={@draft}/>
+      if not leads_with_preview { <Preview customer={@draft}/> }
       <footer>
         if desk.open_position is some(position) {
           <button type="button" class="ghost remove" on.click={desk.remove_customer(position)}>
@@ -142,14 +148,29 @@ view Steps(edit steps: List<Step>) {
 
 view Preview(customer: Customer) {
   live played = run(desk.clauses, customer, desk.warning_days)
+  live in_force = desk.in_force.map(clauses => run(clauses, customer, desk.warning_days))
+  live axis = chart.axis_for(
+    if @in_force is some(before) { [@played.story, before.story] } else { [@played.story] }
+  )
 
   <section class="preview" aria-label="Preview">
-    <div class="row">
-      <h3>"Under your rules: {story_words.outcome(@played.story.invoice)}"</h3>
-      for i, flag in @played.flags key i {
-        <span class="badge danger">{story_words.flag_title(flag)}</span>
-      }
-    </div>
-    <Track story={@played.story} axis={chart.axis_for([@played.story])} clauses={desk.clauses}/>
+    if @in_force is some(before) { <GradeNote comparison={compare(before, @played)}/> }
+    <Outcome label={if @in_force is none { "Under your rules" } else { "Draft" }} played={@played}/>
+    <Track story={@played.story} axis={@axis} clauses={desk.clauses}/>
+    if @in_force is some(before) and desk.in_force is some(clauses) {
+      <div class="as-in-force">
+        <Outcome label="In force" played={before}/>
+        <Track story={before.story} axis={@axis} clauses={clauses} is_in_force={true}/>
+      </div>
+    }
   </section>
+}
+
+view Outcome(label: Str, played: Run) {
+  <div class="row">
+    <h3>"{label}: {story_words.outcome(played.story.invoice)}"</h3>
+    for i, flag in played.flags key i {
+      <span class="badge danger">{story_words.flag_title(flag)}</span>
+    }
+  </div>
 }

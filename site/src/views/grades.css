@@ -48,7 +48,7 @@
   color: #3d2500;
 }
 
-.is-changed { border: 1.5px solid var(--retry); border-radius: 0.25rem; color: var(--retry) }
+.is-changed { background: color-mix(in srgb, var(--retry) 28%, var(--card)); color: var(--foreground) }
 
 .is-same {
   border-radius: 50%;

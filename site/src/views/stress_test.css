@@ -37,6 +37,7 @@ button.square:hover { outline: 2px solid var(--foreground) }
 
 .is-overdue_forever { border: 2px solid var(--bad); background: var(--card); color: var(--bad) }
 .is-unwarned { background: var(--bad); color: var(--card) }
+.is-graded { --shape: var(--square, 1.375rem) }
 
 .verdicts {
   display: flex;

@@ -2,18 +2,24 @@
 import fields
 import extra/data_table
 import ../desk
-import ../rules/comparison { compare_all }
+import ../rules/comparison { Comparison, Grade, compare_all }
 import ../rules/customer { Customer }
 import ../rules/run { Run, totals }
 import ../rules/stress { Verdict }
 import ../rules/terms { Plan }
+import ../words/comparison_words
 import ../words/story_words
-import ./grades { GradeCounts }
+import ./grades { GradeCounts, GradeShape }
 import ./scorecard { Scorecard }
+
+// A square with a grade shows that, in place of its verdict.
+data Square { customer: Customer, verdict: Verdict, grade: Grade?, summary: Text }
 
 // `position` is that of the script.
 data Line { position: Size, name: Text, paid: Int, flagged: Int }
 Line is fields.Fields
+
+var prefers_grades = false
 
 pub view StressTest() {
   live by_script =
@@ -23,6 +29,9 @@ pub view StressTest() {
   live in_force = desk.in_force.map(clauses => stress.all_runs(clauses, desk.warning_days))
   live sum_in_force = @in_force.map(runs => totals(runs))
   live comparisons = @in_force.map(before => compare_all(before, @everyone))
+  live shown_grades = if @prefers_grades { @comparisons } else { none }
+  live squares =
+    List.filled_by(@everyone.size, i => square_for(@everyone[i], @shown_grades?.get(i)))
   live lines = List.filled_by(@by_script.size, position => line_for(position, @by_script[position]))
   live columns = [data_table.column("name", "Customer")]
     + Plan.all.map(plan => data_table.column(plan.name, plan.label, has_data: false))
@@ -33,22 +42,38 @@ pub view StressTest() {
   if @comparisons is some(comparisons) { <GradeCounts comparisons={comparisons}/> }
   <p class="muted lead">
     "Your rules against {@sum.customers} customers: {stress.scripts.size} scripts on each plan, "
-    "with the renewal on each day from Monday to Sunday. A square shows the worst that happens. Pick one for its story."
+    "with the renewal on each day from Monday to Sunday. A square shows "
+    if @shown_grades is none { "the worst that happens. " } else { "the customer's grade. " }
+    if @comparisons is none { "Pick one for its story." } else { "Pick one for both stories." }
   </p>
-  <ul class="verdicts" aria-label="Key">
-    for verdict in Verdict.all {
-      <li><span class="square is-{verdict.name}"></span>{verdict.label}</li>
+  <div class="row">
+    if @comparisons is not none {
+      <div class="segmented" role="group" aria-label="Squares show">
+        <button class="small" aria-pressed={not @prefers_grades} on.click={@prefers_grades = false}>
+          "Verdicts"
+        </button>
+        <button class="small" aria-pressed={@prefers_grades} on.click={@prefers_grades = true}>
+          "Grades"
+        </button>
+      </div>
     }
-  </ul>
+    <ul class="verdicts" aria-label="Key">
+      if @shown_grades is none {
+        for verdict in Verdict.all {
+          <li><span class="square is-{verdict.name}"></span>{verdict.label}</li>
+        }
+      } else {
+        for grade in Grade.all { <li><GradeShape grade={grade}/>{grade.label}</li> }
+      }
+    </ul>
+  </div>
   <data_table.Table table={@table} label="Stress test" class="sheet">
     view cell(line, field) {
-      runs = @by_script[line.position]
+      own = @squares.filter(square => square.customer.name == line.name)
       if Plan.from_name(field) is some(plan) {
-        <Week runs={runs.filter(run => run.story.customer.plan == plan)}/>
+        <Week squares={own.filter(square => square.customer.plan == plan)}/>
       } else if field == "name" {
-        <button class="plain script-name" on.click={inspect(most_telling(runs))}>
-          {line.name}
-        </button>
+        <button class="plain script-name" on.click={inspect(most_telling(own))}>{line.name}</button>
       } else {
         "{@table.cell_text(line, field)}"
       }
@@ -65,33 +90,54 @@ fn line_for(position: Size, runs: [Run]) -> Line {
   }
 }
 
-fn most_telling(runs: [Run]) -> Customer {
-  worst = runs.min_by(run => -Int(stress.verdict(run))) else panic("a script has its variations")
-  worst.story.customer
+fn square_for(run: Run, comparison: Comparison?) -> Square {
+  verdict = stress.verdict(run)
+  summary = if comparison is some(found) {
+    comparison_words.summary(found)
+  } else if run.flags.is_empty() {
+    story_words.outcome(run.story.invoice)
+  } else {
+    "{verdict.label}"
+  }
+
+  Square { customer: run.story.customer, verdict, grade: comparison?.grade, summary }
+}
+
+table concern(grade: Grade) -> Int {
+  :worse   => 4
+  :mixed   => 3
+  :better  => 2
+  :changed => 1
+  :same    => 0
+}
+
+fn most_telling(squares: [Square]) -> Customer {
+  worst = squares.min_by(square => -(square.grade.map(concern) else Int(square.verdict)))
+    else panic("a script has its variations")
+  worst.customer
 }
 
 fn inspect(customer: Customer) { desk.edit_customer(:sample(customer)) }
 
 // The squares are out of the tab order, since there are hundreds. A row's name opens its worst one.
-view Week(runs: [Run]) {
+view Week(squares: [Square]) {
   <span class="week">
-    for i, run in runs key i {
-      customer = run.story.customer
-      verdict = stress.verdict(run)
-      summary = if run.flags.is_empty() {
-        story_words.outcome(run.story.invoice)
-      } else {
-        "{verdict.label}"
-      }
-      tip = "{customer.plan.label}, {customer.due_on.label}: {summary}"
+    for i, square in squares key i {
+      customer = square.customer
+      letter = customer.due_on.label.first_bytes(1)
+      tip = "{customer.plan.label}, {customer.due_on.label}: {square.summary}"
       <button
-        class="plain square is-{verdict.name}"
+        class="plain square is-{if square.grade is none { square.verdict.name } else { "graded" }}"
         tabindex="-1"
         aria-label={tip}
         data-tip={tip}
         on.click={inspect(customer)}
       >
-        {customer.due_on.label.first_bytes(1)}
+        if square.grade is some(grade) {
+          <GradeShape grade={grade} letter={letter}/>
+        } else {
+          {letter}
+        }
       </button>
     }
   </span>

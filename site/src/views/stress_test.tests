@@ -1,5 +1,5 @@
 import test_tabs { BrowserTab, css, in_row, open_tab }
-import ./page_helpers { click_clause, flag_titles, in_lane }
+import ./page_helpers { choose, click_clause, edit_clause, flag_titles, in_lane }
 
 with test_tabs
 
@@ -99,4 +99,47 @@ test "Nell's warning is for every reason, and the three fixes leave nobody flagg
   expect tab.is_visible("Added: Warn of suspension on day 11 (Starter or Team).")
   expect totals_after_fix(tab, "Viktor") == ["$36,904", "0", "0", "56"]
   expect totals_after_fix(tab, "Theo") == ["$46,956", "0", "0", "0"]
+}
+
+// The first draft is in force, and the draft's retry waits a day longer.
+fn open_grades() -> BrowserTab {
+  tab = open_stress_test()
+  expect not tab.is_visible("Grades")
+  tab.click("Mark as in force")
+  edit_clause(tab, "R1", "Days to wait", "4")
+  tab.click("Grades")
+  tab
+}
+
+test "the squares show grades in place of verdicts, while there's something to compare with" {
+  tab = open_grades()
+  expect Grade.all.map(grade => tab.count(css("tbody .is-{grade.name}"))) == [16, 90, 14, 153, 0]
+  expect tab.texts(css(".verdicts li")) == ["Better", "Worse", "Mixed", "Changed", "Same"]
+  expect tab.count(css(".is-unwarned")) == 0
+  tab.click(each("Verdicts", "Stop comparing"))
+  expect tab.count(css("tbody .shape")) == 0
+  expect tab.texts(css(".scorecard dt + dd"))[1] == "{tab.count(css("tbody .is-unwarned"))}"
+}
+
+test "a square opens both stories, and names the gains and losses" {
+  tab = open_grades()
+  loss = "Loss: Now suspended without warning"
+  gain = "Gain: No longer left with a new card that's never tried"
+  tab.click(in_row("Hops between cards", "Starter, Monday: Mixed. {loss}. {gain}."))
+  expect tab.texts(css(".preview .grade-note > *")) == ["Mixed", loss, gain]
+  expect tab.texts(css(".preview :is(h3, .badge)")) == [
+    "Draft: Written off on day 25",
+    "Suspended without warning",
+    "In force: Written off on day 25",
+    "New card never tried",
+  ]
+  expect tab.count(css(".preview .track")) == 2
+  expect tab.count(css(".preview > .track .lit")) == 3 and tab.count(css(".as-in-force .lit")) == 0
+}
+
+test "while grades show, a script's name opens someone who's Worse, if anyone is" {
+  tab = open_grades()
+  choose(tab, "Strict")
+  tab.click("Paid on Fridays")
+  expect tab.texts(css(".preview .grade-note > *")) == ["Worse", "Loss: Stops paying"]
 }

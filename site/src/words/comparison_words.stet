@@ -1,5 +1,5 @@
 // Puts the difference between the draft and the rules in force into words.
-import ../rules/comparison { Harm }
+import ../rules/comparison { Comparison, Harm }
 import ../rules/run { Totals }
 
 pub table as_loss(harm: Harm) -> Str {
@@ -16,6 +16,14 @@ pub table as_gain(harm: Harm) -> Str {
   :overdue_forever  => "No longer overdue forever"
   :card_never_tried => "No longer left with a new card that's never tried"
   :suspended_first  => "No longer suspended before paying"
+}
+
+// As in "Mixed. Loss: Stops paying. Gain: No longer overdue forever."
+pub fn summary(comparison: Comparison) -> Text {
+  var text = "{comparison.grade.label}."
+  for harm in comparison.losses { text.add(" Loss: {as_loss(harm)}.") }
+  for harm in comparison.gains { text.add(" Gain: {as_gain(harm)}.") }
+  text
 }
 
 // The totals that depend on the rules.
