@@ -8,6 +8,7 @@ import widgets/toasts
 import ../desk
 import ../rules/workspace { Workspace }
 import ../words/clause_words
+import ../words/report { report }
 
 action open_file(file: File) {
   queue if running
@@ -34,6 +35,17 @@ action copy_as_text() {
   }
 }
 
+action copy_comparison() {
+  skip if running
+
+  text = report(desk.workspace) else return
+  if await Clipboard.write(text) {
+    toasts.show("The comparison is on the clipboard.", kind: :success)
+  } else {
+    toasts.show("This browser wouldn't copy the comparison.", kind: :error)
+  }
+}
+
 fn download() {
   Files.download(File([json.pretty(json.encode(desk.workspace))], "retry-rules.json"))
 }
@@ -56,5 +68,8 @@ pub view FileTools() {
     }
     <menus.MenuItem on.click={download()}>"Download rules and customers"</menus.MenuItem>
     <menus.MenuItem on.click={copy_as_text()}>"Copy the rules as text"</menus.MenuItem>
+    if desk.in_force is not none {
+      <menus.MenuItem on.click={copy_comparison()}>"Copy the comparison as text"</menus.MenuItem>
+    }
   </menus.Menu>
 }

@@ -1,5 +1,5 @@
 import test_tabs { css, open_tab }
-import ./page_helpers { marks, open_text, outcome }
+import ./page_helpers { choose, marks, open_marked, open_text, outcome }
 
 with test_tabs
 
@@ -76,6 +76,75 @@ test "saved and exported work goes by the renewal's reason, and its copied text 
     R1. Retry the card on the day of a card change.
     N1. Send a reminder on day 11 (No funds).
     C1. Suspend service on day 14 (Renewal failed: Bank block).
+
+    """
+}
+
+test "the comparison can only be copied while there is one" {
+  tab = open_tab("/")
+  tab.click("Export")
+  expect tab.is_visible("Copy the rules as text")
+    and not tab.is_visible("Copy the comparison as text")
+}
+
+test "the comparison that's copied has the clauses, the totals and the nine who stop paying" {
+  tab = open_marked()
+  choose(tab, "Strict")
+  tab.click("Export")
+  tab.click("Copy the comparison as text")
+
+  // Strict's retries come 1, 2 and 3 days on, and miss the wages that a retry on day 6 or 9 found.
+  expect tab.copied() == """
+    The draft, compared with the rules in force. Warnings have to come 3 days ahead.
+
+    Clauses added:
+    R1. Retry the card 1 day after a failed attempt (Attempts 1 to 3).
+    R2. Retry the card on the day of a card change.
+    N1. Ask for a new card on day 0.
+    N2. Warn of suspension on day 2.
+    C1. Suspend service on day 5.
+    C2. Cancel and write off on day 10.
+
+    Clauses removed:
+    R1. Retry the card 3 days after a failed attempt (Attempts 1 to 3).
+    N1. Send a reminder 1 day after a failed attempt (No funds or Bank block; Attempt 1).
+    N2. Ask for a new card on the day of a failed attempt (Card expired or Card closed; Attempt 1).
+    N3. Warn of suspension 1 day after a failed attempt (Attempt 4).
+    C1. Suspend service on day 14 (Starter or Team).
+    C2. Cancel and write off on day 25 (Starter or Team).
+
+    Timelines, 6 customers:
+    Recovered: $1,398 ($1,299 in force, up $99)
+    Paid: 3 (2 in force, up 1)
+    Suspended without warning: 0 (1 in force, down 1)
+    Overdue forever: 0 (1 in force, down 1)
+    New card never tried: 0 (1 in force, down 1)
+    Attempts: 23 (20 in force, up 3)
+    Notices sent: 12 (10 in force, up 2)
+    Days of unpaid service: 27 (424 in force, down 397)
+    Grades: 3 Better, 0 Worse, 0 Mixed, 3 Changed, 0 Same
+    Worse or Mixed: none
+
+    Stress test, 273 customers:
+    Recovered: $44,812 ($36,904 in force, up $7,908)
+    Paid: 102 (84 in force, up 18)
+    Suspended without warning: 0 (42 in force, down 42)
+    Overdue forever: 0 (63 in force, down 63)
+    New card never tried: 0 (56 in force, down 56)
+    Attempts: 948 (834 in force, up 114)
+    Notices sent: 513 (420 in force, up 93)
+    Days of unpaid service: 1,185 (25,308 in force, down 24,123)
+    Grades: 137 Better, 9 Worse, 0 Mixed, 127 Changed, 0 Same
+    Worse or Mixed:
+    Paid on Fridays, Starter, Saturday (Worse): Stops paying.
+    Paid on Fridays, Starter, Sunday (Worse): Stops paying.
+    Paid on Fridays, Team, Saturday (Worse): Stops paying.
+    Paid on Fridays, Team, Sunday (Worse): Stops paying.
+    Paid on Fridays, Enterprise, Saturday (Worse): Stops paying.
+    Paid on Fridays, Enterprise, Sunday (Worse): Stops paying.
+    Paid fortnightly, Starter, Saturday (Worse): Stops paying.
+    Paid fortnightly, Team, Saturday (Worse): Stops paying.
+    Paid fortnightly, Enterprise, Saturday (Worse): Stops paying.
 
     """
 }
