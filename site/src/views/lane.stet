@@ -4,11 +4,12 @@ import widgets/toasts
 import ../desk
 import ../playback
 import ../rules/clause { Clause }
-import ../rules/comparison { compare }
+import ../rules/comparison { compare, compare_all }
 import ../rules/fixes
 import ../rules/flags { Flag }
 import ../rules/run { Run }
 import ../rules/story { Story, play }
+import ../rules/stress
 import ../words/clause_words
 import ../words/story_words
 import ./diary { Diaries }
@@ -105,6 +106,18 @@ view FlagNote(flag: Flag, run: Run) {
 }
 
 fn apply(added: [Clause]) {
+  before = copy desk.clauses
   if not desk.add_clauses(added) { return }
-  toasts.show("Added: {clause_words.in_full(added)}", kind: :success)
+  comparisons = compare_all(
+    stress.all_runs(before, desk.warning_days),
+    stress.all_runs(desk.clauses, desk.warning_days),
+  )
+  hurt = comparisons.count(it => it.has_loss())
+  how_many = if hurt == 0 { "none" } else { "{hurt}" }
+  toasts.show(
+    "Added: {clause_words.in_full(added)} "
+      + "It gave {how_many} of the stress test's {comparisons.size} customers a loss.",
+    kind: if hurt == 0 { :success } else { :warning },
+    duration: 10s,
+  )
 }

@@ -41,3 +41,8 @@ pub fn edit_clause(tab: BrowserTab, tag: Str, field: Str, text: Str) {
   click_clause(tab, tag)
   tab.type(field, text)
 }
+
+// Whether a fix's message says just this, with `hurt` as how many it gave a loss.
+pub fn says_added(tab: BrowserTab, clauses: Str, hurt: Str = "none") -> Bool {
+  tab.is_visible("Added: {clauses} It gave {hurt} of the stress test's 273 customers a loss.")
+}

@@ -1,5 +1,5 @@
 import test_tabs { BrowserTab, css, in_row, open_tab }
-import ./page_helpers { choose, click_clause, edit_clause, flag_titles, in_lane }
+import ./page_helpers { choose, click_clause, edit_clause, flag_titles, in_lane, says_added }
 
 with test_tabs
 
@@ -79,8 +79,9 @@ fn totals_after_fix(tab: BrowserTab, name: Str) -> List<Text> {
 test "Viktor's write-off brings a warning, and cuts nobody else off unwarned" {
   tab = open_tab("/")
   expect totals_after_fix(tab, "Viktor") == ["$36,904", "42", "0", "56"]
-  expect tab.is_visible(
-    "Added: Warn of suspension on day 25 (Enterprise). Cancel and write off on day 28 (Enterprise)."
+  expect says_added(
+    tab,
+    "Warn of suspension on day 25 (Enterprise). Cancel and write off on day 28 (Enterprise).",
   )
 }
 
@@ -90,13 +91,13 @@ test "Viktor's write-off comes alone if everyone is warned on day 11" {
   tab.type("Action", "Warn of suspension")
   tab.type("Day", "11")
   tab.click("Add a write-off")
-  expect tab.is_visible("Added: Cancel and write off on day 28 (Enterprise).")
+  expect says_added(tab, "Cancel and write off on day 28 (Enterprise).")
 }
 
 test "Nell's warning is for every reason, and the three fixes leave nobody flagged" {
   tab = open_tab("/")
   expect totals_after_fix(tab, "Nell") == ["$36,904", "0", "63", "56"]
-  expect tab.is_visible("Added: Warn of suspension on day 11 (Starter or Team).")
+  expect says_added(tab, "Warn of suspension on day 11 (Starter or Team).")
   expect totals_after_fix(tab, "Viktor") == ["$36,904", "0", "0", "56"]
   expect totals_after_fix(tab, "Theo") == ["$46,956", "0", "0", "0"]
 }

@@ -14,7 +14,12 @@ pub view Timelines() {
   <div class="board">
     <Ruler/>
     for position, run in desk.runs key position {
-      <Lane key={run.story.customer.name} position={position} run={run} in_force={desk.runs_in_force?.get(position)}/>
+      <Lane
+        key={run.story.customer.name}
+        position={position}
+        run={run}
+        in_force={desk.runs_in_force?.get(position)}
+      />
     }
     <footer>
       <button class="small" on.click={desk.edit_customer(:newcomer)}>
