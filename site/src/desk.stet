@@ -39,8 +39,10 @@ pub live in_force = @workspace.in_force
 pub live customers = @workspace.customers
 pub live warning_days = @workspace.warning_days
 pub live runs = @customers.map(customer => run(@clauses, customer, @warning_days))
+
 pub live runs_in_force =
   @in_force.map(clauses => @customers.map(customer => run(clauses, customer, @warning_days)))
+
 pub live comparisons = @runs_in_force.map(before => compare_all(before, @runs))
 pub live can_undo = @burst_is_step or @history.can_undo()
 pub live can_redo = not @burst_is_step and @history.can_redo()

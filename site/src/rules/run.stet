@@ -1,7 +1,9 @@
 // Whole stories with their flags, and what a number of them add up to.
 import ./clause { Clause }
 import ./customer { Customer }
-import ./flags { Flag, WarningDays, flags, has_untried_card, is_cut_off, is_cut_off_unwarned, is_worst_first }
+import ./flags {
+  Flag, WarningDays, flags, has_untried_card, is_cut_off, is_cut_off_unwarned, is_worst_first,
+}
 import ./invoice { Entry }
 import ./story { Story, play }
 
@@ -32,7 +34,10 @@ pub fn Run.notices(self) -> Int {
 // How long the customer had service without having paid for it.
 pub fn Run.unpaid_days(self) -> Int {
   spec log = @story.invoice.log
-  claim every entry in log { if ends_unpaid_service(entry) { result <= entry.day } }
+  claim every entry in log {
+    if ends_unpaid_service(entry) { result <= entry.day }
+  }
+
   claim if log.any(ends_unpaid_service) {
     log.any(entry => ends_unpaid_service(entry) and entry.day == result)
   } else {

@@ -1,17 +1,28 @@
 .track {
   container-type: inline-size;
   --glyph: 1.25rem;
-  position: relative;
-  height: 4.5rem;
   margin-inline-end: 0.625rem;
 }
 
-.track > * { position: absolute }
+/* A mark is raised to its tier, and the plot leaves room above itself for the highest. Each width
+   has room for as many marks as its Width in chart.stet says. */
+.plot, .mark { --tier: var(--narrow); --rise: calc(var(--tier) * (var(--glyph) + 2px)) }
 
-.week-line { top: 0; bottom: 0; border-left: 1px solid var(--border) }
+@container (min-width: 25rem) {
+  .plot, .mark { --tier: var(--medium) }
+}
+
+@container (min-width: 40rem) {
+  .plot, .mark { --tier: var(--wide) }
+}
+
+.plot { position: relative; height: 4.5rem; margin-top: var(--rise) }
+.plot > * { position: absolute }
+
+.week-line { top: calc(-1 * var(--rise)); bottom: 0; border-left: 1px solid var(--border) }
 
 .today {
-  top: -0.625rem;
+  top: calc(-0.625rem - var(--rise));
   bottom: -0.375rem;
   width: 2px;
   translate: -50%;
@@ -45,7 +56,7 @@
 }
 
 .mark.lit::before { opacity: 1 }
-.vendor-row { top: 17% }
+.vendor-row { top: calc(17% - var(--rise)) }
 .money-row { top: 50% }
 .customer-row { top: 83% }
 .goes-on { top: 50%; right: -0.75rem; display: flex; translate: 0 -50%; color: var(--bad) }
@@ -109,5 +120,6 @@
 .legend .good-day { width: 1rem; height: 1rem }
 
 @media (max-width: 48rem) {
-  .track { --glyph: 1.0625rem; height: 3.75rem }
+  .track { --glyph: 1.0625rem }
+  .plot { height: 3.75rem }
 }

@@ -5,7 +5,7 @@ import ../rules/policy
 import ../rules/story { Story }
 import ../spotlight
 import ../words/beats { Beat, State, Symbol, beats }
-import ../words/chart { Axis, Mark, Standing }
+import ../words/chart { Axis, Mark, Standing, Width }
 
 pub view Track(
   story: Story,
@@ -14,7 +14,8 @@ pub view Track(
   today: Size? = none,
   is_in_force: Bool = false,
 ) {
-  live all_beats = beats(story)
+  live marks = chart.marks(beats(story), axis)
+  live highest = Width.all.map(width => @marks.map(mark => mark.tier(width)).max() else 0)
   day_width = axis.day_width()
 
   <div
@@ -23,39 +24,46 @@ pub view Track(
     role="group"
     aria-label="Timeline {if is_in_force { "in force " } else { "" }}for {story.customer.name}"
   >
-    for day in axis.ticks() { <span class="week-line" style.left="{axis.at(day)}%"></span> }
-    for day in 0..=axis.last_day if story.customer.due_on.plus(day) is :friday {
-      <span class="friday" aria-hidden="true" style.left="{axis.at(day)}%">"Fri"</span>
-    }
-    for day in story.good_days if day <= axis.last_day {
-      <span
-        class="good-day"
-        data-tip="Day {day}: the card would have been accepted"
-        style.left="{F64(day) * day_width}%"
-        style.width="{day_width}%"
-      ></span>
-    }
-    for stretch in chart.stretches(story.invoice, axis) key stretch.standing {
-      <span
-        class="stretch {stretch.standing.name}"
-        style.left="{axis.at(stretch.from)}%"
-        style.width="{F64(stretch.to - stretch.from) * day_width}%"
-      ></span>
-    }
-    if today is some(day) { <span class="today" style.left="{axis.at(day)}%"></span> }
-    for i, mark in chart.marks(@all_beats, axis) key i {
-      <PlacedMark
-        mark={mark}
-        axis={axis}
-        tip={tip(mark.beat, story, clauses)}
-        can_light={not is_in_force}
-      />
-    }
-    if story.invoice.days_overdue > axis.last_day {
-      <span class="goes-on" role="img" aria-label="Still overdue" data-tip="Still overdue">
-        <Icon name={icons.chevrons_right}/>
-      </span>
-    }
+    <div
+      class="plot"
+      style.--narrow={@highest[0]}
+      style.--medium={@highest[1]}
+      style.--wide={@highest[2]}
+    >
+      for day in axis.ticks() { <span class="week-line" style.left="{axis.at(day)}%"></span> }
+      for day in 0..=axis.last_day if story.customer.due_on.plus(day) is :friday {
+        <span class="friday" aria-hidden="true" style.left="{axis.at(day)}%">"Fri"</span>
+      }
+      for day in story.good_days if day <= axis.last_day {
+        <span
+          class="good-day"
+          data-tip="Day {day}: the card would have been accepted"
+          style.left="{F64(day) * day_width}%"
+          style.width="{day_width}%"
+        ></span>
+      }
+      for stretch in chart.stretches(story.invoice, axis) key stretch.standing {
+        <span
+          class="stretch {stretch.standing.name}"
+          style.left="{axis.at(stretch.from)}%"
+          style.width="{F64(stretch.to - stretch.from) * day_width}%"
+        ></span>
+      }
+      if today is some(day) { <span class="today" style.left="{axis.at(day)}%"></span> }
+      for i, mark in @marks key i {
+        <PlacedMark
+          mark={mark}
+          axis={axis}
+          tip={tip(mark.beat, story, clauses)}
+          can_light={not is_in_force}
+        />
+      }
+      if story.invoice.days_overdue > axis.last_day {
+        <span class="goes-on" role="img" aria-label="Still overdue" data-tip="Still overdue">
+          <Icon name={icons.chevrons_right}/>
+        </span>
+      }
+    </div>
   </div>
 }
 
@@ -74,6 +82,9 @@ view PlacedMark(mark: Mark, axis: Axis, tip: Str, can_light: Bool) {
     data-tip={tip}
     style.left="{axis.at(mark.beat.day)}%"
     style.margin-left="{(2 * mark.place + 1 - mark.crowd) * 7}px"
+    style.--narrow={mark.tier(:narrow)}
+    style.--medium={mark.tier(:medium)}
+    style.--wide={mark.tier(:wide)}
   >
     <Glyph symbol={mark.beat.symbol} state={mark.beat.state}/>
   </span>

@@ -1,4 +1,8 @@
-import test_tabs { BoundingBox, BrowserTab, css, open_tab }
+import json
+import test_tabs { BoundingBox, BrowserTab, css, open_tab, wait }
+import ../rules/clause { Action, Span }
+import ../rules/customer { Customer }
+import ../rules/workspace { Workspace }
 import ./page_helpers { choose, in_lane, marks, open_marked }
 
 with test_tabs
@@ -91,4 +95,52 @@ test "the timeline in force is drawn under the draft's, on the same ruler" {
   [draft, in_force] = tab.bounding_boxes(in_lane("Maya", ".track")) else panic("Maya has two")
   expect in_force.y >= draft.y + draft.height
   expect in_force.x == draft.x and in_force.width == draft.width
+}
+
+fn are_apart(a: BoundingBox, b: BoundingBox) -> Bool {
+  a.x + a.width <= b.x or b.x + b.width <= a.x or a.y + a.height <= b.y or b.y + b.height <= a.y
+}
+
+// Nell gets every notice on days 10 to 19 and is suspended among them. A retry on day 88 makes her
+// timeline as long as one can be.
+fn crowded_work() -> Workspace {
+  var clauses: List<Clause> = [
+    Clause { action: :retry, trigger: :failure, days: 44, attempts: Span { from: 1, to: 2 } },
+    Clause { action: :suspend, trigger: :calendar, days: 12 },
+  ]
+  for days in 10..20 {
+    for action in [Action.remind, Action.ask_for_card, Action.warn] {
+      clauses.push(Clause { action, trigger: :calendar, days })
+    }
+  }
+
+  Workspace { clauses, customers: [Customer { name: "Nell", plan: :team, reason: :declined }] }
+}
+
+fn expect_each_notice_seen(tab: BrowserTab, within: Str) {
+  track = tab.bounding_box(css("{within} .track"))
+  boxes = tab.bounding_boxes(css("{within} .vendor-row"))
+  expect boxes.size == 31
+  for i, box in boxes {
+    expect box.y >= track.y and boxes[..i].all(other => are_apart(box, other))
+  }
+}
+
+test "on the longest timeline no notice covers another, and each is above its day" {
+  set_time_limit(120s)
+  tab = open_tab("/")
+  tab.store(:local, "workspace", json.encode(crowded_work()))
+  expect tab.texts(css(".ticks > span")).last() == "91"
+
+  // The timeline is then at its narrowest, and just wide enough for each of the other layouts.
+  for width in [320, 470, 730, 780, 1170, 1380] {
+    tab.resize(width, 900)
+    expect_each_notice_seen(tab, ".lane")
+    expect days_of(tab, css(".lane .is-warn")) == List.filled_by(10, i => 10 + i)
+  }
+
+  tab.resize(320, 900)
+  tab.click("Edit Nell")
+  wait(1s)
+  expect_each_notice_seen(tab, ".preview")
 }

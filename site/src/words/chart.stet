@@ -54,19 +54,67 @@ pub fn Axis.day_width(self) -> F64 { 100.0 / F64(@last_day + 1) }
 
 pub fn Axis.ticks(self) -> List<Int> { List.filled_by(@last_day / 7 + 1, week => week * 7) }
 
-// `crowd` marks share this day and row, and `place` of them come before this one. One that
-// `is_squeezed` has another in its row on the next day, and has to fit in its own.
-pub data Mark { beat: Beat, place: Int, crowd: Int, is_squeezed: Bool }
+// The page doesn't measure a timeline, so its marks are stacked for each of these widths, and
+// track.css picks one. `marks` is how many fit side by side at the least.
+pub table Width | marks: Int {
+  narrow        | 12
+  medium        | 20
+  wide          | 32
+}
+
+// `crowd` marks are fanned out over this day and row, and `place` of them come before this one. One
+// that `is_squeezed` has another in its row on the next day, and has to fit in its own. The
+// vendor's marks are stacked instead, and `tiers` has how far up this one goes at each Width.
+pub data Mark { beat: Beat, place: Int, crowd: Int, is_squeezed: Bool, tiers: List<Size> }
 
 pub fn marks(all: [Beat], axis: Axis) -> List<Mark> {
   shown = all.filter(beat => beat.day <= axis.last_day)
-  List.filled_by(shown.size, i => Mark {
-    beat: shown[i],
-    place: shown[..i].count(other => collide(other, shown[i])),
-    crowd: shown.count(other => collide(other, shown[i])),
-    is_squeezed: shown.any(other => follows(other, shown[i])),
+  vendor_days = shown.filter(is_stacked).map(beat => beat.day)
+  stacks = Width.all.map(width => stack(vendor_days, (axis.last_day + 1).ceil_div(width.marks)))
+  List.filled_by(shown.size, i => {
+    beat = shown[i]
+    stacked_before = shown[..i].count(is_stacked)
+    Mark {
+      beat,
+      place: if is_stacked(beat) { 0 } else { shown[..i].count(other => collide(other, beat)) },
+      crowd: if is_stacked(beat) { 1 } else { shown.count(other => collide(other, beat)) },
+      is_squeezed: shown.any(other => follows(other, beat)),
+      tiers: stacks.map(tiers => if is_stacked(beat) { tiers[stacked_before] } else { 0 }),
+    }
   })
 }
+
+fn is_stacked(beat: Beat) -> Bool { beat.symbol.row is :vendor }
+
+// Puts each day's mark on the lowest tier where it has room, if a mark is `span` days wide.
+fn stack(days: [Int], span: Int) -> List<Size> {
+  require span > 0
+  claim result.size == days.size
+
+  // No mark covers another.
+  claim every later in 0..days.size {
+    every earlier in 0..later {
+      result[earlier] != result[later] or days[earlier] + span <= days[later]
+    }
+  }
+
+  var tiers = List<Size>(), free_from = List<Int>()
+  for i, day in days {
+    // A tier is only free again once all the marks on it have been passed.
+    invariant tiers.size == i
+    invariant every earlier in 0..i {
+      tiers[earlier] < free_from.size and days[earlier] + span <= free_from[tiers[earlier]]
+    }
+
+    tier = free_from.find_where(first_free => first_free <= day) else free_from.size
+    if tier == free_from.size { free_from.push(day + span) } else { free_from[tier] = day + span }
+    tiers.push(tier)
+  }
+
+  tiers
+}
+
+pub fn Mark.tier(self, width: Width) -> Size { @tiers[Int(width)] }
 
 fn follows(a: Beat, b: Beat) -> Bool { a.day == b.day + 1 and a.symbol.row == b.symbol.row }
 

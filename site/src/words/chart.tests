@@ -48,11 +48,29 @@ test "nothing is drawn after a write-off" {
   ]
 }
 
-test "marks that would cover each other are numbered, so that they can be fanned out" {
-  story = play([on_day(3, :retry), on_day(3, :remind), on_day(3, :warn)], silent)
+test "marks that would cover each other are fanned out, or if they're notices, stacked" {
+  swap = Step { move: :empty_card, days: 5, after: :renewal }
+  story = play([on_day(3, :retry), on_day(3, :remind), on_day(3, :warn)], Customer {
+    ..silent,
+    steps: [swap, swap],
+  })
+
   found = marks(beats.beats(story), Axis { last_day: 14 })
-  expect found.map(mark => (mark.beat.symbol, mark.place, mark.crowd))
-    == [(:declined, 0, 1), (:declined, 0, 1), (:remind, 0, 2), (:warn, 1, 2)]
+  expect found.map(mark => (mark.beat.symbol, mark.place, mark.crowd, mark.tier(:wide))) == [
+    (:declined, 0, 1, 0),
+    (:declined, 0, 1, 0),
+    (:remind, 0, 1, 0),
+    (:warn, 0, 1, 1),
+    (:new_card, 0, 2, 0),
+    (:new_card, 1, 2, 0),
+  ]
+}
+
+test "notices on nearby days are only stacked where there's no room for them side by side" {
+  story = play([on_day(3, :remind), on_day(5, :warn), on_day(6, :suspend)], silent)
+  found = marks(beats.beats(story), Axis { last_day: 28 })[1..]
+  expect Width.all.map(width => found.map(mark => mark.tier(width)))
+    == [[0, 1, 0], [0, 0, 1], [0, 0, 0]]
 }
 
 test "a run of daily attempts is squeezed, all but the last" {
