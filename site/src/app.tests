@@ -1,4 +1,5 @@
-import test_tabs { css, open_tab }
+import test_tabs { css, in_row, open_tab, wait }
+import ./views/page_helpers { choose, open_marked }
 
 with test_tabs
 
@@ -31,6 +32,7 @@ test "the help opens and closes" {
   tab.click("How it works")
   expect tab.is_visible("Each day")
   expect tab.has_text(css("dialog"), "for a set day goes by the reason that the renewal failed")
+  expect tab.is_visible("Comparing")
   tab.press("escape")
   expect not tab.is_visible("Each day")
 }
@@ -47,9 +49,36 @@ test "the page fits a phone, and its bar leads to the results" {
   expect not tab.overflows_horizontally(css("html"))
 }
 
+test "a comparison fits a phone, and a square's two stories open in sight" {
+  tab = open_marked()
+  choose(tab, "Strict")
+  tab.resize(360, 740)
+  tab.click("Read the rules in force")
+  tab.click(in_row("Theo", "Day by day"))
+  expect not tab.overflows_horizontally(css("html"))
+  tab.click("Stress test")
+  tab.click("Grades")
+  expect not tab.overflows_horizontally(css("html"))
+
+  // By then the messages have gone from in front of the table.
+  wait(10s)
+  tab.click("Hops between cards")
+  expect not tab.overflows_horizontally(css("dialog"))
+  expect tab.is_focused(css("dialog h2"))
+  tracks = tab.bounding_boxes(css(".preview .track"))
+  expect tracks.size == 2 and tracks.all(box => box.y > 0.0 and box.y + box.height < 740.0)
+}
+
 test "random clicking and typing never breaks the page" {
   set_time_limit(120s)
   open_tab("/").run_random_steps(60)
+}
+
+test "random clicking and typing never breaks a comparison" {
+  set_time_limit(120s)
+  tab = open_marked()
+  choose(tab, "Patient")
+  tab.run_random_steps(40)
 }
 
 test "a long name with no spaces fits a phone, on its timeline and in its dialog" {

@@ -1,5 +1,5 @@
 .customer-dialog { width: min(44rem, 100vw - 1.5rem); max-width: none }
-h2 { overflow-wrap: anywhere }
+h2 { overflow-wrap: anywhere; outline: none }
 h3 { margin: 0; font-size: 0.875rem }
 
 .fields {

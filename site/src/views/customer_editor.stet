@@ -35,7 +35,8 @@ pub view CustomerEditor(subject: Subject, on.add) {
     :existing(_, _) => "Edit {@draft.name}"
   }
 
-  // A square is picked for its two stories, which on a phone would be out of sight below the form.
+  // A square is picked for its two stories, which on a phone would be out of sight below the form,
+  // or behind the keyboard.
   leads_with_preview = subject is :sample(_) and desk.in_force is not none
 
   <dialog.AlertDialog
@@ -44,7 +45,7 @@ pub view CustomerEditor(subject: Subject, on.add) {
     on.close={desk.edit_customer(none)}
   >
     <form on.submit={save()}>
-      <h2>{title}</h2>
+      <h2 tabindex="-1" autofocus={leads_with_preview}>{title}</h2>
       if subject is :existing(_, _) and desk.open_position is none {
         <p class="alert warning" role="status">
           "Another tab has changed or removed this customer, so saving will add a new one."
@@ -52,7 +53,9 @@ pub view CustomerEditor(subject: Subject, on.add) {
       }
       if leads_with_preview { <Preview customer={@draft}/> }
       <div class="fields">
-        <label>"Name" <input required autofocus value={edit @name}/></label>
+        <label>
+          "Name" <input required autofocus={not leads_with_preview} value={edit @name}/>
+        </label>
         <Circumstances draft={edit @draft}/>
       </div>
       <Steps steps={edit @draft.steps}/>

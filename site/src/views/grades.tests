@@ -35,7 +35,7 @@ test "everyone is Same after marking, and after changes that only move or switch
   tab.type("Attempts so far, to", "1")
   expect tab.texts(css(".clause.open .tag")) == ["N3"]
   tab.click("Add a cut-off")
-  expect changes(tab) == ["1 clause added"]
+  expect changes(tab) == ["1 clause added in the draft"]
   tab.click("Follow C3")
   expect counts(tab) == "0, 0, 0, 0, 6" and stress_counts(tab) == "0, 0, 0, 0, 273"
   expect changes(tab) == []
@@ -45,7 +45,7 @@ test "Strict beats the first draft on the four totals, though nine stop paying" 
   tab = open_marked()
   choose(tab, "Strict")
   expect counts(tab) == "3, 0, 0, 3, 0"
-  expect changes(tab) == ["6 clauses added", "6 clauses removed"]
+  expect changes(tab) == ["6 clauses added in the draft", "6 clauses removed in the draft"]
 
   // Theo's $99 is the only payment that's new.
   expect tab.texts(css(".against"))[..2] == ["$1,299 in force, up $99", "2 paid in force, up 1"]
@@ -89,7 +89,7 @@ test "a later retry is graded the same after a reload, or a download that's open
     else => {}
   }
 
-  expect changes(tab) == ["1 clause added", "1 clause removed"]
+  expect changes(tab) == ["1 clause added in the draft", "1 clause removed in the draft"]
   expect stress_counts(tab) == "16, 90, 14, 153, 0"
 }
 

@@ -49,6 +49,24 @@ pub view Help(on.close) {
           " the invoice went unpaid, and a card that the customer added was never tried."
         </li>
       </ul>
+      <h3>"Comparing"</h3>
+      <p>
+        "Mark your rules as in force, and then edit the draft. Both are played on today's customers. "
+        "It's a loss if the draft stops someone paying, brings them a new kind of flag, or suspends "
+        "them before they pay when the rules in force let them pay without that. A gain is the reverse."
+      </p>
+      <ul>
+        <li><strong>"Better:"</strong>" only gains."</li>
+        <li><strong>"Worse:"</strong>" only losses."</li>
+        <li><strong>"Mixed:"</strong>" some of each."</li>
+        <li><strong>"Changed:"</strong>" neither, but something in their story differs."</li>
+        <li><strong>"Same:"</strong>" the same things happen on the same days."</li>
+      </ul>
+      <h3>"Totals"</h3>
+      <p>
+        "Attempts include the renewal, but no blocked retry or transfer. A customer's days of unpaid "
+        "service run to their payment, suspension or write-off, whichever is first, or else to 365."
+      </p>
       <button class="primary end" on.click={on.close()}>"Close"</button>
     </div>
   </dialog.Dialog>

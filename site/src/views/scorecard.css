@@ -9,7 +9,7 @@
   .scorecard { grid-template-columns: 1.35fr 1.1fr 1fr 1fr }
 }
 
-.costs { display: grid; grid-template-columns: repeat(3, 1fr); gap: 0.5rem; margin: -0.25rem 0 0 }
+.costs { display: grid; gap: 0.5rem; margin: -0.25rem 0 0 }
 
 :is(.scorecard, .costs) > div {
   display: flex;
@@ -35,6 +35,8 @@
 dt { flex-basis: 100%; color: inherit; font-size: 0.8125rem; font-weight: 600 }
 dd { margin: 0; color: var(--muted-foreground); font-size: 0.8125rem }
 dt + dd { color: inherit; font-size: 1.625rem; font-weight: 650; line-height: 1.25 }
+.costs > div { padding-block: 0.25rem }
+.costs dt { flex-basis: auto }
 .costs dt + dd { font-size: 1.125rem }
 
 .against { flex-basis: 100% }
@@ -42,6 +44,13 @@ dt + dd { color: inherit; font-size: 1.625rem; font-weight: 650; line-height: 1.
 .against .moved { color: var(--foreground); font-weight: 650 }
 
 @container (min-width: 46rem) {
-  .costs > div { padding-block: 0.25rem }
-  .costs dt { flex-basis: auto }
+  .costs { grid-template-columns: repeat(3, 1fr) }
+}
+
+/* On a phone, a total that's being compared needs a row to itself. */
+@container (width < 30rem) {
+  .scorecard:has(.against) { grid-template-columns: minmax(0, 1fr) }
+  .scorecard:has(.against) > div { padding-block: 0.25rem }
+  .scorecard:has(.against) dt { flex-basis: auto }
+  .scorecard:has(.against) dt + dd { font-size: 1.125rem }
 }
