@@ -24,6 +24,7 @@ It opens on a first draft that looks sensible and has three holes in it.
 - **Script a customer** of your own, or edit one of the six.
 - **Stress test** runs 13 scripts on every plan, with the renewal on every weekday. Pick any of its
   273 squares to see that story. The scripts are made up, so the totals aren't a forecast.
+- **Mark as in force,** below the clauses, and then edit your draft to see whom a change helps and hurts.
 - **Export** downloads the rules and customers, or copies the rules as text. Undo takes back any
   change to them, and an edit that ends where it began leaves no step to undo.
 
@@ -44,7 +45,8 @@ again. If another tab changes the customer who's in your dialog, saving keeps bo
 - **Mark as in force** keeps a copy of the draft's clauses, even of none, in place of any earlier copy.
   You can read the copy, but edits, fixes and examples change only the draft. **Go back to the rules in
   force** makes it the draft again, and **Stop comparing** drops it. Each is one step to undo, or none
-  if nothing changes.
+  if nothing changes. The copy keeps the clauses' order and those that are switched off, so going back
+  restores them too.
 - The copy is saved, shared between tabs, downloaded and opened with the rest of your work. A fresh
   page, Start over and older work have none.
 - Both policies are played on today's customers, and judged by today's length of warning. It's a
@@ -57,7 +59,8 @@ again. If another tab changes the customer who's in your dialog, saving keeps bo
 - A timeline gives its grade, gains and losses. Like its flags, those are for the whole story, wherever
   Play has got to. Unless it's Same, the timeline in force is drawn under the draft's. Day by day tells
   either story. Fixes and lit marks belong to the draft alone.
-- The stress test's squares can show grades, and picking one shows both stories.
+- The stress test's squares can show grades, and picking one shows both stories, even if they're Same.
+  While grades show, a script's name opens a customer with a loss, if it has one.
 - Clauses that read the same are the same, so an edited clause is one added and one removed. Order,
   repeats and clauses that are switched off don't count.
 - **Copy the comparison as text,** under Export, gives those clauses, both views' totals and counts, and
@@ -81,7 +84,8 @@ Both scorecards have these totals, whether or not you're comparing.
   reason or attempts, already reaches the plan at least that far ahead. So some customers get two.
 - A fix is only tried on the flagged customer, and may change things for others. A write-off can come
   before someone else would have paid, for instance. So the message after a fix says how many of the
-  stress test's 273 it gave a loss. That's against the draft just before it, whatever is in force.
+  stress test's 273 it gave a loss, even with a gain beside it. That's against the draft just before
+  it, whatever is in force.
 
 ## The rules that it keeps
 
@@ -117,9 +121,17 @@ These are proved for every policy and every customer, on every day of a story. T
   - "New card never tried": the invoice is unpaid, and a card that the customer added never went to
     the bank. It names the day of such a card. One that's replaced on that same day doesn't count.
 - **The scorecard's totals and the stress test's verdicts** agree with the stories and their flags.
+  That includes the attempts, the notices and the days of unpaid service.
+- **No loss is hidden.** A customer's losses and gains are exactly those described above, and anyone
+  with a loss is Worse or Mixed. Same means no gain or loss, and the same attempts, blocked retries,
+  notices, card changes, cut-offs and payment on the same days.
+- **Swapping the policies swaps gains with losses,** and Better with Worse. A policy that's compared
+  with itself leaves everyone Same.
 
-It's also proved whether a clause fits given facts, and which day it then picks. The proofs stop
-there, and at the values that the page is given to draw. The rest is only tested:
+It's also proved whether a clause fits given facts, and which day it then picks. So is that putting new
+clauses in the draft leaves the rules in force alone, and that two notices on one tier of a stack are
+always a mark's width apart, for the width that's given. The proofs stop there, and at the values that
+the page is given to draw. The rest is only tested:
 
 - That each failure and card change sets off the right clauses, that a clause for a set day leaves
   alone anyone whose reason or attempts it doesn't fit, and the order of a day's actions. The same goes
@@ -128,16 +140,23 @@ there, and at the values that the page is given to draw. The rest is only tested
   whole year and stopped partway (`rules/model.tests`).
 - Which days and plans a fix picks, and that it leaves out a warning that isn't needed.
 - That the page passes the rules the right clauses, customers and length of warning, and which 273
-  customers the stress test has.
+  customers the stress test has. That includes which of two policies is the draft, and that comparing
+  changes no story.
+- That no edit on the page changes the rules in force, and that marking, going back and stopping are
+  one step each. Those are tested on generated edits.
+- That the page and the copied text name every loss, the counts of grades, the count in a fix's
+  message, and which clauses are listed as added and removed.
+- That the stacks are given the right widths, which is measured in Chromium from 320 pixels up.
 - The wording, the drawing, saving and undo. Tests read those back, and compare them with answers
   worked out by hand. That every Undo changes something is tested on generated edits.
 - That the page doesn't panic. The proofs are about calls that return.
 
-Two things are checked as it runs:
+Three things are checked as it runs:
 
 - A suggested fix is played through before it's offered. It's proved that one is only offered if it
   clears that flag for that customer without raising another kind, but that one is ever found is
   only tested.
+- Two stories are only compared if they're the same customer's.
 - Numbers and names that are typed, or read from a file or from storage, are checked against their
   limits, and refused if they're outside them.
 
@@ -176,4 +195,6 @@ slider, file button and undo. It leaves out these parts:
 - extra/sortable, since the order of clauses has no effect, and dragging them would suggest that it did.
 - extra/panes, since the rules need only one width, and the two columns have to stack on a phone.
 - extra/zoomable, since the timelines fit the window and share one ruler, which panning would lose.
+- extra/diff_view, since it compares text in order, and marks the words that changed. Here order and
+  repeats don't count, and an edited clause is one added and one removed.
 - MultiSelect, since three plans and four reasons are quicker to see and tick as checkboxes.
