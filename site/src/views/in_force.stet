@@ -60,7 +60,9 @@ view Changes(in_force: [Clause], draft: [Clause]) {
   if @added.is_empty() and @removed.is_empty() { <p>"No clause is added or removed."</p> }
   if not @added.is_empty() {
     <section class="change added">
-      <h4><Icon name={icons.plus}/>"{@added.size.with_noun("clause", "clauses")} added in the draft"</h4>
+      <h4>
+        <Icon name={icons.plus}/>"{@added.size.with_noun("clause", "clauses")} added in the draft"
+      </h4>
       <ul>
         for position in @added { <ClauseLine clauses={draft} position={position}/> }
       </ul>
@@ -68,7 +70,10 @@ view Changes(in_force: [Clause], draft: [Clause]) {
   }
   if not @removed.is_empty() {
     <section class="change removed">
-      <h4><Icon name={icons.minus}/>"{@removed.size.with_noun("clause", "clauses")} removed in the draft"</h4>
+      <h4>
+        <Icon name={icons.minus}/>
+        "{@removed.size.with_noun("clause", "clauses")} removed in the draft"
+      </h4>
       <ul>
         for position in @removed { <ClauseLine clauses={in_force} position={position}/> }
       </ul>

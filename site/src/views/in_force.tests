@@ -71,7 +71,8 @@ test "an edited clause is one added and one removed, each under its own policy's
   click_clause(tab, "N1")
   tab.click("Delete")
   edit_clause(tab, "N2", "Days to wait", "2")
-  expect tab.texts(css(".change h4")) == ["1 clause added in the draft", "2 clauses removed in the draft"]
+  expect tab.texts(css(".change h4"))
+    == ["1 clause added in the draft", "2 clauses removed in the draft"]
   expect tab.texts(css(".added :is(.tag, .sentence, .conditions)"))
     == ["N2", "Warn of suspension 2 days after a failed attempt", "Attempt 4"]
   expect tab.texts(css(".removed :is(.tag, .sentence)")) == [
