@@ -15,8 +15,7 @@ import ./scorecard { Scorecard }
 // A square with a grade shows that, in place of its verdict.
 data Square { customer: Customer, verdict: Verdict, grade: Grade?, summary: Text }
 
-// `position` is that of the script.
-data Line { position: Size, name: Text, paid: Int, flagged: Int }
+data Line { name: Text, paid: Int, flagged: Int }
 Line is fields.Fields
 
 var prefers_grades = false
@@ -83,7 +82,6 @@ pub view StressTest() {
 
 fn line_for(position: Size, runs: [Run]) -> Line {
   Line {
-    position,
     name: stress.scripts[position].name,
     paid: runs.count(run => run.is_paid()),
     flagged: runs.count(run => not run.flags.is_empty()),
