@@ -119,3 +119,18 @@ test "the diary tells either story, with that policy's names, and only opens the
   expect tab.texts(css(".diary .line"))[1..] == ["A retry is scheduled"]
   expect not tab.is_visible("In force")
 }
+
+test "a story in force that's being read follows when a shorter policy is put in force" {
+  tab = open_tab("/")
+  choose(tab, "Patient")
+  tab.click("Mark as in force")
+  tab.click(in_row("Viktor", "Day by day"))
+  tab.click("In force")
+  if each(true, false) { tab.type("Stop at day", "10") }
+  expect tab.texts(css(".diary .tag")).last() == "C3"
+  other = open_tab("/")
+  choose(other, "No rules")
+  other.click("Mark as in force")
+  expect tab.texts(css(".diary .line")) == ["The renewal fails: a bank block"]
+  expect grading(tab, "Viktor") == ["Same"]
+}
