@@ -12,6 +12,15 @@ It's written in Stet, whose pages are experimental. It has only been tried in Ch
     stet test           # runs the tests
     stet release        # writes the site to site/dist
 
+## Open question
+
+**Should a closed card that's entered again be retried?** The ticket for "Enters the same card again"
+says that retries go to the new number as they do to any added card. SPEC.md says that a card reported
+as closed is never retried. The page keeps SPEC.md's rule, so it takes the billing system to recognize
+the card, and blocks the retry. If yours can't, it would retry a closed card where this page doesn't.
+The new number is still flagged "New card never tried", as the ticket says, though no clause can clear
+that flag.
+
 ## Using it
 
 It opens on a first draft that looks sensible and has three holes in it.
@@ -39,6 +48,18 @@ again. If another tab changes the customer who's in your dialog, saving keeps bo
 - Every other clause goes by the latest failure.
 - In a clause for a set day, a limit on attempts goes by the attempts made by that day. So a further
   attempt, as on a new card, can still bring someone under such a clause, or take them out of it.
+
+## Entering the same card again
+
+- The step "Enters the same card again" saves the card that's on file under the next card number, and
+  puts that number on file. It's a card change like any other, and a script may have several.
+- It's still one card. The bank gives the same answer for all of its numbers, paydays included, and
+  sorting it out with the bank or closing it goes for all of them.
+- Once any of its numbers has been reported as closed, a retry on any of them is blocked, and says which
+  number was reported. A card that's been closed but not yet reported is tried once, as ever.
+- "New card never tried" goes by numbers, so a number that no retry reaches is flagged even if the card
+  was tried under another. If the card had already been reported as closed, the flag says so.
+- "Goes back to the first card" means card 1, and is a card change if any other number is on file.
 
 ## Comparing with the rules in force
 
