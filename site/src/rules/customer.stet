@@ -30,6 +30,7 @@ pub table Cue  | label: Str {
 pub table Move | label: Str {
   good_card    | "Adds a working card"
   empty_card   | "Adds a card with no funds"
+  same_card    | "Enters the same card again"
   first_card   | "Goes back to the first card"
   transfer     | "Pays by bank transfer"
   call_bank    | "Sorts it out with the bank"
@@ -72,8 +73,8 @@ pub fn Customer.has_wages(self, day: Int) -> Bool {
 }
 
 // What's really wrong with each of a customer's cards. The vendor only finds out by trying one.
+// Each card is here once, under its original number, however often it's entered.
 pub type Wallet { faults: Map<Int, Reason?> }
-  claim every card, _ in @faults { first_card <= card < first_card + @faults.size }
   claim @faults.has(first_card)
 
 pub spec fn Wallet.has(self, card: Int) -> Bool { @faults.has(card) }
@@ -88,15 +89,13 @@ pub fn Wallet.new(reason: Reason) -> Wallet {
   Wallet { faults }
 }
 
-// Returns the new card's number.
-pub fn Wallet.add(edit self, fault: Reason?) -> Int {
+pub fn Wallet.add(edit self, card: Int, fault: Reason?) {
   // No number is given to two cards.
-  claim not old @has(result) and @faults.get(result) == some(fault)
-  claim every card, before in old @faults { @faults.get(card) == some(before) }
+  proved require not @has(card)
+  claim @faults.get(card) == some(fault)
+  claim every other, before in old @faults { @faults.get(other) == some(before) }
 
-  card = first_card + @faults.size
   @faults[card] = fault
-  card
 }
 
 // Why the bank would turn this card down, if it would.

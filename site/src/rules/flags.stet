@@ -35,10 +35,12 @@ pub spec fn has_untried_card(invoice: Invoice) -> Bool {
 
 // No clause could try a card that's replaced on the same morning, so that one doesn't count.
 spec fn adds_untried_card(log: [Entry], i: Int) -> Bool {
-  log[i].event is :card_changed(card)
+  log[i].event is :card_changed(card) | :card_reentered(_, card)
     and (every entry in log { entry.event.card_tried() != card })
     and every later in i + 1..log.size {
-      if log[later].event is :card_changed(_) { log[later].day != log[i].day }
+      if log[later].event is :card_changed(_) | :card_reentered(_, _) {
+        log[later].day != log[i].day
+      }
     }
 }
 
@@ -109,8 +111,8 @@ fn untried_card(invoice: Invoice) -> Int? {
     // Nothing after this entry adds a card that went untried.
     invariant every later in i + 1..log.size { not adds_untried_card(log, later) }
 
-    :card_changed(card) = entry.event else continue
-    is_replaced = log[i + 1..].any(it => it.day == entry.day and it.event is :card_changed(_))
+    card = entry.event.new_card() else continue
+    is_replaced = log[i + 1..].any(it => it.day == entry.day and it.event.new_card() is not none)
     if not is_replaced and not log.any(it => it.event.card_tried() == card) { return entry.day }
   }
 

@@ -3,7 +3,8 @@
 import ./clause { Action }
 import ./terms { Reason }
 
-// Cards are numbered from 1, in the order in which the customer first used them.
+// Cards are numbered from 1, in the order in which the customer entered them. One that's entered
+// again gets another number.
 pub const first_card = 1
 
 pub type Event =
@@ -12,6 +13,7 @@ pub type Event =
   | transferred
   | retry_blocked(card: Int)
   | card_changed(card: Int)
+  | card_reentered(old_card: Int, card: Int)
   | reminded
   | asked_for_card
   | warned
@@ -36,11 +38,22 @@ pub fn Event.card_tried(self) -> Int? {
   }
 }
 
+// The card that was put on file, if this was a card change.
+pub fn Event.new_card(self) -> Int? {
+  match self {
+    :card_changed(card) | :card_reentered(_, card) => card
+    else => none
+  }
+}
+
 pub type Invoice {
   pub readonly days_overdue: Int,
   pub readonly status: Status = :overdue,
   pub readonly is_suspended: Bool = false,
   pub readonly card: Int = first_card,
+  pub readonly next_card: Int = first_card + 1,
+  // For each number under which a card was entered again, the one that it had first.
+  originals: Map<Int, Int> = Map(),
   // Why the latest attempt failed.
   pub readonly reason: Reason,
   pub readonly log: List<Entry>,
@@ -64,11 +77,20 @@ pub type Invoice {
   }
   claim @log.count(entry => entry.event is :suspended) <= 1
   claim if @is_suspended { @pending.all(booking => booking.action is not :suspend) }
-  // Once a card has been reported as closed, it never goes to the bank again.
+  // Once a card has been reported as closed, it never goes to the bank again, under any number.
   claim every later in 0..@log.size {
     every earlier in 0..later {
-      if @log[earlier].event is :declined(card, :closed) { @log[later].event.card_tried() != card }
+      if @log[earlier].event is :declined(card, :closed)
+          and @log[later].event.card_tried() is some(tried) {
+        @original(tried) != @original(card)
+      }
     }
+  }
+  // The next number has never been used.
+  claim first_card < @next_card and @card < @next_card
+  claim every card, _ in @originals { first_card < card < @next_card }
+  claim every entry in @log {
+    if entry.event.card_tried() is some(card) { card < @next_card }
   }
   // The count of days overdue never goes back.
   claim every entry in @log { 0 <= entry.day <= @days_overdue }
@@ -127,8 +149,14 @@ pub fn Invoice.new(reason: Reason) -> Invoice {
 
 pub fn Invoice.attempts(self) -> Int { @log.count(entry => entry.event.card_tried() is not none) }
 
-pub fn Invoice.is_reported_closed(self, card: Int) -> Bool {
-  @log.any(entry => entry.event == :declined(card, :closed))
+// The number that this card had first, which is the same for all of its numbers.
+pub fn Invoice.original(self, card: Int) -> Int { @originals.get(card) else card }
+
+// The report may have been about any of the card's numbers.
+pub fn Invoice.closure_report(self, card: Int) -> Entry? {
+  @log.first_where(
+    entry => entry.event is :declined(tried, :closed) and @original(tried) == @original(card)
+  )
 }
 
 pub fn Invoice.next_day(edit self) {
@@ -162,13 +190,24 @@ pub fn Invoice.withdraw(edit self, clause: Size) {
 
 pub fn Invoice.change_card(edit self, card: Int) {
   // The days overdue and everything that's scheduled stay as they were.
-  claim identical(self, Invoice { ..old self, card: @card, log: @log })
+  claim identical(self, Invoice { ..old self, card: @card, next_card: @next_card, log: @log })
   claim @attempts() == old @attempts() and continues(@log, old @log)
   claim if old @status is :overdue { @card == card }
 
   if @status is not :overdue or card == @card { return }
   @card = card
+  @next_card = max(@next_card, card + 1)
   @log.push(Entry { day: @days_overdue, event: :card_changed(card) })
+}
+
+// Saves the card on file under the next number.
+pub fn Invoice.reenter_card(edit self) {
+  if @status is not :overdue { return }
+  (old_card, card) = (@card, @next_card)
+  @originals[card] = @original(old_card)
+  @card = card
+  @next_card += 1
+  @log.push(Entry { day: @days_overdue, event: :card_reentered(old_card, card) })
 }
 
 pub fn Invoice.receive_transfer(edit self) {
@@ -224,11 +263,14 @@ pub fn Invoice.carry_out(edit self, action: Action, refusal: Reason?) {
 
   // A retry that's due does collect from a good card, unless that was reported as closed.
   claim if is_due and action is :retry and refusal is none {
-    (@status is :paid) == not (old @log).any(it => it.event == :declined(old @card, :closed))
+    (@status is :paid) == not (old @log).any(
+      it => it.event is :declined(card, :closed) and @original(card) == @original(@card)
+    )
   }
 
   // The log names the card on file and the bank's real answer, and nothing else collects.
-  claim @card == old @card
+  claim @card == old @card and @next_card == old @next_card
+  claim every card: Int { @original(card) == old @original(card) }
   claim if is_due {
     match @log[old @log.size].event {
       :declined(card, reason) => card == @card and refusal == reason and @reason == reason
@@ -239,7 +281,7 @@ pub fn Invoice.carry_out(edit self, action: Action, refusal: Reason?) {
 
   // When the bank reports a card as closed, that goes on record.
   claim if is_due and action is :retry and refusal == :closed {
-    @log.any(entry => entry.event == :declined(old @card, :closed))
+    @log.any(it => it.event is :declined(card, :closed) and @original(card) == @original(@card))
   }
 
   day = @days_overdue
@@ -260,7 +302,7 @@ fn Invoice.retry(edit self, refusal: Reason?, clause: Size) {
   require @status is :overdue
 
   day = @days_overdue
-  if @is_reported_closed(@card) {
+  if @closure_report(@card) is not none {
     @log.push(Entry { day, event: :retry_blocked(@card), clause })
   } else if refusal is some(reason) {
     @reason = reason
@@ -282,7 +324,9 @@ fn Invoice.settle(edit self, status: Status, entry: Entry) {
   require @status is :overdue and entry.day == @days_overdue
   require (status is :paid and entry.event.is_payment())
     or (status is :written_off and entry.event is :written_off)
-  require if entry.event.card_tried() is some(card) { not @is_reported_closed(card) }
+  require if entry.event.card_tried() is some(card) {
+    card == @card and @closure_report(card) is none
+  }
 
   @status = status
   @canceled = replace(edit @pending, [])

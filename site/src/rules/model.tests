@@ -74,7 +74,9 @@ data Occasion { trigger: Trigger, day: Int, reason: Reason, attempts: Int }
 
 data Model {
   customer: Customer,
+  // What's wrong with each number, and which piece of plastic it's a number of.
   faults: List<Reason?>,
+  plastic: List<Int> = [0],
   reason: Reason,
   card: Int = 1,
   attempts: Int = 0,
@@ -164,17 +166,33 @@ fn Model.cue_day(self, cue: Cue) -> Int? {
   @events.first_where(((_, event)) => wanted.has(event))?.0
 }
 
+fn Model.is_card_on_file(self, number: Int) -> Bool { @plastic[number - 1] == @plastic[@card - 1] }
+
+fn Model.set_fault(edit self, fault: Reason?) {
+  for number in 1..=@faults.size {
+    if @is_card_on_file(number) { @faults[number - 1] = fault }
+  }
+}
+
 fn Model.make_move(edit self, day: Int, move: Move) {
   before = @faults[@card - 1]
   match move {
     :good_card | :empty_card => {
       @faults.push(if move == :empty_card { :no_funds } else { none })
+      @plastic.push(@plastic.size)
       @use_card(day, @faults.size)
+    }
+    :same_card => {
+      @faults.push(before)
+      @plastic.push(@plastic[@card - 1])
+      @events.push((day, :card_reentered(@card, @faults.size)))
+      @card = @faults.size
+      @occasions.push(@occasion(:new_card, day))
     }
     :first_card => @use_card(day, 1)
     :transfer => @end(day, :transferred)
-    :call_bank => if @faults[@card - 1] is some(:no_funds | :declined) { @faults[@card - 1] = none }
-    :close_card => @faults[@card - 1] = :closed
+    :call_bank => if @faults[@card - 1] is some(:no_funds | :declined) { @set_fault(none) }
+    :close_card => @set_fault(:closed)
   }
 
   if move is :call_bank | :close_card and @faults[@card - 1] != before {
@@ -183,7 +201,7 @@ fn Model.make_move(edit self, day: Int, move: Move) {
 }
 
 fn Model.retry(edit self, day: Int) {
-  if @events.any(((_, event)) => event == :declined(@card, :closed)) {
+  if @events.any(((_, event)) => event is :declined(number, :closed) and @is_card_on_file(number)) {
     return @events.push((day, :retry_blocked(@card)))
   }
 
@@ -307,15 +325,34 @@ test "a failure for a new reason affects each kind of clause as the slow model s
   }
 }
 
+// A scene seldom does much to one card, so this tries every script of four moves on a card.
+test "a card with several numbers is what the slow model says" {
+  set_time_limit(120s)
+  reason = Reason.all[each(0..Reason.all.size)]
+  moves = [Move.same_card, Move.empty_card, Move.first_card, Move.call_bank, Move.close_card]
+  clauses = [2, 4].map(days => Clause { action: :retry, trigger: :calendar, days })
+  for script in 0..moves.size.pow(4) {
+    steps = List.filled_by(4, i => {
+      Step { move: moves[script / moves.size.pow(i) % moves.size], days: i + 1, after: :renewal }
+    })
+
+    customer = Customer { name: "Sam", plan: :team, reason, steps }
+    story = play(clauses, customer, last_day: 4)
+    model = modeled(clauses, customer, 4)
+    expect story.invoice.log.map(entry => (entry.day, entry.event)) == model.events
+    expect story.good_days == model.good_days
+  }
+}
+
 // A scene seldom has several cards and few retries, so this draws its own.
 test "a customer is flagged just if they never paid, and a card that they had on file wasn't tried" (
   reason: Reason,
   changes: List<(Few, Few)>,
   retry_days: (Few, Few),
 ) {
-  moves = [Move.good_card, Move.empty_card, Move.first_card]
+  moves = [Move.good_card, Move.empty_card, Move.first_card, Move.same_card]
   steps =
-    changes.map(((move, day)) => Step { move: moves[move % 3], days: day + 1, after: :renewal })
+    changes.map(((move, day)) => Step { move: moves[move % 4], days: day + 1, after: :renewal })
   customer = Customer { name: "Sam", plan: :team, reason, steps }
   clauses =
     [retry_days.0, retry_days.1].map(days => Clause { action: :retry, trigger: :calendar, days })

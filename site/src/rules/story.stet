@@ -20,11 +20,14 @@ pub type Story {
   pub readonly good_days: List<Int> = [],
 }
   // The invoice knows a card only by its number, so these tie the numbers to the customer's cards.
-  claim @wallet.has(@invoice.card)
-  claim every entry in @invoice.log {
-    if entry.event is :declined(card, :closed) { @wallet.is_closed(card) }
+  claim @wallet.has(@invoice.original(@invoice.card))
+  claim every card: Int {
+    if @wallet.has(card) { card < @invoice.next_card }
   }
-  // A card that's closed has just one number, and is never opened again.
+  claim every entry in @invoice.log {
+    if entry.event is :declined(card, :closed) { @wallet.is_closed(@invoice.original(card)) }
+  }
+  // A card that's closed is in the wallet just once, and is never opened again.
   claim @wallet.closed_count() == @cards_closed()
 
 // The story as it stands at the end of `last_day`, or when the invoice was settled.
@@ -86,26 +89,46 @@ fn Story.make_move(edit self, move: Move, clauses: [Clause]) {
   // The harm: a transfer that isn't recorded, so that the card is charged as well.
   claim (@invoice.status is :paid) == (move is :transfer)
 
-  // The first card keeps its number when it's put back, and only a new card gets a new one.
+  // The first card keeps its number when it's put back, and a card that's entered gets the next.
   claim match move {
     :first_card => @invoice.card == first_card
-    :good_card | :empty_card => not (old @wallet).has(@invoice.card)
+    :good_card | :empty_card | :same_card =>
+      @invoice.card == old @invoice.next_card and not (old @wallet).has(@invoice.card)
     else => @invoice.card == old @invoice.card
   }
 
   private_move = PrivateMove { day: @invoice.days_overdue, move, entries_before: @invoice.log.size }
+  card = @invoice.original(@invoice.card)
   match move {
-    :good_card => @change_card(@wallet.add(none), clauses)
-    :empty_card => @change_card(@wallet.add(:no_funds), clauses)
+    :good_card => @add_card(none, clauses)
+    :empty_card => @add_card(:no_funds, clauses)
+    :same_card => @reenter_card(clauses)
     :first_card => @change_card(first_card, clauses)
     :transfer => @invoice.receive_transfer()
-    :call_bank => if @wallet.mend(@invoice.card) { @private_moves.push(private_move) }
-    :close_card => if @wallet.close(@invoice.card) { @private_moves.push(private_move) }
+    :call_bank => if @wallet.mend(card) { @private_moves.push(private_move) }
+    :close_card => if @wallet.close(card) { @private_moves.push(private_move) }
   }
 }
 
+fn Story.add_card(edit self, fault: Reason?, clauses: [Clause]) {
+  proved require @invoice.status is :overdue
+  claim is_undisturbed(@invoice, old @invoice, clauses, @customer)
+
+  card = @invoice.next_card
+  @wallet.add(card, fault)
+  @invoice.change_card(card)
+  @book(clauses, :new_card)
+}
+
+fn Story.reenter_card(edit self, clauses: [Clause]) {
+  claim is_undisturbed(@invoice, old @invoice, clauses, @customer)
+
+  @invoice.reenter_card()
+  @book(clauses, :new_card)
+}
+
 fn Story.change_card(edit self, card: Int, clauses: [Clause]) {
-  proved require @wallet.has(card)
+  proved require @wallet.has(@invoice.original(card))
   claim is_undisturbed(@invoice, old @invoice, clauses, @customer)
 
   if card == @invoice.card { return }
@@ -125,7 +148,7 @@ fn Story.run_bookings(edit self, clauses: [Clause]) {
   claim if would_pay { @invoice.status is :paid }
 
   day = @invoice.days_overdue
-  refusal = @wallet.refusal(@invoice.card, @customer.has_wages(day))
+  refusal = @wallet.refusal(@invoice.original(@invoice.card), @customer.has_wages(day))
   if refusal is none and @invoice.status is :overdue { @good_days.push(day) }
   if not @invoice.pending.any(booking => booking.day == day) { return }
 
@@ -256,7 +279,7 @@ spec fn Story.cards_closed(self) -> Int {
 spec fn Story.has_good_retry_due(self) -> Bool {
   day = @invoice.days_overdue
   @invoice.pending.any(booking => is_retry_on(booking, day))
-    and @wallet.refusal(@invoice.card, @customer.has_wages(day)) is none
+    and @wallet.refusal(@invoice.original(@invoice.card), @customer.has_wages(day)) is none
 }
 
 spec fn is_retry_on(booking: Booking, day: Int) -> Bool {
@@ -343,7 +366,7 @@ pub proof fn a_closed_card_is_never_retried(story: Story) {
 
   reports = story.invoice.log.filter(entry => entry.event is :declined(_, :closed))
 
-  // No number is reported twice, and each is that of a card that the customer has closed.
-  prove reports.all_distinct(entry => entry.event)
-  closed_cards_are_counted(story.wallet, reports.map(entry => entry.event.card_tried() else 0))
+  // No card is reported twice, and each is one that the customer has closed.
+  cards = reports.map(entry => story.invoice.original(entry.event.card_tried() else 0))
+  closed_cards_are_counted(story.wallet, cards)
 }

@@ -1,5 +1,5 @@
 import ./clause { Span }
-import ./customer { Step }
+import ./customer { Delay, Step }
 import ./invoice { Event }
 import ./run { run }
 
@@ -153,6 +153,39 @@ test "a closed card that's put back after another is still the card that was clo
     (8, :card_changed(3)),
     (8, :charged(3)),
   ]
+}
+
+test "a card that was reported as closed isn't retried when it's entered again" {
+  moves: List<(Int, Move)> = [(1, :same_card), (2, :same_card), (3, :good_card), (3, :same_card)]
+  expect events(play([retry_new_card], starter(:closed, moves))) == [
+    (1, :card_reentered(1, 2)),
+    (1, :retry_blocked(2)),
+    (2, :card_reentered(2, 3)),
+    (2, :retry_blocked(3)),
+    (3, :card_changed(4)),
+    (3, :card_reentered(4, 5)),
+    (3, :charged(5)),
+  ]
+}
+
+test "a card that's found closed under a later number isn't retried under its first" {
+  moves: List<(Int, Move)> = [(1, :close_card), (2, :same_card), (3, :first_card)]
+  expect events(play([retry_new_card], starter(:no_funds, moves))) == [
+    (2, :card_reentered(1, 2)),
+    (2, :declined(2, :closed)),
+    (3, :card_changed(1)),
+    (3, :retry_blocked(1)),
+  ]
+}
+
+test "entering a card again, at any point in a script, changes no day on which it would work" (
+  customer: Customer,
+  day: Delay,
+  position: Size,
+) {
+  var steps = copy customer.steps
+  steps.insert(position % (steps.size + 1), Step { move: :same_card, days: day, after: :renewal })
+  expect play([], Customer { ..copy customer, steps }).good_days == play([], customer).good_days
 }
 
 test "a customer only answers the notice that they're waiting for" {

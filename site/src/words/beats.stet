@@ -68,6 +68,8 @@ fn describe(event: Event, attempt: Int) -> (Symbol, Text) {
     :transferred => (:paid, "The customer pays by bank transfer")
     :retry_blocked(card) => (:blocked, "No retry, since card {card} was reported as closed")
     :card_changed(card) => (:new_card, "The customer changes to card {card}")
+    :card_reentered(old_card, card) =>
+      (:new_card, "The customer enters card {old_card} again, as card {card}")
     :reminded => (:remind, "A reminder is sent")
     :asked_for_card => (:ask_for_card, "A new card is asked for")
     :warned => (:warn, "A warning of suspension is sent")
