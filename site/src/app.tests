@@ -32,6 +32,7 @@ test "the help opens and closes" {
   tab.click("How it works")
   expect tab.is_visible("Each day")
   expect tab.has_text(css("dialog"), "for a set day goes by the reason that the renewal failed")
+  expect tab.has_text(css("dialog"), "enters the same card again has it saved under the next")
   expect tab.is_visible("Comparing")
   tab.press("escape")
   expect not tab.is_visible("Each day")

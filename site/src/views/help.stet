@@ -33,6 +33,12 @@ pub view Help(on.close) {
         "The customer acts first. Then come the retry, the notices, a suspension and a write-off, "
         "each at most once. Wages only help a card that has no funds."
       </p>
+      <h3>"The same card again"</h3>
+      <p>
+        "A customer who enters the same card again has it saved under the next card number, and "
+        "that's a card change like any other. The bank gives the same answer for all of a card's "
+        "numbers. Once one of them is reported as closed, none of them is retried."
+      </p>
       <h3>"Flags"</h3>
       <ul>
         <li>

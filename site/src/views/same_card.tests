@@ -1,0 +1,157 @@
+// The owner's cases for a customer who enters the same card again.
+import test_tabs { BrowserTab, css, in_row, open_tab }
+import ./page_helpers { choose, flag_titles, in_lane, marks, open_text, outcome }
+
+with test_tabs
+
+const same_card = "Enters the same card again"
+const renewal = "the renewal fails"
+
+// Scripts Sam, who's on Starter, and opens their diary. A step is a move, its days and its cue.
+fn script_sam(tab: BrowserTab, reason: Str, steps: [(Str, Int, Str)], payday: Str = "No payday") {
+  tab.click("Script a customer")
+  tab.type("Name", "Sam")
+  tab.type("Plan", "Starter, $19")
+  tab.type("Renewal fails for", reason)
+  tab.type("Gets paid", payday)
+  for i, (move, days, after) in steps {
+    tab.click("Add a step")
+    tab.type("Step {i + 1}, move", move)
+    tab.type("Step {i + 1}, days", "{days}")
+    tab.type("Step {i + 1}, after", after)
+  }
+
+  tab.click("Save")
+  tab.click(in_row("Sam", "Day by day"))
+}
+
+// Each line of the diary that's open, after its day.
+fn diary(tab: BrowserTab) -> List<Text> {
+  days = tab.texts(css(".diary .date b"))
+  lines = tab.texts(css(".diary .line"))
+  List.filled_by(lines.size, i => "{days[i]}: {lines[i]}")
+}
+
+fn expect_expired_story(tab: BrowserTab) {
+  expect tab.texts(in_lane("Sam", ".script"))
+    == ["Enters the same card again 2 days after being asked for a card."]
+  expect diary(tab) == [
+    "Day 0: The renewal fails: an expired card",
+    "Day 0: A new card is asked for",
+    "Day 2: The customer enters card 1 again, as card 2",
+    "Day 3: Attempt 2 fails on card 2: an expired card",
+    "Day 6: Attempt 3 fails on card 2: an expired card",
+    "Day 9: Attempt 4 fails on card 2: an expired card",
+    "Day 10: A warning of suspension is sent",
+    "Day 14: Service is suspended",
+    "Day 25: The subscription is canceled, and the invoice written off",
+  ]
+  expect marks(tab, "Sam")[2] == "Day 2, Wednesday. The customer enters card 1 again, as card 2"
+  expect tab.count(in_lane("Sam", ".mark .is-new_card")) == 1 and flag_titles(tab, "Sam") == []
+}
+
+test "an expired card that's entered again uses up the retries, and the step is kept" {
+  tab = open_tab("/")
+  script_sam(tab, "Card expired", [(same_card, 2, "being asked for a card")])
+  expect_expired_story(tab)
+
+  tab.reload()
+  tab.click(in_row("Sam", "Day by day"))
+  expect_expired_story(tab)
+
+  tab.click("Export")
+  tab.click("Download rules and customers")
+  choose(tab, "Start over")
+  expect tab.count(css(".lane")) == 6
+  open_text(tab, tab.downloads()[0].body)
+  tab.click(in_row("Sam", "Day by day"))
+  expect_expired_story(tab)
+
+  tab.click("Stress test")
+  expect tab.texts(css(".scorecard dd"))[..2] == ["$36,904", "of $119,938 · 84 of 273 paid"]
+}
+
+test "it sets off a retry on the day of a card change, which brings the warning forward" {
+  tab = open_tab("/")
+  script_sam(tab, "Card expired", [(same_card, 2, "being asked for a card")])
+  tab.click("Mark as in force")
+  tab.click(css(".clause-group button", text: "Add a retry"))
+  tab.type("When", "After a card change")
+  tab.type("Days to wait", "0")
+  expect diary(tab)[3..9] == [
+    "Day 2: Attempt 2 fails on card 2: an expired card",
+    "Day 3: Attempt 3 fails on card 2: an expired card",
+    "Day 5: Attempt 4 fails on card 2: an expired card",
+    "Day 6: Attempt 5 fails on card 2: an expired card",
+    "Day 6: A warning of suspension is sent",
+    "Day 14: Service is suspended",
+  ]
+  expect tab.texts(in_lane("Sam", ".grade")) == ["Changed"]
+}
+
+test "a card with no funds that's entered again on payday pays" {
+  tab = open_tab("/")
+  choose(tab, "Strict")
+  script_sam(tab, "No funds", [(same_card, 4, renewal)], payday: "Every Friday")
+  expect diary(tab)[6..] == [
+    "Day 4: The customer enters card 1 again, as card 2",
+    "Day 4: Attempt 5 collects the payment from card 2",
+    "Day 5: The payment canceled this suspension",
+    "Day 10: The payment canceled this write-off",
+  ]
+}
+
+test "it fails if it's entered once the money has gone" {
+  tab = open_tab("/")
+  choose(tab, "Strict")
+  script_sam(tab, "No funds", [(same_card, 6, renewal)], payday: "Every Friday")
+  expect diary(tab)[7..] == [
+    "Day 6: The customer enters card 1 again, as card 2",
+    "Day 6: Attempt 5 fails on card 2: no funds",
+    "Day 10: The subscription is canceled, and the invoice written off",
+  ]
+}
+
+test "a block that's lifted under one number is lifted under the first too" {
+  tab = open_tab("/")
+  script_sam(tab, "Bank block", [
+    (same_card, 2, renewal),
+    ("Sorts it out with the bank", 4, renewal),
+    ("Goes back to the first card", 5, renewal),
+  ])
+  expect diary(tab)[2..7] == [
+    "Day 2: The customer enters card 1 again, as card 2",
+    "Day 3: Attempt 2 fails on card 2: a bank block",
+    "Day 4: The customer sorts it out with the bank",
+    "Day 5: The customer changes to card 1",
+    "Day 6: Attempt 3 collects the payment from card 1",
+  ]
+}
+
+test "a number that no retry reaches is flagged, and the suggested retry clears the flag" {
+  tab = open_tab("/")
+  script_sam(tab, "Card expired", [(same_card, 1, "being suspended")])
+  expect tab.texts(in_lane("Sam", ".flag p"))
+    == ["New card never tried. A card is added on day 15, and no retry reaches it."]
+  tab.click(in_lane("Sam", ".fix"))
+  expect flag_titles(tab, "Sam") == [] and outcome(tab, "Sam") == "Written off on day 25"
+  expect diary(tab)[7..9] == [
+    "Day 15: The customer enters card 1 again, as card 2",
+    "Day 15: Attempt 5 fails on card 2: an expired card",
+  ]
+}
+
+test "a working card that's entered twice more on one day still works" {
+  tab = open_tab("/")
+  script_sam(tab, "Card expired", [
+    ("Adds a working card", 1, renewal),
+    (same_card, 2, renewal),
+    (same_card, 2, renewal),
+  ])
+  expect diary(tab)[2..6] == [
+    "Day 1: The customer changes to card 2",
+    "Day 2: The customer enters card 2 again, as card 3",
+    "Day 2: The customer enters card 3 again, as card 4",
+    "Day 3: Attempt 2 collects the payment from card 4",
+  ]
+}
