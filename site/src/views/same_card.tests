@@ -155,3 +155,21 @@ test "a working card that's entered twice more on one day still works" {
     "Day 3: Attempt 2 collects the payment from card 4",
   ]
 }
+
+// This isn't one of the owner's cases. Here the ticket gives way to SPEC.md.
+test "a closed card that's entered again isn't retried, and its flag says why there's no fix" {
+  tab = open_tab("/")
+  choose(tab, "Strict")
+  script_sam(tab, "Card closed", [(same_card, 3, renewal)])
+  expect diary(tab)[2..6] == [
+    "Day 1: No retry, since card 1 was reported as closed",
+    "Day 2: A warning of suspension is sent",
+    "Day 3: The customer enters card 1 again, as card 2",
+    "Day 3: No retry, since card 2 is the same as card 1, which was reported as closed",
+  ]
+  expect tab.texts(in_lane("Sam", ".flag p")) == [
+    "New card never tried. A card is added on day 3, and no retry reaches it. "
+      + "That card was already reported as closed, so no clause can retry it.",
+  ]
+  expect tab.count(in_lane("Sam", ".fix")) == 0
+}

@@ -37,7 +37,7 @@ pub fn beats(story: Story) -> List<Beat> {
   var all = List<Beat>(), attempts = 0
   for i, entry in invoice.log {
     if entry.event.card_tried() is not none { attempts += 1 }
-    all.push(logged_beat(entry, attempts))
+    all.push(logged_beat(invoice, entry, attempts))
     all.append(story.private_moves.filter(move => move.entries_before == i + 1).map(private_beat))
   }
 
@@ -54,19 +54,19 @@ fn private_beat(private: PrivateMove) -> Beat {
   }
 }
 
-fn logged_beat(entry: Entry, attempt: Int) -> Beat {
-  (symbol, text) = describe(entry.event, attempt)
+fn logged_beat(invoice: Invoice, entry: Entry, attempt: Int) -> Beat {
+  (symbol, text) = describe(invoice, entry.event, attempt)
   Beat { day: entry.day, symbol, text, clause: entry.clause }
 }
 
-fn describe(event: Event, attempt: Int) -> (Symbol, Text) {
+fn describe(invoice: Invoice, event: Event, attempt: Int) -> (Symbol, Text) {
   match event {
     :declined(_, reason) if attempt == 1 => (:declined, "The renewal fails: {reason.phrase}")
     :declined(card, reason) =>
       (:declined, "Attempt {attempt} fails on card {card}: {reason.phrase}")
     :charged(card) => (:paid, "Attempt {attempt} collects the payment from card {card}")
     :transferred => (:paid, "The customer pays by bank transfer")
-    :retry_blocked(card) => (:blocked, "No retry, since card {card} was reported as closed")
+    :retry_blocked(card) => (:blocked, why_blocked(invoice, card))
     :card_changed(card) => (:new_card, "The customer changes to card {card}")
     :card_reentered(old_card, card) =>
       (:new_card, "The customer enters card {old_card} again, as card {card}")
@@ -76,6 +76,12 @@ fn describe(event: Event, attempt: Int) -> (Symbol, Text) {
     :suspended => (:suspend, "Service is suspended")
     :written_off => (:write_off, "The subscription is canceled, and the invoice written off")
   }
+}
+
+fn why_blocked(invoice: Invoice, card: Int) -> Text {
+  reported = invoice.closure_report(card)?.event.card_tried() else panic("a report blocked it")
+  if reported == card { return "No retry, since card {card} was reported as closed" }
+  "No retry, since card {card} is the same as card {reported}, which was reported as closed"
 }
 
 // Several clauses may book one action for one day, and it would only happen once.

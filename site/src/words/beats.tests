@@ -64,6 +64,17 @@ test "a card that's added and closed on one day is added first" {
     ]
 }
 
+test "a blocked retry names the number that was reported, which needn't be the first" {
+  steps = [(1, Move.close_card), (1, Move.same_card), (3, Move.first_card)].map(
+    ((days, move)) => Step { move, days, after: :renewal }
+  )
+  story = play([1, 2, 3].map(day => on_day(day, :retry)), Customer { ..silent, steps })
+  expect beats(story).filter(beat => beat.symbol is :blocked).map(beat => beat.text) == [
+    "No retry, since card 2 was reported as closed",
+    "No retry, since card 1 is the same as card 2, which was reported as closed",
+  ]
+}
+
 test "whatever the policy, no event or booking is left out or made up" (
   clauses: List<Clause>,
   customer: Customer,
