@@ -79,6 +79,8 @@ pub type Wallet { faults: Map<Int, Reason?> }
 
 pub spec fn Wallet.has(self, card: Int) -> Bool { @faults.has(card) }
 
+pub spec fn Wallet.fault(self, card: Int) -> Reason?? { @faults.get(card) }
+
 pub spec fn Wallet.is_closed(self, card: Int) -> Bool { @faults.get(card) is some(some(:closed)) }
 
 pub spec fn Wallet.closed_count(self) -> Int { @faults.values().count(fault => fault == :closed) }

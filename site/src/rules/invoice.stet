@@ -86,6 +86,12 @@ pub type Invoice {
       }
     }
   }
+  // The number that a card is entered again as is the same card as the one that it replaces.
+  claim every entry in @log {
+    if entry.event is :card_reentered(old_card, card) {
+      old_card < card < @next_card and @original(card) == @original(old_card)
+    }
+  }
   // The next number has never been used.
   claim first_card < @next_card and @card < @next_card
   claim every card, _ in @originals { first_card < card < @next_card }
@@ -202,7 +208,24 @@ pub fn Invoice.change_card(edit self, card: Int) {
 
 // Saves the card on file under the next number.
 pub fn Invoice.reenter_card(edit self) {
-  if @status is not :overdue { return }
+  proved require @status is :overdue
+  claim @card == old @next_card and @next_card == @card + 1
+  claim @log == old @log + [Entry { day: @days_overdue, event: :card_reentered(old @card, @card) }]
+
+  // The days overdue and everything that's scheduled stay as they were.
+  claim identical(self, Invoice {
+    ..old self,
+    card: @card,
+    next_card: @next_card,
+    originals: @originals,
+    log: @log,
+  })
+
+  claim @attempts() == old @attempts() and continues(@log, old @log)
+  claim every card: Int {
+    if card != @card { @original(card) == old @original(card) }
+  }
+
   (old_card, card) = (@card, @next_card)
   @originals[card] = @original(old_card)
   @card = card

@@ -71,6 +71,9 @@ pub fn play(clauses: [Clause], customer: Customer, last_day: Size = horizon) -> 
 fn Story.run_script(edit self, clauses: [Clause]) {
   claim is_undisturbed(@invoice, old @invoice, clauses, @customer)
   claim identical(@customer, old @customer)
+  claim if is_all_warranted(old @invoice, clauses, @customer) {
+    is_all_warranted(@invoice, clauses, @customer)
+  }
 
   for i in 0..@customer.steps.size {
     invariant is_undisturbed(@invoice, old @invoice, clauses, @customer)
@@ -97,6 +100,12 @@ fn Story.make_move(edit self, move: Move, clauses: [Clause]) {
     else => @invoice.card == old @invoice.card
   }
 
+  // The harm: entering a card again mends it or spoils it, or any other card.
+  claim if move is :same_card {
+    @fault(@invoice.card) == old @fault(@invoice.card)
+      and every card in first_card..@invoice.card { @fault(card) == old @fault(card) }
+  }
+
   private_move = PrivateMove { day: @invoice.days_overdue, move, entries_before: @invoice.log.size }
   card = @invoice.original(@invoice.card)
   match move {
@@ -111,7 +120,7 @@ fn Story.make_move(edit self, move: Move, clauses: [Clause]) {
 }
 
 fn Story.add_card(edit self, fault: Reason?, clauses: [Clause]) {
-  proved require @invoice.status is :overdue
+  proved require @invoice.status is :overdue and fault != :closed
   claim is_undisturbed(@invoice, old @invoice, clauses, @customer)
 
   card = @invoice.next_card
@@ -121,6 +130,7 @@ fn Story.add_card(edit self, fault: Reason?, clauses: [Clause]) {
 }
 
 fn Story.reenter_card(edit self, clauses: [Clause]) {
+  proved require @invoice.status is :overdue
   claim is_undisturbed(@invoice, old @invoice, clauses, @customer)
 
   @invoice.reenter_card()
@@ -275,6 +285,9 @@ spec fn is_undisturbed(
 spec fn Story.cards_closed(self) -> Int {
   Int(@customer.reason is :closed) + @private_moves.count(it => it.move is :close_card)
 }
+
+// What's wrong with the card that has this number. It's none if no card has.
+spec fn Story.fault(self, card: Int) -> Reason?? { @wallet.fault(@invoice.original(card)) }
 
 spec fn Story.has_good_retry_due(self) -> Bool {
   day = @invoice.days_overdue
