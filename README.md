@@ -18,8 +18,8 @@ It's written in Stet, whose pages are experimental. It has only been tried in Ch
 says that retries go to the new number as they do to any added card. SPEC.md says that a card reported
 as closed is never retried. The page keeps SPEC.md's rule, so it takes the billing system to recognize
 the card, and blocks the retry. If yours can't, it would retry a closed card where this page doesn't.
-The new number is still flagged "New card never tried", as the ticket says, though no clause can clear
-that flag.
+The new number is still flagged "New card never tried", as the ticket says, though no clause can retry
+it. So unless a fix gets that customer to pay, none is offered for the flag.
 
 ## Using it
 
@@ -118,9 +118,11 @@ These are proved for every policy and every customer, on every day of a story. T
   suspension follows. Everything that was still scheduled is recorded as canceled, as it is at a
   write-off.
 - **A card reported as closed is never retried,** even if the customer changes to another card and
-  back. The first card keeps its number when it's put back, and the bank never answers "closed" more
-  often than the customer has closed cards. A retry that's due on any other card does collect, if
-  the bank would accept it.
+  back, or enters it again under a new number. The first card keeps its number when it's put back, and
+  the bank never answers "closed" more often than the customer has closed cards. A retry that's due on
+  any other card does collect, if the bank would accept it.
+- **Entering a card again never mends it or spoils it.** Its new number has just what was wrong with the
+  old one, if anything, and every earlier number is left as it was.
 - **Changing cards never resets the days overdue.** Whatever a customer does to their cards leaves
   the count, the attempts and everything that's scheduled as they were, and only adds what the
   clauses for a card change ask for. An open invoice is always as many days overdue as have gone by,
@@ -139,8 +141,9 @@ These are proved for every policy and every customer, on every day of a story. T
   settled, and a suspension or a write-off is always in the log that they read.
   - "Suspended without warning": service was cut off with no warning far enough ahead.
   - "Overdue forever": the invoice is still open on day 365.
-  - "New card never tried": the invoice is unpaid, and a card that the customer added never went to
-    the bank. It names the day of such a card. One that's replaced on that same day doesn't count.
+  - "New card never tried": the invoice is unpaid, and a card that the customer added, or entered
+    again, never went to the bank under that number. It names the day of such a card. One that's
+    replaced on that same day doesn't count.
 - **The scorecard's totals and the stress test's verdicts** agree with the stories and their flags.
   That includes the attempts, the notices and the days of unpaid service.
 - **No loss is hidden.** A customer's losses and gains are exactly those described above, and anyone
@@ -159,6 +162,9 @@ the page is given to draw. The rest is only tested:
   for when scripted customers act, when they have money and what their banks answer. All of that is
   compared with a separate, slow model, on generated policies with waits of up to 60 days, both for a
   whole year and stopped partway (`rules/model.tests`).
+- That a card which is entered again takes the next number in turn, and that sorting it out with the bank
+  or closing it goes for all of its numbers. Those are compared with the model too, as are scripts that
+  never enter a card again.
 - Which days and plans a fix picks, and that it leaves out a warning that isn't needed.
 - That the page passes the rules the right clauses, customers and length of warning, and which 273
   customers the stress test has. That includes which of two policies is the draft, and that comparing
