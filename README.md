@@ -111,51 +111,49 @@ Both scorecards have these totals, whether or not you're comparing.
 ## The rules that it keeps
 
 These are proved for every policy and every customer, on every day of a story. The claims are in
-`site/src/rules`, and `stet prove --list-claims` prints them.
+`site/src/rules`, and `stet prove --list-claims` prints them. They're about the stories that are worked
+out. What a bank answers, when a customer acts and what the page shows are only tested.
 
-- **An invoice is never collected twice.** A transfer that a customer makes is always recorded. Once
-  the invoice is paid, by card or by transfer, nothing is left pending, and no retry, notice or
-  suspension follows. Everything that was still scheduled is recorded as canceled, as it is at a
-  write-off.
+- **An invoice is never collected twice.** A customer's transfer is always recorded. Once the invoice is
+  paid, by card or by transfer, no retry, notice or suspension follows. Everything that was still
+  scheduled is recorded as canceled, as it is at a write-off.
 - **A card reported as closed is never retried,** even if the customer changes to another card and
-  back, or enters it again under a new number. The first card keeps its number when it's put back, and
-  the bank never answers "closed" more often than the customer has closed cards. A retry that's due on
-  any other card does collect, if the bank would accept it.
-- **Entering a card again never mends it or spoils it.** Its new number has just what was wrong with the
-  old one, if anything, and every earlier number is left as it was.
-- **Changing cards never resets the days overdue.** Whatever a customer does to their cards leaves
-  the count, the attempts and everything that's scheduled as they were, and only adds what the
-  clauses for a card change ask for. An open invoice is always as many days overdue as have gone by,
-  and that's the count that clauses go by.
-- **Nobody can put off a deadline.** A warning, suspension or write-off for a set day, with no limit on
-  attempts, comes on its day for everyone whose plan and renewal it fits, whatever they do with their
-  cards, unless the invoice is settled first or it would suspend them a second time. That includes
-  one that's held to a weekday. So does any other clause for a set day that has no limit on reason
-  or attempts.
+  back, or enters it again under a new number. A retry that's due on any other card does collect, if the
+  bank would accept it.
+- **Entering a card again never mends it or spoils it.** The proved part is the step itself: the new
+  number starts with just what was wrong with the old one, if anything, and no other card changes. That
+  later retries get the same answer as the old number would is only tested.
+- **Changing cards never resets the days overdue.** An open invoice is always as many days overdue as
+  have gone by, and clauses go by that count. The change itself adds only what the clauses for a card
+  change ask for, and leaves the attempts and the rest of the schedule alone.
+- **Nobody can put off a deadline.** A deadline is a warning, suspension or write-off for a set day, with
+  no limit on attempts. It comes on its day, or the weekday that it's held to, for everyone whose plan
+  and renewal it fits, whatever they do with their cards. So does any other clause for a set day that
+  has no limit on reason or attempts. The exceptions are an invoice that's settled first, and a second
+  suspension.
+- **What's scheduled isn't passed over.** No day ends with one of its actions still waiting. But a failed
+  attempt, even on a new card, can take someone out of any other clause for a set day. So a suspension
+  that's limited by attempts may never come.
 - **Nobody is written off by a suggested write-off without a warning far enough ahead.** That holds
-  for every customer, under the rules as the fix leaves them and the length of warning at the time.
-- **What's scheduled isn't passed over.** No day ends with one of its actions still pending, and a
-  booking can only be taken back straight after a failed attempt. That's when the clauses for a set
-  day are tested afresh, even if the attempt was on a new card.
-- **The three flags are exact.** They're read from a story that's played for 365 days, or until it's
-  settled, and a suspension or a write-off is always in the log that they read.
+  for every customer, until you change the rules again or ask for longer warnings.
+- **The three flags are raised exactly when they should be.** A story is played for 365 days, or until
+  it's settled.
   - "Suspended without warning": service was cut off with no warning far enough ahead.
   - "Overdue forever": the invoice is still open on day 365.
   - "New card never tried": the invoice is unpaid, and a card that the customer added, or entered
-    again, never went to the bank under that number. It names the day of such a card. One that's
+    again, never went to the bank under that number. It names the day of one such card. One that's
     replaced on that same day doesn't count.
 - **The scorecard's totals and the stress test's verdicts** agree with the stories and their flags.
   That includes the attempts, the notices and the days of unpaid service.
-- **No loss is hidden.** A customer's losses and gains are exactly those described above, and anyone
-  with a loss is Worse or Mixed. Same means no gain or loss, and the same attempts, blocked retries,
-  notices, card changes, cut-offs and payment on the same days.
+- **Anyone with a loss is Worse or Mixed.** Losses and gains are exactly those under "Comparing with the
+  rules in force". Nothing else is one, so a customer who pays later, or whose suspension comes sooner,
+  may be just Changed. Same means no gain or loss, and the same attempts, blocked retries, notices, card
+  changes, cut-offs and payment on the same days.
 - **Swapping the policies swaps gains with losses,** and Better with Worse. A policy that's compared
   with itself leaves everyone Same.
 
-It's also proved whether a clause fits given facts, and which day it then picks. So is that putting new
-clauses in the draft leaves the rules in force alone, and that two notices on one tier of a stack are
-always a mark's width apart, for the width that's given. The proofs stop there, and at the values that
-the page is given to draw. The rest is only tested:
+It's also proved that a clause fits an invoice just when its limits say so, and that it then picks the
+right day. The rest is only tested:
 
 - That each failure and card change sets off the right clauses, that a clause for a set day leaves
   alone anyone whose reason or attempts it doesn't fit, and the order of a day's actions. The same goes
@@ -165,18 +163,21 @@ the page is given to draw. The rest is only tested:
 - That a card which is entered again takes the next number in turn, and that sorting it out with the bank
   or closing it goes for all of its numbers. Those are compared with the model too, as are scripts that
   never enter a card again.
+- The days that "Suspended without warning" gives for the cut-off and the warning.
 - Which days and plans a fix picks, and that it leaves out a warning that isn't needed.
 - That the page passes the rules the right clauses, customers and length of warning, and which 273
   customers the stress test has. That includes which of two policies is the draft, and that comparing
   changes no story.
 - That no edit on the page changes the rules in force, and that marking, going back and stopping are
-  one step each. Those are tested on generated edits.
+  one step each. Those are tested on generated edits. Only the step that puts new clauses in the draft
+  is proved to leave the rules in force alone.
 - That the page and the copied text name every loss, the counts of grades, the count in a fix's
   message, and which clauses are listed as added and removed.
-- That the stacks are given the right widths, which is measured in Chromium from 320 pixels up.
+- That notices don't cover each other on a timeline, which is measured in Chromium from 320 pixels up.
+  The stacking is proved, if it's told the right width for a mark.
 - The wording, the drawing, saving and undo. Tests read those back, and compare them with answers
   worked out by hand. That every Undo changes something is tested on generated edits.
-- That the page doesn't panic. The proofs are about calls that return.
+- That the page doesn't stop with an error. The proofs say nothing of a story that does.
 
 Three things are checked as it runs:
 
