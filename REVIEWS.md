@@ -69,3 +69,55 @@ These look deliberate, and README.md names most of them. I saw each one, and eac
    README.md nor the help says so. Under Strict, take a customer who's paid every Friday, which lasts 2
    days, and whose card fails as expired on a Friday. If they add a card with no funds on day 1, it fails
    that Saturday for no funds.
+
+## 2027-01-09, at 1ed486f
+
+A second look at the same program, where the review above didn't look. I found no new bug. The one above
+hasn't been fixed, since no code has changed.
+
+### What I tried
+
+All of it was on the built page, in Chromium.
+
+- What's drawn, for 1,200 random customers under 150 pairs of policies, against a model of my own. Each
+  was read in full and with Play stopped on three days, which made 7,092 timelines. Every mark's words and
+  day agreed, scheduled and canceled ones included, and so did the days shaded "Card would work".
+- 238 clauses that were said to do nothing. In the model, removing each one changed nothing that happens.
+- 50 copied comparisons. Each named just the losses that the timelines and the stress test's squares show.
+- Numbers typed a key at a time, such as a 9 that becomes 90, and then left by Escape, a click or a reload.
+  Ctrl+Z in a field and in a dialog, the mouse wheel over a field, and the sliders by mouse, keys and touch.
+- Double clicks on a fix, Delete and Remove, edits during Play, sorting the stress test, 1,000 undos,
+  blocked storage, and the browser's Back button after another tab's save.
+- Files with a byte order mark, in another encoding, with the work twice, or with it inside another object.
+- Dark mode, high contrast, printing, and screens down to 320 by 256 pixels.
+
+### For the owner to decide
+
+I saw each of these, and each could mislead a user. None is in the list above.
+
+1. **Someone who's paid every other Friday is never in their off week.** Their payday is always the first
+   Friday after the renewal, and no script can change that. So a policy with just one retry, on that Friday,
+   collects from all 21 "Paid fortnightly" customers, as it does from the weekly ones. That flatters a short
+   policy, and neither README.md nor the help says so.
+2. **A transfer that's due after the invoice is settled is dropped, without a word.** Both cases use the
+   first draft, and a Team customer with a bank block. README.md's "A customer's transfer is always
+   recorded" holds only while the invoice is open.
+   - They pay by transfer on day 30. They're written off on day 25, and Day by day has no transfer.
+   - They sort it out with the bank on day 1, and pay by transfer on day 4. The card is charged on day 3,
+     and the transfer never happens. So the page can't show a transfer that crosses with a retry.
+3. **"Sorts it out with the bank" goes to whichever card is on file, and even gives it funds.** Under the
+   first draft, a customer with a bank block adds a card with no funds on day 1, and sorts it out on day 2.
+   Attempt 2 collects from the card with no funds. On an expired card the step does nothing, and Day by day
+   leaves it out. Neither README.md nor the help says what the step mends.
+4. **A printout hides the worst results.** Printed without background graphics, the stress test's
+   "Suspended without warning" squares are just pale letters, and four of the key's five symbols are blank.
+   On a timeline, notices and cut-offs that happened are empty boxes. In high contrast mode, that verdict
+   looks the same as "Written off".
+5. **On a phone, scrolling can change a clause.** Open R1, and swipe up from the middle of "Attempts so
+   far". The page scrolls, and "Attempts 1 to 3" becomes "Attempts 1 to 10". Undo takes it back, if you
+   notice. The browser's plain slider does the same.
+6. **A misspelled limit in a file is dropped, which widens its clause.** In a download of the first draft,
+   change C1's `"plans"` to `"plan"`, and open it. The page says "Opened", and now suspends Enterprise too.
+7. **The copied comparison can't tell your customers apart if they share a name,** as those added from one
+   row of the stress test do. Mark the first draft, choose Strict, and add Starter's seven "Paid on Fridays".
+   It lists "Paid on Fridays (Worse): Stops paying." twice, with no plan or weekday.
