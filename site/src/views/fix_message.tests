@@ -1,0 +1,59 @@
+// What the page says after a fix, about the customers on the timelines.
+import test_tabs { BrowserTab, css, open_tab, wait }
+import ./page_helpers { choose, in_lane, outcome }
+
+with test_tabs
+
+// Under the first draft, nothing cuts this customer off before they pay.
+fn script_late_payer(tab: BrowserTab, name: Str) {
+  tab.click("Script a customer")
+  tab.type("Name", name)
+  tab.type("Plan", "Enterprise, $1,200")
+  tab.type("Renewal fails for", "Bank block")
+  tab.click("Add a step")
+  tab.type("Step 1, move", "Pays by bank transfer")
+  tab.type("Step 1, days", "30")
+  tab.type("Step 1, after", "the renewal fails")
+  tab.click("Save")
+}
+
+// Presses Viktor's fix, whose message has to be of this kind and say this of the timelines.
+fn expect_viktors_fix(tab: BrowserTab, kind: Str, sentence: Str) {
+  // By then any earlier message has gone.
+  wait(10s)
+  tab.click(in_lane("Viktor", ".fix"))
+  expect tab.attribute(css(".toast"), "data-kind") == kind
+  expect tab.is_visible(
+    "Added: Warn of suspension on day 25 (Enterprise). Cancel and write off on day 28 (Enterprise). "
+      + "{sentence} It gave none of the stress test's 273 customers a loss."
+  )
+}
+
+test "a fix warns of a loss on the timelines, whatever is in force" {
+  tab = open_tab("/")
+  if each(false, true) {
+    choose(tab, "Strict")
+    tab.click("Mark as in force")
+    choose(tab, "First draft")
+  }
+
+  script_late_payer(tab, "Ines")
+  expect outcome(tab, "Ines") == "Paid on day 30"
+  expect_viktors_fix(tab, "warning", "It gave 1 of your 7 customers a loss: Ines.")
+  expect outcome(tab, "Ines") == "Written off on day 28"
+}
+
+test "a fix that gives nobody a loss says so of both groups, and isn't a warning" {
+  expect_viktors_fix(open_tab("/"), "success", "It gave none of your 6 customers a loss.")
+}
+
+test "a fix names the first three that it gave a loss" {
+  (count, sentence) = each(
+    (2, "It gave 2 of your 8 customers a loss: Ines and Abe."),
+    (3, "It gave 3 of your 9 customers a loss: Ines, Abe and Zoe."),
+    (4, "It gave 4 of your 10 customers a loss: Ines, Abe, Zoe and 1 more."),
+  )
+  tab = open_tab("/")
+  for name in ["Ines", "Abe", "Zoe", "Kit"][..count] { script_late_payer(tab, name) }
+  expect_viktors_fix(tab, "warning", sentence)
+}
