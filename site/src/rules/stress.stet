@@ -30,21 +30,20 @@ pub const scripts: List<Customer> = [
   script("Silent, closed card", :closed),
 ]
 
-// One script's runs, by plan and then by weekday.
-pub fn variations(clauses: [Clause], base: Customer, warning_days: WarningDays) -> List<Run> {
-  var runs = List<Run>()
-  for plan in Plan.all {
-    for due_on in Weekday.all {
-      runs.push(run(clauses, Customer { ..copy base, plan, due_on }, warning_days))
-    }
-  }
-
-  runs
+// One script's customers, by plan and then by weekday.
+fn customers_for(base: Customer) -> List<Customer> {
+  Plan.all.flat_map(plan => Weekday.all.map(due_on => Customer { ..copy base, plan, due_on }))
 }
 
-// Everyone's runs, a script at a time.
+// Everyone, a script at a time.
+pub fn customers() -> List<Customer> { scripts.flat_map(customers_for) }
+
+pub fn variations(clauses: [Clause], base: Customer, warning_days: WarningDays) -> List<Run> {
+  customers_for(base).map(customer => run(clauses, customer, warning_days))
+}
+
 pub fn all_runs(clauses: [Clause], warning_days: WarningDays) -> List<Run> {
-  scripts.flat_map(base => variations(clauses, base, warning_days))
+  customers().map(customer => run(clauses, customer, warning_days))
 }
 
 pub table Verdict  | label: Str {

@@ -4,7 +4,8 @@ import widgets/toasts
 import ../desk
 import ../playback
 import ../rules/clause { Clause }
-import ../rules/comparison { compare, compare_all }
+import ../rules/comparison { compare }
+import ../rules/fallout { fallout }
 import ../rules/fixes
 import ../rules/flags { Flag }
 import ../rules/run { Run }
@@ -106,18 +107,13 @@ view FlagNote(flag: Flag, run: Run) {
 }
 
 fn apply(added: [Clause]) {
-  before = copy desk.clauses
+  hurt = fallout(desk.workspace, added)
   if not desk.add_clauses(added) { return }
-  comparisons = compare_all(
-    stress.all_runs(before, desk.warning_days),
-    stress.all_runs(desk.clauses, desk.warning_days),
-  )
-  hurt = comparisons.count(it => it.has_loss())
-  how_many = if hurt == 0 { "none" } else { "{hurt}" }
+  how_many = if hurt.is_harmless() { "none" } else { "{hurt.in_stress_test.size}" }
   toasts.show(
     "Added: {clause_words.in_full(added)} "
-      + "It gave {how_many} of the stress test's {comparisons.size} customers a loss.",
-    kind: if hurt == 0 { :success } else { :warning },
+      + "It gave {how_many} of the stress test's {stress.customers().size} customers a loss.",
+    kind: if hurt.is_harmless() { :success } else { :warning },
     duration: 10s,
   )
 }
