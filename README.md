@@ -104,9 +104,10 @@ Both scorecards have these totals, whether or not you're comparing.
   to be. That's left out only if a set-day warning that's switched on, with no weekday and no limit on
   reason or attempts, already reaches the plan at least that far ahead. So some customers get two.
 - A fix is only tried on the flagged customer, and may change things for others. A write-off can come
-  before someone else would have paid, for instance. So the message after a fix says how many of the
-  stress test's 273 it gave a loss, even with a gain beside it. That's against the draft just before
-  it, whatever is in force.
+  before someone else would have paid, for instance. So the message after a fix says how many of your
+  customers and of the stress test's 273 it gave a loss, even with a gain beside it, and names the first
+  three of yours. That's against the draft just before it, whatever is in force. It's a warning if anyone
+  in either group has a loss.
 
 ## The rules that it keeps
 
@@ -149,6 +150,8 @@ out. What a bank answers, when a customer acts and what the page shows are only 
   rules in force". Nothing else is one, so a customer who pays later, or whose suspension comes sooner,
   may be just Changed. Same means no gain or loss, and the same attempts, blocked retries, notices, card
   changes, cut-offs and payment on the same days.
+- **A fix only counts as harmless if nobody has a loss,** on the timelines or in the stress test. That
+  decides whether its message is a warning. The message's numbers and names are only tested.
 - **Swapping the policies swaps gains with losses,** and Better with Worse. A policy that's compared
   with itself leaves everyone Same.
 
@@ -171,8 +174,8 @@ right day. The rest is only tested:
 - That no edit on the page changes the rules in force, and that marking, going back and stopping are
   one step each. Those are tested on generated edits. Only the step that puts new clauses in the draft
   is proved to leave the rules in force alone.
-- That the page and the copied text name every loss, the counts of grades, the count in a fix's
-  message, and which clauses are listed as added and removed.
+- That the page and the copied text name every loss, the counts of grades, and which clauses are
+  listed as added and removed.
 - That notices don't cover each other on a timeline, which is measured in Chromium from 320 pixels up.
   The stacking is proved, if it's told the right width for a mark.
 - The wording, the drawing, saving and undo. Tests read those back, and compare them with answers

@@ -115,3 +115,6 @@ body { background: var(--paper) }
 
 /* In their usual corner, toasts would cover the flags' buttons and the bar on a phone. */
 .toasts { --toasts-inset: auto auto 4rem 1rem }
+
+/* A message may give a name that has no spaces. */
+.toast { overflow-wrap: anywhere }

@@ -2,36 +2,46 @@
 import ./clause { Clause }
 import ./comparison { compare }
 import ./customer { Customer }
-import ./flags { WarningDays }
 import ./run { run }
 import ./stress
 import ./workspace { Workspace }
 
 // The customers who have a loss, in their order on the page.
-pub data Fallout { in_stress_test: List<Customer> }
+pub data Fallout { on_timelines: List<Customer>, in_stress_test: List<Customer> }
 
-pub fn Fallout.is_harmless(self) -> Bool { @in_stress_test.is_empty() }
+pub fn Fallout.is_harmless(self) -> Bool { @on_timelines.is_empty() and @in_stress_test.is_empty() }
 
 // What adding these clauses does, against the draft as it stands and whatever is in force.
 pub fn fallout(work: Workspace, added: [Clause]) -> Fallout {
   // The harm: a fix looks harmless, though someone on the page has a loss by it.
-  claim result.is_harmless() == every customer in work.customers + stress.customers() {
-    before = run(work.clauses, customer, work.warning_days)
-    after = run(work.clauses + added, customer, work.warning_days)
-    compare(before, after).losses.is_empty()
-  }
+  claim result.is_harmless()
+    == every customer in work.customers + stress.customers() { not has_loss(customer, work, added) }
 
-  amended = work.clauses + added
-  Fallout { in_stress_test: hurt(stress.customers(), work.clauses, amended, work.warning_days) }
+  Fallout {
+    on_timelines: hurt(work.customers, work, added),
+    in_stress_test: hurt(stress.customers(), work, added),
+  }
 }
 
-fn hurt(
-  customers: [Customer],
-  before: [Clause],
-  after: [Clause],
-  warning_days: WarningDays,
-) -> List<Customer> {
-  customers.filter(
-    it => compare(run(before, it, warning_days), run(after, it, warning_days)).has_loss()
-  )
+fn hurt(customers: [Customer], work: Workspace, added: [Clause]) -> List<Customer> {
+  claim result.is_empty() == every customer in customers { not has_loss(customer, work, added) }
+
+  amended = work.clauses + added
+  var found = List<Customer>()
+  for i, customer in customers {
+    invariant found.is_empty() == every done in 0..i { not has_loss(customers[done], work, added) }
+
+    before = run(work.clauses, customer, work.warning_days)
+    if compare(before, run(amended, customer, work.warning_days)).has_loss() {
+      found.push(customer)
+    }
+  }
+
+  found
+}
+
+spec fn has_loss(customer: Customer, work: Workspace, added: [Clause]) -> Bool {
+  before = run(work.clauses, customer, work.warning_days)
+  after = run(work.clauses + added, customer, work.warning_days)
+  not compare(before, after).losses.is_empty()
 }

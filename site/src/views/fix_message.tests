@@ -57,3 +57,12 @@ test "a fix names the first three that it gave a loss" {
   for name in ["Ines", "Abe", "Zoe", "Kit"][..count] { script_late_payer(tab, name) }
   expect_viktors_fix(tab, "warning", sentence)
 }
+
+test "a long name with no spaces fits the message on a phone" {
+  tab = open_tab("/")
+  script_late_payer(tab, "accounts.payable.international.holdings@subsidiary.example")
+  tab.resize(360, 740)
+  tab.click(in_lane("Viktor", ".fix"))
+  box = tab.bounding_box(css(".toast"))
+  expect box.x + box.width <= 360.0 and not tab.overflows_horizontally(css(".toast"))
+}

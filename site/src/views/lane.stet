@@ -10,8 +10,8 @@ import ../rules/fixes
 import ../rules/flags { Flag }
 import ../rules/run { Run }
 import ../rules/story { Story, play }
-import ../rules/stress
 import ../words/clause_words
+import ../words/comparison_words
 import ../words/story_words
 import ./diary { Diaries }
 import ./grades { GradeNote }
@@ -109,10 +109,8 @@ view FlagNote(flag: Flag, run: Run) {
 fn apply(added: [Clause]) {
   hurt = fallout(desk.workspace, added)
   if not desk.add_clauses(added) { return }
-  how_many = if hurt.is_harmless() { "none" } else { "{hurt.in_stress_test.size}" }
   toasts.show(
-    "Added: {clause_words.in_full(added)} "
-      + "It gave {how_many} of the stress test's {stress.customers().size} customers a loss.",
+    "Added: {clause_words.in_full(added)} {comparison_words.losses(hurt, desk.customers.size)}",
     kind: if hurt.is_harmless() { :success } else { :warning },
     duration: 10s,
   )

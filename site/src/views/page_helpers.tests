@@ -42,7 +42,10 @@ pub fn edit_clause(tab: BrowserTab, tag: Str, field: Str, text: Str) {
   tab.type(field, text)
 }
 
-// Whether a fix's message says just this, with `hurt` as how many it gave a loss.
+// Whether a fix's message says just this, with `hurt` as how many of the 273 it gave a loss.
 pub fn says_added(tab: BrowserTab, clauses: Str, hurt: Str = "none") -> Bool {
-  tab.is_visible("Added: {clauses} It gave {hurt} of the stress test's 273 customers a loss.")
+  tab.is_visible(
+    "Added: {clauses} It gave none of your 6 customers a loss. "
+      + "It gave {hurt} of the stress test's 273 customers a loss."
+  )
 }

@@ -108,4 +108,5 @@ test "a fix says how many it gave a loss, against the draft just before it" {
     "Warn of suspension on day 25 (Enterprise). Cancel and write off on day 28 (Enterprise).",
     hurt: "13",
   )
+  expect tab.count(css(".toast[data-kind=warning]")) == 1
 }

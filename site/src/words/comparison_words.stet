@@ -1,6 +1,9 @@
 // Puts the difference between the draft and the rules in force into words.
 import ../rules/comparison { Comparison, Harm }
+import ../rules/customer { Customer }
+import ../rules/fallout { Fallout }
 import ../rules/run { Totals }
+import ../rules/stress
 
 pub table as_loss(harm: Harm) -> Str {
   :unpaid           => "Stops paying"
@@ -24,6 +27,28 @@ pub fn summary(comparison: Comparison) -> Text {
   for harm in comparison.losses { text.add(" Loss: {as_loss(harm)}.") }
   for harm in comparison.gains { text.add(" Gain: {as_gain(harm)}.") }
   text
+}
+
+// What a fix did to the `own_count` customers on the timelines, and to the stress test's.
+pub fn losses(hurt: Fallout, own_count: Int) -> Text {
+  own = "{how_many(hurt.on_timelines)} of your {own_count.with_noun("customer", "customers")}"
+  others =
+    "{how_many(hurt.in_stress_test)} of the stress test's {stress.customers().size} customers"
+  "It gave {own} a loss{first_names(hurt.on_timelines)}. It gave {others} a loss."
+}
+
+fn how_many(customers: [Customer]) -> Text {
+  if customers.is_empty() { "none" } else { "{customers.size}" }
+}
+
+fn first_names(customers: [Customer]) -> Text {
+  match customers {
+    [] => ""
+    [a] => ": {a.name}"
+    [a, b] => ": {a.name} and {b.name}"
+    [a, b, c] => ": {a.name}, {b.name} and {c.name}"
+    [a, b, c, ..] => ": {a.name}, {b.name}, {c.name} and {customers.size - 3} more"
+  }
 }
 
 // The totals that depend on the rules.
