@@ -128,7 +128,7 @@ test "a block that's lifted under one number is lifted under the first too" {
   ]
 }
 
-test "a number that no retry reaches is flagged, and the suggested retry clears the flag" {
+test "a card that's entered again after its last retry is flagged, and the fix clears the flag" {
   tab = open_tab("/")
   script_sam(tab, "Card expired", [(same_card, 1, "being suspended")])
   expect tab.texts(in_lane("Sam", ".flag p"))
@@ -156,8 +156,7 @@ test "a working card that's entered twice more on one day still works" {
   ]
 }
 
-// This isn't one of the owner's cases. Here the ticket gives way to SPEC.md.
-test "a closed card that's entered again isn't retried, and its flag says why there's no fix" {
+test "a closed card that's entered again is neither retried nor flagged" {
   tab = open_tab("/")
   choose(tab, "Strict")
   script_sam(tab, "Card closed", [(same_card, 3, renewal)])
@@ -167,9 +166,64 @@ test "a closed card that's entered again isn't retried, and its flag says why th
     "Day 3: The customer enters card 1 again, as card 2",
     "Day 3: No retry, since card 2 is the same as card 1, which was reported as closed",
   ]
-  expect tab.texts(in_lane("Sam", ".flag p")) == [
-    "New card never tried. A card is added on day 3, and no retry reaches it. "
-      + "That card was already reported as closed, so no clause can retry it.",
+  expect flag_titles(tab, "Sam") == []
+}
+
+fn untried_notes(tab: BrowserTab) -> List<Text> { tab.texts(in_lane("Sam", ".flag.minor p")) }
+
+fn untried_on(day: Int) -> Text {
+  "New card never tried. A card is added on day {day}, and no retry reaches it."
+}
+
+fn add_suggested_retry(tab: BrowserTab) {
+  tab.click(css(".lane[aria-label='Sam'] .flag.minor .fix", text: "Add a retry"))
+}
+
+test "the flag names a working card, and not a closed one that's entered again after it" {
+  tab = open_tab("/")
+  script_sam(tab, "Card closed", [
+    ("Adds a working card", 5, renewal),
+    ("Goes back to the first card", 6, renewal),
+    (same_card, 7, renewal),
+  ])
+  expect untried_notes(tab) == [untried_on(5)]
+  add_suggested_retry(tab)
+  expect outcome(tab, "Sam") == "Paid on day 5"
+}
+
+test "a closed card that's entered again blocks the retry that was waiting, and adds no flag" {
+  tab = open_tab("/")
+  script_sam(tab, "Card closed", [(same_card, 2, renewal)])
+  expect diary(tab)[3]
+    == "Day 3: No retry, since card 2 is the same as card 1, which was reported as closed"
+  expect flag_titles(tab, "Sam") == ["Suspended without warning."]
+}
+
+test "a closed card that's entered again doesn't keep a fix from a later card" {
+  tab = open_tab("/")
+  script_sam(tab, "Card closed", [
+    (same_card, 2, renewal),
+    ("Adds a card with no funds", 15, renewal),
+  ])
+  expect untried_notes(tab) == [untried_on(15)]
+  add_suggested_retry(tab)
+  expect diary(tab).filter(line => line.contains("Attempt")) == [
+    "Day 15: Attempt 2 fails on card 3: no funds",
+    "Day 18: Attempt 3 fails on card 3: no funds",
+    "Day 21: Attempt 4 fails on card 3: no funds",
   ]
-  expect tab.count(in_lane("Sam", ".fix")) == 0
+  expect untried_notes(tab) == []
+}
+
+test "a card that's retried under a later number isn't flagged" {
+  (first_move, reason) =
+    each((same_card, "an expired card"), ("Adds a card with no funds", "no funds"))
+  tab = open_tab("/")
+  script_sam(tab, "Card expired", [(first_move, 1, renewal), (same_card, 2, renewal)])
+  expect diary(tab).filter(line => line.contains("Attempt")) == [
+    "Day 3: Attempt 2 fails on card 3: {reason}",
+    "Day 6: Attempt 3 fails on card 3: {reason}",
+    "Day 9: Attempt 4 fails on card 3: {reason}",
+  ]
+  expect flag_titles(tab, "Sam") == []
 }
