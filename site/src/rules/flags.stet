@@ -1,5 +1,5 @@
 // Reads a finished story for the ways in which a policy has let a customer down.
-import ./invoice { Entry, Invoice }
+import ./invoice { Entry, Invoice, first_card }
 
 pub const max_warning_days = 14
 
@@ -30,17 +30,33 @@ pub spec fn is_cut_off_unwarned(log: [Entry], warning_days: Int) -> Bool {
 
 // The invoice is unpaid, and a card that might have paid it never went to the bank.
 pub spec fn has_untried_card(invoice: Invoice) -> Bool {
-  invoice.status is not :paid and any i in 0..invoice.log.size { adds_untried_card(invoice.log, i) }
+  invoice.status is not :paid and any i in 0..invoice.log.size { adds_untried_card(invoice, i) }
 }
 
-// No clause could try a card that's replaced on the same morning, so that one doesn't count.
-spec fn adds_untried_card(log: [Entry], i: Int) -> Bool {
+// Going back to the first card adds none. No clause could try a card that has been reported as
+// closed, or one that's replaced on the same morning, so those don't count.
+spec fn adds_untried_card(invoice: Invoice, i: Int) -> Bool {
+  log = invoice.log
   log[i].event is :card_changed(card) | :card_reentered(_, card)
-    and (every entry in log { entry.event.card_tried() != card })
-    and every later in i + 1..log.size {
-      if log[later].event is :card_changed(_) | :card_reentered(_, _) {
-        log[later].day != log[i].day
+    and card != first_card
+    and (every earlier in 0..i {
+      if log[earlier].event is :declined(reported, :closed) {
+        invoice.original(reported) != invoice.original(card)
       }
+    })
+    and every later in i + 1..log.size {
+      match log[later].event {
+        :declined(tried, _) | :charged(tried) => invoice.original(tried) != invoice.original(card)
+        :card_changed(_) | :card_reentered(_, _) => log[later].day != log[i].day
+        else => true
+      }
+    }
+}
+
+spec fn is_latest_untried(invoice: Invoice, day: Int) -> Bool {
+  (any i, entry in invoice.log { entry.day == day and adds_untried_card(invoice, i) })
+    and every i, entry in invoice.log {
+      if adds_untried_card(invoice, i) { entry.day <= day }
     }
 }
 
@@ -68,9 +84,7 @@ pub fn flags(invoice: Invoice, warning_days: WarningDays) -> List<Flag> {
   claim result.has(:overdue_forever) == (invoice.status is :overdue)
   claim result.any(flag => flag is :card_never_tried(_)) == has_untried_card(invoice)
   claim every flag in result {
-    if flag is :card_never_tried(day) {
-      any i, entry in invoice.log { entry.day == day and adds_untried_card(invoice.log, i) }
-    }
+    if flag is :card_never_tried(day) { is_latest_untried(invoice, day) }
   }
 
   claim is_worst_first(result)
@@ -101,15 +115,13 @@ fn unwarned(invoice: Invoice, warning_days: WarningDays) -> Flag? {
 // The day on which an unpaid customer added a card that was never tried, or the last such card.
 fn untried_card(invoice: Invoice) -> Int? {
   claim (result is not none) == has_untried_card(invoice)
-  claim if result is some(day) {
-    any i, entry in invoice.log { entry.day == day and adds_untried_card(invoice.log, i) }
-  }
+  claim if result is some(day) { is_latest_untried(invoice, day) }
 
   if invoice.status is :paid { return none }
   log = invoice.log
   for i, entry in reverse log {
     // Nothing after this entry adds a card that went untried.
-    invariant every later in i + 1..log.size { not adds_untried_card(log, later) }
+    invariant every later in i + 1..log.size { not adds_untried_card(invoice, later) }
 
     card = entry.event.new_card() else continue
     is_replaced = log[i + 1..].any(it => it.day == entry.day and it.event.new_card() is not none)

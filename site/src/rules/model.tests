@@ -85,8 +85,8 @@ data Model {
   events: List<(Int, Event)> = [],
   good_days: List<Int> = [],
   private_moves: List<(Int, Move)> = [],
-  // Each card that was on file when it was the vendor's turn.
-  on_file: Set<Int> = Set(),
+  // The day and the plastic of each card that was entered, and is still waiting for an attempt.
+  untried: List<(Int, Int)> = [],
   // The day that the story has reached, and how many of that day's actions have had their turn.
   today: Int = 0,
   turns_taken: Int = 0,
@@ -152,6 +152,7 @@ fn Model.use_card(edit self, day: Int, card: Int) {
   @card = card
   @events.push((day, :card_changed(card)))
   @occasions.push(@occasion(:new_card, day))
+  @untried.retain(((entered_on, _)) => entered_on != day)
 }
 
 fn Model.cue_day(self, cue: Cue) -> Int? {
@@ -167,6 +168,10 @@ fn Model.cue_day(self, cue: Cue) -> Int? {
 }
 
 fn Model.is_card_on_file(self, number: Int) -> Bool { @plastic[number - 1] == @plastic[@card - 1] }
+
+fn Model.is_reported(self) -> Bool {
+  @events.any(((_, event)) => event is :declined(number, :closed) and @is_card_on_file(number))
+}
 
 fn Model.set_fault(edit self, fault: Reason?) {
   for number in 1..=@faults.size {
@@ -188,11 +193,16 @@ fn Model.make_move(edit self, day: Int, move: Move) {
       @events.push((day, :card_reentered(@card, @faults.size)))
       @card = @faults.size
       @occasions.push(@occasion(:new_card, day))
+      @untried.retain(((entered_on, _)) => entered_on != day)
     }
     :first_card => @use_card(day, 1)
     :transfer => @end(day, :transferred)
     :call_bank => if @faults[@card - 1] is some(:no_funds | :declined) { @set_fault(none) }
     :close_card => @set_fault(:closed)
+  }
+
+  if move is :good_card | :empty_card | :same_card and not @is_reported() {
+    @untried.push((day, @plastic[@card - 1]))
   }
 
   if move is :call_bank | :close_card and @faults[@card - 1] != before {
@@ -201,10 +211,9 @@ fn Model.make_move(edit self, day: Int, move: Move) {
 }
 
 fn Model.retry(edit self, day: Int) {
-  if @events.any(((_, event)) => event is :declined(number, :closed) and @is_card_on_file(number)) {
-    return @events.push((day, :retry_blocked(@card)))
-  }
-
+  if @is_reported() { return @events.push((day, :retry_blocked(@card))) }
+  tried = @plastic[@card - 1]
+  @untried.retain(((_, plastic)) => plastic != tried)
   match @faults[@card - 1] {
     none => @end(day, :charged(@card))
     some(:no_funds) if @has_money(day) => @end(day, :charged(@card))
@@ -242,7 +251,6 @@ fn modeled(clauses: [Clause], customer: Customer, last_day: Int) -> Model {
       if model.is_over { return model }
     }
 
-    model.on_file.add(model.card)
     fault = model.faults[model.card - 1]
     if fault is none or (fault == :no_funds and model.has_money(day)) { model.good_days.push(day) }
 
@@ -344,27 +352,40 @@ test "a card with several numbers is what the slow model says" {
   }
 }
 
-// A scene seldom has several cards and few retries, so this draws its own.
-test "a customer is flagged just if they never paid, and a card that they had on file wasn't tried" (
+// A scene seldom has several cards and few retries, so the next two tests draw their own.
+fn card_changer(reason: Reason, changes: [(Few, Few)]) -> Customer {
+  moves = [Move.good_card, Move.empty_card, Move.first_card, Move.same_card, Move.close_card]
+  steps =
+    changes.map(((move, day)) => Step { move: moves[move % 5], days: day + 1, after: :renewal })
+  Customer { name: "Sam", plan: :team, reason, steps }
+}
+
+fn flagged_day(clauses: [Clause], customer: Customer) -> Int? {
+  for flag in run(clauses, customer, 3).flags {
+    if flag is :card_never_tried(day) { return day }
+  }
+
+  none
+}
+
+test "a new card that's never tried, and its day, are what the slow model says" (
   reason: Reason,
   changes: List<(Few, Few)>,
   retry_days: (Few, Few),
 ) {
-  moves = [Move.good_card, Move.empty_card, Move.first_card, Move.same_card]
-  steps =
-    changes.map(((move, day)) => Step { move: moves[move % 4], days: day + 1, after: :renewal })
-  customer = Customer { name: "Sam", plan: :team, reason, steps }
+  customer = card_changer(reason, changes)
   clauses =
     [retry_days.0, retry_days.1].map(days => Clause { action: :retry, trigger: :calendar, days })
-  model = modeled(clauses, customer, 365)
-  has_paid = model.events.any(((_, event)) => event is :charged(_) | :transferred)
-  tried = Set.of(model.events.filter_map(((_, event)) => match event {
-    :declined(card, _) => some(card)
-    else => none
-  }))
+  expect flagged_day(clauses, customer) == modeled(clauses, customer, 365).untried_day()
+}
 
-  expect run(clauses, customer, 3).flags.any(flag => flag is :card_never_tried(_))
-    == (not has_paid and tried != model.on_file)
+// The harm: the flag blames the rules for a card that no clause could have tried.
+test "nobody is flagged for a new card if every card change is retried at once" (
+  reason: Reason,
+  changes: List<(Few, Few)>,
+) {
+  at_once = Clause { action: :retry, trigger: :new_card, days: 0 }
+  expect flagged_day([at_once], card_changer(reason, changes)) is none
 }
 
 test "attempts, notices and days of unpaid service are what the slow model says" (
@@ -391,6 +412,10 @@ fn Model.has_paid(self) -> Bool {
   @events.any(((_, event)) => event is :charged(_) | :transferred)
 }
 
+fn Model.untried_day(self) -> Int? {
+  if @has_paid() { none } else { @untried.last()?.0 }
+}
+
 fn Model.flagged(self, warning_days: Int) -> List<Harm> {
   var found = List<Harm>()
   if @events.first_where(((_, event)) => event is :suspended | :written_off) is some((day, _)) {
@@ -398,13 +423,7 @@ fn Model.flagged(self, warning_days: Int) -> List<Harm> {
   }
 
   if not @is_over { found.push(:overdue_forever) }
-  for card in @on_file {
-    is_tried = @events.any(((_, event)) => event is :declined(tried, _) and tried == card)
-    if not is_tried and not @has_paid() and not found.has(:card_never_tried) {
-      found.push(:card_never_tried)
-    }
-  }
-
+  if @untried_day() is not none { found.push(:card_never_tried) }
   found
 }
 
