@@ -12,15 +12,6 @@ It's written in Stet, whose pages are experimental. It has only been tried in Ch
     stet test           # runs the tests
     stet release        # writes the site to site/dist
 
-## Open question
-
-**Should a closed card that's entered again be retried?** The ticket for "Enters the same card again"
-says that retries go to the new number as they do to any added card. SPEC.md says that a card reported
-as closed is never retried. The page keeps SPEC.md's rule, so it takes the billing system to recognize
-the card, and blocks the retry. If yours can't, it would retry a closed card where this page doesn't.
-The new number is still flagged "New card never tried", as the ticket says, though no clause can retry
-it. So unless a fix gets that customer to pay, none is offered for the flag.
-
 ## Using it
 
 It opens on a first draft that looks sensible and has three holes in it.
@@ -57,8 +48,8 @@ again. If another tab changes the customer who's in your dialog, saving keeps bo
   sorting it out with the bank or closing it goes for all of them.
 - Once any of its numbers has been reported as closed, a retry on any of them is blocked, and says which
   number was reported. A card that's been closed but not yet reported is tried once, as ever.
-- "New card never tried" goes by numbers, so a number that no retry reaches is flagged even if the card
-  was tried under another. If the card had already been reported as closed, the flag says so.
+- "New card never tried" goes by cards too. A later attempt under any of a card's numbers clears it, and
+  a card that had already been reported as closed isn't flagged.
 - "Goes back to the first card" means card 1, and is a card change if any other number is on file.
 
 ## Comparing with the rules in force
@@ -141,9 +132,10 @@ out. What a bank answers, when a customer acts and what the page shows are only 
   it's settled.
   - "Suspended without warning": service was cut off with no warning far enough ahead.
   - "Overdue forever": the invoice is still open on day 365.
-  - "New card never tried": the invoice is unpaid, and a card that the customer added, or entered
-    again, never went to the bank under that number. It names the day of one such card. One that's
-    replaced on that same day doesn't count.
+  - "New card never tried": the invoice is unpaid, and the customer added a card, or entered one again,
+    that didn't go to the bank afterwards under any of its numbers. One that had already been reported
+    as closed doesn't count, nor does one that's replaced on the same day. It names the latest day
+    that counts.
 - **The scorecard's totals and the stress test's verdicts** agree with the stories and their flags.
   That includes the attempts, the notices and the days of unpaid service.
 - **Anyone with a loss is Worse or Mixed.** Losses and gains are exactly those under "Comparing with the

@@ -124,8 +124,14 @@ fn untried_card(invoice: Invoice) -> Int? {
     invariant every later in i + 1..log.size { not adds_untried_card(invoice, later) }
 
     card = entry.event.new_card() else continue
-    is_replaced = log[i + 1..].any(it => it.day == entry.day and it.event.new_card() is not none)
-    if not is_replaced and not log.any(it => it.event.card_tried() == card) { return entry.day }
+    if card == first_card or invoice.closure_report(card) is not none { continue }
+    since = log[i + 1..]
+    is_replaced = since.any(it => it.day == entry.day and it.event.new_card() is not none)
+    is_tried = since.any(
+      it => it.event.card_tried() is some(tried)
+        and invoice.original(tried) == invoice.original(card)
+    )
+    if not is_replaced and not is_tried { return entry.day }
   }
 
   none

@@ -62,6 +62,13 @@ test "a card that's replaced on the day that it's added isn't flagged, as no rul
   expect flags_for(write_off_on_day_20 + [on_day(4, :retry)], customer: hopper) == []
 }
 
+test "an attempt under an earlier number counts, even one that finds the card closed" {
+  steps = [step(:close_card, 1), step(:same_card, 2), step(:first_card, 3)]
+  returner = Customer { ..silent, steps }
+  expect flags_for(write_off_on_day_20, customer: returner) == [:card_never_tried(2)]
+  expect flags_for(write_off_on_day_20 + [on_day(3, :retry)], customer: returner) == []
+}
+
 test "a late warning doesn't suspend anyone" {
   invoice = play([on_day(60, :warn)], silent).invoice
   expect not invoice.is_suspended and flags(invoice, 3) == [:overdue_forever]

@@ -52,7 +52,9 @@ pub view Help(on.close) {
         </li>
         <li>
           <strong>"New card never tried:"</strong>
-          " the invoice went unpaid, and a card that the customer added was never tried."
+          " the invoice went unpaid, and a card that the customer added or entered again wasn't "
+          "tried afterwards, under any of its numbers. One that had been reported as closed doesn't "
+          "count."
         </li>
       </ul>
       <h3>"Comparing"</h3>

@@ -49,20 +49,8 @@ pub fn flag_detail(flag: Flag, invoice: Invoice) -> Text {
     :unwarned(day, some(warned_on)) =>
       "Service stops on day {day}, only {days(day - warned_on)} after the warning."
     :overdue_forever => why_unsettled(invoice)
-    :card_never_tried(day) => why_untried(invoice, day)
+    :card_never_tried(day) => "A card is added on day {day}, and no retry reaches it."
   }
-}
-
-// No fix is offered for a closed card, so this says why.
-fn why_untried(invoice: Invoice, day: Int) -> Text {
-  untried = "A card is added on day {day}, and no retry reaches it."
-  change = invoice.log.last_where(entry => entry.day == day and entry.event.new_card() is not none)
-  card = change?.event.new_card() else panic("the flag names the day of a card change")
-  if invoice.closure_report(card) is some(report) and report.day < day {
-    return "{untried} That card was already reported as closed, so no clause can retry it."
-  }
-
-  untried
 }
 
 fn why_unsettled(invoice: Invoice) -> Text {

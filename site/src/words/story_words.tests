@@ -1,5 +1,4 @@
 import ../rules/clause { Action, Clause, Days }
-import ../rules/customer { Move }
 import ../rules/run { run }
 
 const silent = Customer { name: "Nell", plan: :team, reason: :declined }
@@ -19,13 +18,4 @@ test "a suspended customer isn't said to be getting service for free" {
     "Service stops on day 9, the same day as the warning.",
     "Your rules do nothing after day 9, and the invoice stays open.",
   ]
-}
-
-test "a number isn't said to be beyond any clause if its card was only reported afterwards" {
-  steps = [(1, Move.close_card), (2, Move.same_card), (3, Move.first_card)].map(
-    ((days, move)) => Step { move, days, after: :renewal }
-  )
-  played = run([on_day(3, :retry)], Customer { ..silent, steps }, 3)
-  expect flag_detail(played.flags[1], played.story.invoice)
-    == "A card is added on day 2, and no retry reaches it."
 }
