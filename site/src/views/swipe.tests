@@ -1,0 +1,66 @@
+// Scrolling over an open clause, which must never change it, and dragging its sliders by finger.
+import test_tabs { BrowserTab, css, open_blank_tab }
+import ./page_helpers { click_clause }
+
+with test_tabs
+
+fn open_phone() -> BrowserTab {
+  tab = open_blank_tab()
+  tab.add_touch_screen()
+  tab.resize(390, 800)
+  tab.visit("/")
+  tab
+}
+
+fn slider(label: Str) -> Text { css("[role=group][aria-label='{label}']") }
+
+fn r1_limits(tab: BrowserTab) -> List<Text> {
+  tab.texts(css(".clause-group:first-of-type .conditions > span"))
+}
+
+// Swipes from a point of the target, by this far, and returns whether the page scrolled.
+fn swipe(tab: BrowserTab, target: Str, x: F64, right: F64, down: F64) -> Bool {
+  y = tab.bounding_box(target).height / 2.0
+  tab.finger_down(target, x, y)
+  top = tab.bounding_box(css(".policy")).y
+  tab.finger_move(target, x + right, y + down)
+  tab.finger_up()
+  tab.bounding_box(css(".policy")).y != top
+}
+
+test "a swipe that starts on a slider scrolls the page, and leaves the clause alone" {
+  // Each slider is tried away from its handles, and then on the edge of one.
+  (label, x) = each(
+    ("Attempts so far", 150.0),
+    ("Attempts so far", 62.0),
+    ("Days overdue", 150.0),
+    ("Days overdue", 15.0),
+  )
+  tab = open_phone()
+  click_clause(tab, "R1")
+  expect swipe(tab, slider(label), x, 0.0, -100.0)
+  expect r1_limits(tab) == ["Attempts 1 to 3"] and tab.is_disabled("Undo")
+  expect tab.value("Attempts so far, to") == "3" and tab.value("Days overdue, from") == "0"
+  tab.reload()
+  expect r1_limits(tab) == ["Attempts 1 to 3"]
+}
+
+test "a handle that a finger drags sideways is followed at once, and is one step to undo" {
+  tab = open_phone()
+  click_clause(tab, "R1")
+  tab.finger_down(slider("Attempts so far"), 56.0, 12.0)
+  tab.finger_move(slider("Attempts so far"), 89.0, 14.0)
+  expect r1_limits(tab) == ["Attempts 1 to 5"]
+  tab.finger_up()
+  expect r1_limits(tab) == ["Attempts 1 to 5"]
+  tab.click("Undo")
+  expect r1_limits(tab) == ["Attempts 1 to 3"] and tab.is_disabled("Undo")
+}
+
+test "a tap on a slider moves its handle there" {
+  tab = open_phone()
+  click_clause(tab, "R1")
+  tab.finger_down(slider("Attempts so far"), 150.0, 12.0)
+  tab.finger_up()
+  expect r1_limits(tab) == ["Attempts 1 to 9"]
+}
