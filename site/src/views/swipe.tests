@@ -18,9 +18,10 @@ fn r1_limits(tab: BrowserTab) -> List<Text> {
   tab.texts(css(".clause-group:first-of-type .conditions > span"))
 }
 
-// Swipes from a point of the target, by this far, and returns whether the page scrolled.
+// Swipes from a point near the target's lower edge, by this far, and returns whether the page
+// scrolled.
 fn swipe(tab: BrowserTab, target: Str, x: F64, right: F64, down: F64) -> Bool {
-  y = tab.bounding_box(target).height / 2.0
+  y = tab.bounding_box(target).height - 12.0
   tab.finger_down(target, x, y)
   top = tab.bounding_box(css(".policy")).y
   tab.finger_move(target, x + right, y + down)
@@ -63,4 +64,31 @@ test "a tap on a slider moves its handle there" {
   tab.finger_down(slider("Attempts so far"), 150.0, 12.0)
   tab.finger_up()
   expect r1_limits(tab) == ["Attempts 1 to 9"]
+}
+
+// Nothing may be saved even for a moment, since that would cost every other tab its Undo.
+test "no scrolling over any part of an open clause saves anything, or loses Undo or Redo" {
+  set_time_limit(120s)
+
+  // The last is as near to sideways as a swipe can be.
+  (right, down) = each((0.0, -60.0), (25.0, 60.0), (-64.0, -64.0))
+  tab = open_phone()
+  for label in ["Follow N1", "Follow N2", "Undo"] { tab.click(label) }
+  click_clause(tab, "R1")
+  tab.scroll_by(css(".editor"), 0.0, 200.0)
+  saved = tab.stored(:local, "workspace")
+  always(
+    () => tab.stored(:local, "workspace") == saved,
+    () => {
+      for part in 1..=tab.count(css(".editor > *")) {
+        target = css(".editor > :nth-child({part})")
+        for x in [70.0, 230.0, 325.0] {
+          expect swipe(tab, target, x, right, down)
+          tab.scroll_by(target, 0.0, down)
+        }
+      }
+    },
+  )
+
+  expect not tab.is_disabled("Undo") and not tab.is_disabled("Redo")
 }
