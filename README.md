@@ -17,7 +17,8 @@ It's written in Stet, whose pages are experimental. It has only been tried in Ch
 It opens on a first draft that looks sensible and has three holes in it.
 
 - **Open a clause** to change its timing, or limit it by failure reason, plan, attempts and days
-  overdue. The timelines follow at once, and the clause's own marks light up.
+  overdue. The timelines follow at once, and the clause's own marks light up. A finger on a slider only
+  changes the clause once it goes sideways or lifts, so a swipe that scrolls the page changes nothing.
 - **Read the flags.** Most come with a button that adds a clause or two to clear them.
 - **Press Play,** or drag along the ruler, to see what's scheduled on each day and what a payment
   cancels. **Day by day** tells the same story in words.
@@ -170,6 +171,7 @@ right day. The rest is only tested:
   listed as added and removed.
 - That notices don't cover each other on a timeline, which is measured in Chromium from 320 pixels up.
   The stacking is proved, if it's told the right width for a mark.
+- That scrolling over an open clause changes nothing, which is tried by finger and wheel in Chromium.
 - The wording, the drawing, saving and undo. Tests read those back, and compare them with answers
   worked out by hand. That every Undo changes something is tested on generated edits.
 - That the page doesn't stop with an error. The proofs say nothing of a story that does.

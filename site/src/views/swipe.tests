@@ -18,6 +18,16 @@ fn r1_limits(tab: BrowserTab) -> List<Text> {
   tab.texts(css(".clause-group:first-of-type .conditions > span"))
 }
 
+fn handles(tab: BrowserTab) -> List<Text> {
+  labels = [
+    "Attempts so far, from",
+    "Attempts so far, to",
+    "Days overdue, from",
+    "Days overdue, to",
+  ]
+  labels.map(label => tab.value(label))
+}
+
 // Swipes from a point near the target's lower edge, by this far, and returns whether the page
 // scrolled.
 fn swipe(tab: BrowserTab, target: Str, x: F64, right: F64, down: F64) -> Bool {
@@ -41,7 +51,7 @@ test "a swipe that starts on a slider scrolls the page, and leaves the clause al
   click_clause(tab, "R1")
   expect swipe(tab, slider(label), x, 0.0, -100.0)
   expect r1_limits(tab) == ["Attempts 1 to 3"] and tab.is_disabled("Undo")
-  expect tab.value("Attempts so far, to") == "3" and tab.value("Days overdue, from") == "0"
+  expect handles(tab) == ["1", "3", "0", "60"]
   tab.reload()
   expect r1_limits(tab) == ["Attempts 1 to 3"]
 }
@@ -91,4 +101,24 @@ test "no scrolling over any part of an open clause saves anything, or loses Undo
   )
 
   expect not tab.is_disabled("Undo") and not tab.is_disabled("Redo")
+  expect handles(tab) == ["1", "3", "0", "60"]
+}
+
+test "a second finger that lands on a slider while the page is scrolling changes nothing" {
+  tab = open_phone()
+  click_clause(tab, "R1")
+  tab.finger_down(css(".editor .pair"), 100.0, 5.0)
+  tab.finger_move(css(".editor .pair"), 100.0, -60.0)
+  tab.finger_down(slider("Attempts so far"), 150.0, 12.0, finger: 2)
+  tab.finger_up()
+  tab.finger_up(finger: 2)
+  expect handles(tab) == ["1", "3", "0", "60"] and tab.is_disabled("Undo")
+}
+
+test "a slider's keys work after a swipe" {
+  tab = open_phone()
+  click_clause(tab, "R1")
+  expect swipe(tab, slider("Attempts so far"), 150.0, 0.0, -100.0)
+  tab.press_in("Attempts so far, to", "right")
+  expect r1_limits(tab) == ["Attempts 1 to 4"]
 }
