@@ -1,4 +1,4 @@
-import test_tabs { css, open_tab }
+import test_tabs { BrowserTab, css, open_tab, wait }
 import ./page_helpers { choose, marks, open_marked, open_text, outcome }
 
 with test_tabs
@@ -32,6 +32,83 @@ test "a file that isn't valid changes nothing, and says so" {
   open_text(tab, text)
   expect tab.has_text(css(".toast"), "That isn't a file of retry rules")
   expect tab.count(css(".clause")) == 6 and tab.is_disabled("Undo")
+}
+
+fn downloaded(tab: BrowserTab) -> Text {
+  tab.click("Export")
+  tab.click("Download rules and customers")
+  tab.downloads()[0].body.utf8() else panic("a download is text")
+}
+
+// Changes the first `old_text` that comes after `landmark`.
+fn changed_after(text: Str, landmark: Str, old_text: Str, new_text: Str) -> Text {
+  (head, some(tail)) = text.cut_text(landmark) else panic("the file has {landmark}")
+  (between, some(rest)) = tail.cut_text(old_text) else panic("the file has {old_text}")
+  "{head}{landmark}{between}{new_text}{rest}"
+}
+
+fn expect_refused(tab: BrowserTab, text: Str, name: Str) {
+  open_text(tab, text)
+  expect tab.has_text(css(".toast"), "That isn't a file of retry rules, so nothing has changed.")
+  expect tab.has_text(css(".toast"), "{name}\"")
+  expect tab.stored(:local, "workspace") is none and tab.is_disabled("Undo")
+}
+
+fn c1_limits(tab: BrowserTab) -> List<Text> {
+  tab.texts(css(".clause:has([aria-label='Follow C1']) .conditions > span"))
+}
+
+test "a file with a misspelled name is refused, and the message gives the name" {
+  (landmark, name, misspelled) = each(
+    (`"suspend"`, "plans", "plan"),
+    (`"retry"`, "to", "too"),
+    (`"Omar"`, "steps", "step"),
+    (`"Theo"`, "warning_days", "warning_day"),
+    (`"clauses"`, "action", "verb"),
+  )
+  tab = open_tab("/")
+  text = changed_after(downloaded(tab), landmark, "\"{name}\"", "\"{misspelled}\"")
+  expect_refused(tab, text, misspelled)
+  expect c1_limits(tab) == ["Starter or Team"]
+}
+
+test "a name that belongs elsewhere is refused in every kind of place, even if it's null" {
+  clause =
+    `{"action":"warn","trigger":"failure","days":1,"attempts":{"from":1},"overdue":{"from":0}}`
+  step = `{"move":"transfer","days":1,"after":"renewal"}`
+  customer = `{"name":"Sam","plan":"team","reason":"closed","steps":[` + step + `]}`
+  text = `{"clauses":[` + clause + `],"in_force":[` + clause + `],"customers":[` + customer + `]}`
+  tab = open_tab("/")
+  for i in 0..text.size {
+    if text[i] != '\{' { continue }
+    name = if i == 0 { "weekday" } else { "in_force" }
+    expect_refused(tab, "{text[..=i]}\"{name}\":null,{text[i + 1..]}", name)
+    wait(10s)
+  }
+
+  open_text(tab, text)
+  expect tab.texts(css(".lane h3")) == ["Sam"]
+}
+
+test "a name that's left out of a file takes its default" {
+  tab = open_tab("/")
+  text = json.normalize(downloaded(tab))
+  open_text(tab, changed_after(text, `"suspend"`, `"plans":["starter","team"],`, ""))
+  expect tab.has_text(css(".toast"), "Opened") and c1_limits(tab) == []
+}
+
+test "a file still opens after another tool has written it in its own way" {
+  sam = `{"name":"Sam","plan":"team","reason":"closed","steps":null}`
+  tab = open_tab("/")
+  open_text(tab, "\u{feff}" + `{"warning_days":9.0,"clauses":[],"customers":[` + sam + `]}`)
+  expect tab.value("Flag a cut-off unless warned") == "9" and tab.texts(css(".lane h3")) == ["Sam"]
+}
+
+test "work that's saved in the browser is read, though it has a name that the page doesn't know" {
+  tab = open_tab("/")
+  tab.store(:local, "workspace", `{"clauses":[],"customers":[],"warning_days":9,"color":"red"}`)
+  tab.reload()
+  expect tab.value("Flag a cut-off unless warned") == "9"
 }
 
 test "the text that's copied has the clauses that are switched on" {
