@@ -172,6 +172,7 @@ right day. The rest is only tested:
 - That notices don't cover each other on a timeline, which is measured in Chromium from 320 pixels up.
   The stacking is proved, if it's told the right width for a mark.
 - That scrolling over an open clause changes nothing, which is tried by finger and wheel in Chromium.
+- That a file with an unknown name is refused, and that any download opens again.
 - The wording, the drawing, saving and undo. Tests read those back, and compare them with answers
   worked out by hand. That every Undo changes something is tested on generated edits.
 - That the page doesn't stop with an error. The proofs say nothing of a story that does.
@@ -205,6 +206,9 @@ Three things are checked as it runs:
 - Examples, Start over and Open replace your work without asking. Undo brings it back, but is forgotten
   at a reload or when another tab saves. Escape or a reload drops a customer who isn't saved yet, and
   a browser that's killed can lose its last minute.
+- A file is refused if it has a name that the page doesn't know in that place, at any depth, and the
+  message gives the name. Names that are left out take their defaults. In work that's saved in the
+  browser, unknown names are skipped.
 - Saved text that can't be read is set aside as `workspace.unread`, and the page starts from the
   examples and says so. It has no way to get that text back.
 

@@ -20,6 +20,20 @@ pub fn Workspace.example() -> Workspace {
   Workspace { clauses: Preset.first_draft.clauses(), customers: examples.customers }
 }
 
+// A name that isn't known is refused, since a misspelled limit that's skipped would widen its
+// clause. Unlike `decode_strict`, this takes 3.0 for 3 and null for an empty list, as other tools
+// write them.
+pub fn Workspace.from_file(text: Str) -> Workspace {
+  json.decode_known<Workspace>(
+    text,
+    :known,
+    accepts_quoted_numbers: false,
+    accepts_null_as_empty: true,
+  ) catch stop {
+    fail stop.error
+  }
+}
+
 pub fn Workspace.with_draft(self, clauses: [Clause]) -> Workspace {
   // No edit to the draft changes the rules in force.
   claim result.clauses == clauses and result.in_force == @in_force

@@ -1,3 +1,4 @@
 test "any workspace reads back as it was written" (workspace: Workspace) {
-  expect json.decode<Workspace>(json.pretty(json.encode(workspace))) == workspace
+  text = json.pretty(json.encode(workspace))
+  expect json.decode<Workspace>(text) == workspace and Workspace.from_file(text) == workspace
 }

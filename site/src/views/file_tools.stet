@@ -14,9 +14,9 @@ action open_file(file: File) {
   queue if running
 
   text = await Files.read_text(file) else ""
-  opened = json.decode<Workspace>(text) catch e {
+  opened = Workspace.from_file(text) catch e {
     return toasts.show(
-      "That isn't a file of retry rules, so nothing has changed. {e}",
+      "That isn't a file of retry rules, so nothing has changed. {e.public_message()}",
       kind: :error,
     )
   }
