@@ -1,5 +1,9 @@
 // Editing one of several identical customers, while another tab changes the timelines.
-import test_tabs { BrowserTab, css, in_row, open_tab }
+import json
+import test_tabs { BrowserTab, css, in_row, open_blank_tab, open_tab }
+import ../rules/customer { Customer }
+import ../rules/terms { Plan }
+import ../rules/workspace { Workspace }
 import ./page_helpers { choose }
 
 with test_tabs
@@ -58,4 +62,76 @@ test "if another tab only changes the rules, the twin who's open is saved in pla
   expect not tab.is_visible(notice) and tab.is_visible("Remove")
   tab.click("Save")
   expect added_plans(tab) == ["Team", "Starter"]
+}
+
+// The model knows who is who, which the page can't see. Customers differ only in their plans, so
+// they're often identical.
+data Person { id: Int, plan: Plan }
+
+type Few = Int where 0 <= it <= 3
+type Act = change(Few, Plan) | remove(Few) | add(Plan) | undo
+type Acts = List<Act> where it.size <= 5
+type Plans = List<Plan> where 1 <= it.size <= 4
+
+fn Person.customer(self) -> Customer { Customer { name: "Sam", plan: @plan, reason: :closed } }
+
+fn save_elsewhere(tab: BrowserTab, people: [Person]) {
+  work = Workspace { clauses: [], customers: people.map(it => it.customer()) }
+  tab.store(:local, "workspace", json.encode(work))
+}
+
+// The last of the versions is the current one, and the rest are the other tab's Undo.
+fn perform(act: Act, edit versions: List<List<Person>>, new_id: Int) {
+  var people = versions[versions.size - 1]
+  match act {
+    :change(at, plan) => if at < people.size { people[at].plan = plan }
+    :remove(at) => if at < people.size { _ = people.remove(at) }
+    :add(plan) => people.push(Person { id: new_id, plan })
+    :undo => return versions.truncate(max(1, versions.size - 1))
+  }
+
+  if people != versions[versions.size - 1] { versions.push(people) }
+}
+
+test "whatever another tab does, saving or removing touches only the customer who was opened" (
+  plans: Plans,
+  opened: Few,
+  acts: Acts,
+  removes: Bool,
+) {
+  set_time_limit(120s)
+  var people = List.filled_by(plans.size, id => Person { id, plan: plans[id] })
+  mine = copy people[opened % plans.size]
+  tab = open_blank_tab()
+  save_elsewhere(tab, people)
+  tab.visit("/")
+  edit_lane(tab, mine.id)
+  tab.type("Name", "Ines")
+
+  var versions: List<List<Person>> = [people], has_twin_gone = false
+  for i, act in acts {
+    perform(act, edit versions, plans.size + i)
+    now = versions[versions.size - 1]
+    if people.any(it => it.plan == mine.plan and not now.has(it)) { has_twin_gone = true }
+    people = now
+    save_elsewhere(tab, people)
+  }
+
+  var expected = people.map(it => it.customer())
+  edited = Customer { ..mine.customer(), name: "Ines" }
+  if tab.is_visible(notice) {
+    // Only Undo, or the loss of someone identical, may leave the page unable to tell.
+    expect has_twin_gone or acts.has(:undo)
+    expect not tab.is_visible("Remove")
+    tab.click("Save")
+    expected.push(edited)
+  } else {
+    expect people.has(mine)
+    position = people.find(mine) else panic("they're still there")
+    tab.click(if removes { "Remove" } else { "Save" })
+    if removes { _ = expected.remove(position) } else { expected[position] = edited }
+  }
+
+  stored = tab.stored(:local, "workspace") else panic("something has been saved")
+  expect json.decode<Workspace>(stored).customers == expected
 }
