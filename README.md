@@ -32,6 +32,15 @@ It opens on a first draft that looks sensible and has three holes in it.
 Tabs share their work. One that has missed another's save catches up and asks you to make your change
 again. If another tab changes the customer who's in your dialog, saving keeps both versions.
 
+Customers have no ids, so the page can't always tell identical ones apart. If another tab changes or
+removes any one of several identical customers while one of them is in your dialog, the page treats it
+as yours. It shows its notice, offers no Remove, and saving adds a new customer. It does the same if
+that tab's Undo or Open leaves it unsure which is yours.
+
+A change that leaves no trace can't be noticed. A tab that's asleep while the last customer is removed
+and an identical one added takes the two for one. And if another tab's Undo brings back a twin of the
+last customer, it looks like an addition, so the two may trade places.
+
 ## Which failure a clause goes by
 
 - A warning, suspension or write-off for a set day goes by the reason that the renewal failed, on day
@@ -171,6 +180,8 @@ right day. The rest is only tested:
   listed as added and removed.
 - That notices don't cover each other on a timeline, which is measured in Chromium from 320 pixels up.
   The stacking is proved, if it's told the right width for a mark.
+- That saving or removing goes to the customer who was opened, and not an identical one. That's compared
+  with a model that knows who is who. It's only proved that the customer who's found is identical.
 - That scrolling over an open clause changes nothing, which is tried by finger and wheel in Chromium.
 - That a file with an unknown name is refused, and that any download opens again.
 - The wording, the drawing, saving and undo. Tests read those back, and compare them with answers

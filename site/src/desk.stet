@@ -3,6 +3,7 @@
 import storage
 import extra/undo { History }
 import widgets/toasts
+import ./rules/bookmark { Bookmark }
 import ./rules/clause { Clause }
 import ./rules/comparison { compare_all }
 import ./rules/customer { Customer }
@@ -16,7 +17,7 @@ live saved = storage.slot("workspace", Workspace.example(), on.outside_change: f
 pub type Field = days | attempts | overdue
 
 // A sample is a customer from the stress test, who can be added to the timelines.
-pub type Subject = newcomer | sample(Customer) | existing(position: Size, Customer)
+pub type Subject = newcomer | sample(Customer) | existing(Bookmark)
 
 // A run of changes to one field, and the work as it was before them.
 data Burst { field: Field, before: Workspace }
@@ -49,11 +50,19 @@ pub live can_redo = not @burst_is_step and @history.can_redo()
 pub live is_unreadable = @saved.is_unreadable
 
 // Where the customer who's being edited is now. It's none if another tab has changed or removed
-// them.
+// them, or may have.
 pub live open_position: Size? = match @open_customer {
-  some(:existing(position, customer)) if @customers.get(position) == customer => position
-  some(:existing(_, customer)) => @customers.find(customer)
+  some(:existing(bookmark)) => bookmark.following(@customers).position()
   else => none
+}
+
+// A bookmark that sees each change can tell its customer from an identical one who comes later.
+task move_bookmark {
+  restart on @customers
+
+  if @open_customer is some(:existing(bookmark)) {
+    @open_customer = :existing(bookmark.following(@customers))
+  }
 }
 
 // With a `field`, a run of changes to that field is a single step, as when a slider is dragged.

@@ -17,7 +17,8 @@ const usual_step = Step { move: :good_card, days: 2, after: :any_notice }
 pub view CustomerEditor(subject: Subject, on.add) {
   var draft = match subject {
     :newcomer => newcomer
-    :sample(customer) | :existing(_, customer) => customer
+    :sample(customer) => customer
+    :existing(bookmark) => bookmark.customer
   }
 
   // This is kept apart from the draft, since it may be blank while it's being typed.
@@ -32,7 +33,7 @@ pub view CustomerEditor(subject: Subject, on.add) {
   title = match subject {
     :newcomer => "Script a customer"
     :sample(_) => "From the stress test"
-    :existing(_, _) => "Edit {@draft.name}"
+    :existing(_) => "Edit {@draft.name}"
   }
 
   // A square is picked for its two stories, which on a phone would be out of sight below the form,
@@ -46,7 +47,7 @@ pub view CustomerEditor(subject: Subject, on.add) {
   >
     <form on.submit={save()}>
       <h2 tabindex="-1" autofocus={leads_with_preview}>{title}</h2>
-      if subject is :existing(_, _) and desk.open_position is none {
+      if subject is :existing(_) and desk.open_position is none {
         <p class="alert warning" role="status">
           "Another tab has changed or removed this customer, so saving will add a new one."
         </p>

@@ -3,6 +3,7 @@ import icons { Icon }
 import widgets/toasts
 import ../desk
 import ../playback
+import ../rules/bookmark { Bookmark }
 import ../rules/clause { Clause }
 import ../rules/comparison { compare }
 import ../rules/fallout { fallout }
@@ -57,7 +58,7 @@ pub view Lane(position: Size, run: Run, in_force: Run?) {
         <button
           class="link"
           aria-label="Edit {customer.name}"
-          on.click={desk.edit_customer(:existing(position, customer))}
+          on.click={desk.edit_customer(:existing(Bookmark(desk.customers, position)))}
         >
           "Edit"
         </button>

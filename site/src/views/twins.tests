@@ -64,6 +64,17 @@ test "if another tab only changes the rules, the twin who's open is saved in pla
   expect added_plans(tab) == ["Team", "Starter"]
 }
 
+test "if a twin was changed in a save that this tab missed, the other isn't saved over" {
+  tab = open_first_twin()
+  var work = json.decode<Workspace>(tab.stored(:local, "workspace") else panic("it was saved"))
+  work.customers[6].plan = :enterprise
+  tab.store(:local, "workspace", json.encode(work), is_heard: false)
+  tab.click("Save")
+  expect tab.is_visible(notice)
+  tab.click("Save")
+  expect added_plans(tab) == ["Enterprise", "Starter", "Team"]
+}
+
 // The model knows who is who, which the page can't see. Customers differ only in their plans, so
 // they're often identical.
 data Person { id: Int, plan: Plan }
