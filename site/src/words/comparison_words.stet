@@ -38,7 +38,7 @@ pub fn losses(hurt: Fallout, own_count: Int) -> Text {
 }
 
 fn how_many(customers: [Customer]) -> Text {
-  if customers.is_empty() { "none" } else { "{customers.size}" }
+  if customers.is_empty() { "none" } else { customers.size.with_commas() }
 }
 
 fn first_names(customers: [Customer]) -> Text {
@@ -47,7 +47,7 @@ fn first_names(customers: [Customer]) -> Text {
     [a] => ": {a.name}"
     [a, b] => ": {a.name} and {b.name}"
     [a, b, c] => ": {a.name}, {b.name} and {c.name}"
-    [a, b, c, ..] => ": {a.name}, {b.name}, {c.name} and {customers.size - 3} more"
+    [a, b, c, ..] => ": {a.name}, {b.name}, {c.name} and {(customers.size - 3).with_commas()} more"
   }
 }
 
