@@ -116,7 +116,7 @@ These are proved for every policy and every customer, on every day of a story. T
 `site/src/rules`, and `stet prove --list-claims` prints them. They're about the stories that are worked
 out. What a bank answers, when a customer acts and what the page shows are only tested.
 
-- **An invoice is never collected twice.** A customer's transfer is always recorded. Once the invoice is
+- **An invoice is never collected twice.** A customer's transfer is recorded while it's open. Once it's
   paid, by card or by transfer, no retry, notice or suspension follows. Everything that was still
   scheduled is recorded as canceled, as it is at a write-off.
 - **A card reported as closed is never retried,** even if the customer changes to another card and
@@ -210,6 +210,14 @@ Three things are checked as it runs:
 - The renewal is attempt 1, on day 0. Attempts are counted for the invoice, across all its cards.
 - Every clause that fits is followed. On each day the customer acts first, and then come the retry,
   the notices, a suspension and a write-off, each at most once.
+- A first payday is always the first Friday after the renewal, whatever that failed for. So nobody who's
+  paid fortnightly starts in their off week.
+- A story ends when the invoice is settled, and the customer's later steps are dropped, even a transfer.
+- "Sorts it out with the bank" mends a block or a lack of funds on the card that's on file. It does
+  nothing for an expired or closed one.
+- The copied comparison gives your own customers by name alone.
+- A printout needs background graphics, and in high contrast "Suspended without warning" looks like
+  "Written off".
 - A clause or a script can name up to 60 days. There are three plans, with fixed prices.
 - A timeline draws up to 13 weeks. One that's chased without end stops sooner, once its clauses only
   repeat themselves. A diary lists 60 lines until you ask for the rest.
