@@ -1,9 +1,7 @@
-import ./clause { Action, Days }
-import ./customer { Step }
+import ./clause { Days }
 import ./examples { Preset }
+import ./rule_helpers { move_on_day, on_day, scripted, silent }
 import ./stress
-
-fn on_day(days: Days, action: Action) -> Clause { Clause { action, trigger: :calendar, days } }
 
 fn with_days(preset: Preset, position: Size, days: Days) -> List<Clause> {
   var clauses = preset.clauses()
@@ -29,8 +27,7 @@ test "the stress test's grades are the owner's" {
   expect counts([], first_draft) == [154, 7, 56, 56, 0]
 }
 
-const silent = Customer { name: "Nell", plan: :team, reason: :closed }
-const payer = Customer { ..silent, steps: [Step { move: :transfer, days: 9, after: :renewal }] }
+const payer = scripted(:closed, [move_on_day(9, :transfer)])
 
 fn compared(in_force: [Clause], draft: [Clause], customer: Customer) -> Comparison {
   compare(run(in_force, customer, 3), run(draft, customer, 3))
@@ -40,17 +37,18 @@ test "a suspension is only a loss of its own for someone who pays under both" {
   warning = on_day(1, :warn)
   suspending = [warning, on_day(5, :suspend)]
   expect compared([warning], suspending, payer).losses == [:suspended_first]
-  expect compared([warning], suspending, silent).grade is :changed
+  expect compared([warning], suspending, silent(:closed)).grade is :changed
   expect compared([warning, on_day(8, :write_off)], suspending, payer).grade is :better
   expect compared([warning], suspending + [on_day(8, :write_off)], payer).losses == [:unpaid]
 }
 
 test "a flag that only moves to another day is no loss" {
-  expect compared([on_day(20, :write_off)], [on_day(2, :write_off)], silent).grade is :changed
+  expect compared([on_day(20, :write_off)], [on_day(2, :write_off)], silent(:closed)).grade
+    is :changed
 }
 
 test "a blocked retry counts as a change, but what's canceled and which clause acted don't" {
-  expect compared([on_day(3, :retry)], [on_day(4, :retry)], silent).grade is :changed
+  expect compared([on_day(3, :retry)], [on_day(4, :retry)], silent(:closed)).grade is :changed
   expect compared([on_day(9, :suspend)], [on_day(30, :write_off)], payer).grade is :same
   after_failure = Clause { action: :remind, trigger: :failure, days: 2 }
   expect compared([on_day(2, :remind)], [on_day(40, :warn), after_failure], payer).grade is :same

@@ -1,14 +1,10 @@
-import ./clause { Action, Span }
-import ./customer { Step }
+import ./clause { Span }
+import ./rule_helpers { move_on_day, on_day, scripted, silent }
 import ./stress
-
-const silent = Customer { name: "Nell", plan: :team, reason: :closed }
-
-fn on_day(days: Days, action: Action) -> Clause { Clause { action, trigger: :calendar, days } }
 
 // What's suggested for the first flag.
 fn suggestion(clauses: [Clause]) -> List<Clause>? {
-  flagged = run(clauses, silent, 3)
+  flagged = run(clauses, silent(:closed), 3)
   suggest(clauses, flagged, flagged.flags[0], 3)
 }
 
@@ -74,7 +70,7 @@ test "a write-off leaves a week after the last notice" {
 }
 
 test "a fix is offered even though it leaves the customer's other flags" {
-  swapper = Customer { ..silent, steps: [Step { move: :empty_card, days: 4, after: :renewal }] }
+  swapper = scripted(:closed, [move_on_day(4, :empty_card)])
   clauses = [on_day(14, :suspend)]
   flagged = run(clauses, swapper, 3)
   expect flagged.flags == [:unwarned(14, none), :overdue_forever, :card_never_tried(4)]
@@ -92,8 +88,12 @@ const narrow_warnings: List<Clause> = [
 test "a suggested write-off takes nobody by surprise, however the flagged customer was warned" {
   warning_days: WarningDays = each(1, 3, 14)
   clauses = [on_day(3, :retry), narrow_warnings[each(0..narrow_warnings.size)]]
-  added = suggest(clauses, run(clauses, silent, warning_days), :overdue_forever, warning_days)
-    else panic("there's a fix for each of these")
+  added = suggest(
+    clauses,
+    run(clauses, silent(:closed), warning_days),
+    :overdue_forever,
+    warning_days,
+  ) else panic("there's a fix for each of these")
   for base in stress.scripts {
     for played in stress.variations(clauses + added, base, warning_days) {
       expect not played.flags.any(flag => flag is :unwarned(_, _))

@@ -5,6 +5,7 @@ import ./comparison { Grade, Harm, compare }
 import ./customer { Cue, Customer, Move, MoneyDays, Payday, Step }
 import ./flags { WarningDays }
 import ./invoice { Event }
+import ./rule_helpers { on_day }
 import ./run { run, totals }
 import ./story { Story, play }
 import ./terms { Plan, Reason, Weekday }
@@ -319,7 +320,7 @@ test "a story that's stopped on any day is what the slow model says" (
 test "a failure for a new reason affects each kind of clause as the slow model says" {
   (action, trigger) = (Action.all[each(0..Action.all.size)], Trigger.all[each(0..Trigger.all.size)])
   weekday: Weekday? = each(none, some(Weekday.thursday))
-  retry = Clause { action: :retry, trigger: :calendar, days: 2 }
+  retry = on_day(2, :retry)
   for reason in Reason.all {
     clauses = [retry, Clause { action, trigger, days: 5, weekday, reasons: [reason] }]
     for move in [Move.empty_card, Move.close_card] {
@@ -338,7 +339,7 @@ test "a card with several numbers is what the slow model says" {
   set_time_limit(120s)
   reason = Reason.all[each(0..Reason.all.size)]
   moves = [Move.same_card, Move.empty_card, Move.first_card, Move.call_bank, Move.close_card]
-  clauses = [2, 4].map(days => Clause { action: :retry, trigger: :calendar, days })
+  clauses = [2, 4].map(days => on_day(days, :retry))
   for script in 0..moves.size.pow(4) {
     steps = List.filled_by(4, i => {
       Step { move: moves[script / moves.size.pow(i) % moves.size], days: i + 1, after: :renewal }
@@ -374,8 +375,7 @@ test "a new card that's never tried, and its day, are what the slow model says" 
   retry_days: (Few, Few),
 ) {
   customer = card_changer(reason, changes)
-  clauses =
-    [retry_days.0, retry_days.1].map(days => Clause { action: :retry, trigger: :calendar, days })
+  clauses = [retry_days.0, retry_days.1].map(days => on_day(days, :retry))
   expect flagged_day(clauses, customer) == modeled(clauses, customer, 365).untried_day()
 }
 

@@ -1,14 +1,12 @@
 import ./clause { Span }
 import ./customer { Delay, Step }
 import ./invoice { Event }
+import ./rule_helpers { move_on_day, on_day, scripted, silent }
 import ./run { run }
 
-const silent = Customer { name: "Nell", plan: :team, reason: :declined }
-const paid_on_friday = Customer { ..silent, reason: :no_funds, payday: :weekly }
+const paid_on_friday = Customer { ..silent(:no_funds), payday: :weekly }
 const retry_in_3_days = Clause { action: :retry, trigger: :failure, days: 3 }
 const retry_new_card = Clause { action: :retry, trigger: :new_card, days: 0 }
-
-fn on_day(days: Int, action: Action) -> Clause { Clause { action, trigger: :calendar, days } }
 
 // Everything after the renewal itself.
 fn events(story: Story) -> List<(Int, Event)> {
@@ -39,18 +37,12 @@ test "a retry that works cancels a suspension on the same day" {
 }
 
 test "a transfer in the morning stops that day's retry, though the card would have worked" {
-  payer = Customer { ..paid_on_friday, steps: [Step { move: :transfer, days: 4, after: :renewal }] }
+  payer = Customer { ..paid_on_friday, steps: [move_on_day(4, :transfer)] }
   expect events(play([on_day(4, :retry)], payer)) == [(4, :transferred)]
 }
 
 test "changing cards doesn't put off a suspension" {
-  hopper = Customer {
-    ..silent,
-    steps: [
-      Step { move: :empty_card, days: 5, after: :renewal },
-      Step { move: :empty_card, days: 9, after: :renewal },
-    ],
-  }
+  hopper = scripted(:declined, [move_on_day(5, :empty_card), move_on_day(9, :empty_card)])
 
   expect events(play([retry_new_card, on_day(10, :suspend)], hopper)) == [
     (5, :card_changed(2)),
@@ -120,29 +112,23 @@ test "an attempt on a new card can bring someone under a suspension, or take the
 }
 
 test "a card change on day 59 leaves what's booked for day 60" {
-  late = Customer { ..silent, steps: [Step { move: :empty_card, days: 59, after: :renewal }] }
+  late = scripted(:declined, [move_on_day(59, :empty_card)])
   clauses = [on_day(60, :suspend), Clause { action: :warn, trigger: :failure, days: 60 }]
   expect events(play(clauses, late)) == [(59, :card_changed(2)), (60, :warned), (60, :suspended)]
 }
 
 test "a card that's closed later is tried once more, since that's how the vendor finds out" {
-  closer = Customer { ..silent, steps: [Step { move: :close_card, days: 1, after: :renewal }] }
+  closer = scripted(:declined, [move_on_day(1, :close_card)])
   story = play([retry_in_3_days], closer)
   expect events(story) == [(3, :declined(1, :closed)), (6, :retry_blocked(1))]
   expect story.private_moves == [PrivateMove { day: 1, move: :close_card, entries_before: 1 }]
 }
 
 test "a closed card that's put back after another is still the card that was closed" {
-  returner = Customer {
-    ..silent,
-    reason: :closed,
-    steps: [
-      Step { move: :empty_card, days: 2, after: :renewal },
-      Step { move: :first_card, days: 4, after: :renewal },
-      Step { move: :call_bank, days: 5, after: :renewal },
-      Step { move: :good_card, days: 8, after: :renewal },
-    ],
-  }
+  returner = scripted(:closed, [
+    move_on_day(2, :empty_card), move_on_day(4, :first_card), move_on_day(5, :call_bank),
+    move_on_day(8, :good_card),
+  ])
 
   expect events(play([retry_new_card, on_day(6, :retry)], returner)) == [
     (2, :card_changed(2)),
@@ -191,7 +177,7 @@ test "entering a card again, at any point in a script, changes no day on which i
 test "a customer only answers the notice that they're waiting for" {
   step = Step { move: :good_card, days: 2, after: :card_request }
   clauses = [on_day(1, :remind), on_day(5, :ask_for_card), retry_new_card]
-  expect events(play(clauses, Customer { ..silent, steps: [step] })) == [
+  expect events(play(clauses, scripted(:declined, [step]))) == [
     (1, :reminded),
     (5, :asked_for_card),
     (7, :card_changed(2)),
@@ -200,7 +186,7 @@ test "a customer only answers the notice that they're waiting for" {
 }
 
 test "a bank can lift a block, but can't mend an expired card" {
-  caller = Customer { ..silent, steps: [Step { move: :call_bank, days: 2, after: :renewal }] }
+  caller = scripted(:declined, [move_on_day(2, :call_bank)])
   expect events(play([on_day(3, :retry)], caller)) == [(3, :charged(1))]
   expect events(play([on_day(3, :retry)], Customer { ..caller, reason: :expired }))
     == [(3, :declined(1, :expired))]
@@ -209,6 +195,6 @@ test "a bank can lift a block, but can't mend an expired card" {
 test "a calendar clause goes by the attempts made by its day" {
   few = Clause { ..on_day(7, :remind), attempts: Span { from: 1, to: 2 } }
   many = Clause { ..on_day(7, :warn), attempts: Span { from: 3 } }
-  story = play([retry_in_3_days, few, many], silent, last_day: 7)
+  story = play([retry_in_3_days, few, many], silent(:declined), last_day: 7)
   expect events(story)[2..] == [(7, :warned)]
 }

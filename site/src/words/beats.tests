@@ -1,14 +1,12 @@
 import ../rules/clause { Clause, Days }
 import ../rules/customer { Customer, Move, Step }
+import ../rules/rule_helpers { move_on_day, on_day, scripted, silent }
 import ../rules/run { run }
 import ../rules/story { play }
 
-const silent = Customer { name: "Nell", plan: :team, reason: :declined }
-
-fn on_day(days: Days, action: Action) -> Clause { Clause { action, trigger: :calendar, days } }
-
 test "what a write-off cancels is listed once, and its clause isn't counted as idle" {
-  played = run([on_day(5, :write_off), on_day(9, :remind), on_day(9, :remind)], silent, 3)
+  played =
+    run([on_day(5, :write_off), on_day(9, :remind), on_day(9, :remind)], silent(:declined), 3)
   expect beats(played.story)[1..].map(beat => (beat.day, beat.text)) == [
     (5, "The subscription is canceled, and the invoice written off"),
     (9, "The write-off canceled this reminder"),
@@ -17,7 +15,7 @@ test "what a write-off cancels is listed once, and its clause isn't counted as i
 }
 
 test "a payment shows each action that it canceled, on each of its days" {
-  payer = Customer { ..silent, steps: [Step { move: :transfer, days: 1, after: :renewal }] }
+  payer = scripted(:declined, [move_on_day(1, :transfer)])
   clauses = [on_day(2, :retry)] + Action.all.map(action => on_day(9, action))
   expect beats(play(clauses, payer))[2..].map(beat => (beat.day, beat.symbol, beat.state)) == [
     (2, :retry, :canceled),
@@ -32,31 +30,30 @@ test "a payment shows each action that it canceled, on each of its days" {
 
 test "each thing that happens has its own symbol" {
   steps = [
-    Step { move: :call_bank, days: 1, after: :renewal },
-    Step { move: :close_card, days: 2, after: :renewal },
-    Step { move: :good_card, days: 6, after: :renewal },
+    move_on_day(1, :call_bank),
+    move_on_day(2, :close_card),
+    move_on_day(6, :good_card),
   ]
   clauses = [2, 3, 6].map(day => on_day(day, :retry))
     + [on_day(4, :remind), on_day(4, :ask_for_card), on_day(4, :warn), on_day(5, :suspend)]
-  expect beats(play(clauses, Customer { ..silent, steps })).map(beat => (beat.day, beat.symbol))
-    == [
-      (0, :declined),
-      (1, :call_bank),
-      (2, :close_card),
-      (2, :declined),
-      (3, :blocked),
-      (4, :remind),
-      (4, :ask_for_card),
-      (4, :warn),
-      (5, :suspend),
-      (6, :new_card),
-      (6, :paid),
-    ]
+  expect beats(play(clauses, scripted(:declined, steps))).map(beat => (beat.day, beat.symbol)) == [
+    (0, :declined),
+    (1, :call_bank),
+    (2, :close_card),
+    (2, :declined),
+    (3, :blocked),
+    (4, :remind),
+    (4, :ask_for_card),
+    (4, :warn),
+    (5, :suspend),
+    (6, :new_card),
+    (6, :paid),
+  ]
 }
 
 test "a card that's added and closed on one day is added first" {
   steps = [Move.good_card, Move.close_card].map(move => Step { move, days: 4, after: :renewal })
-  expect beats(play([on_day(4, :retry)], Customer { ..silent, steps }))[1..].map(beat => beat.text)
+  expect beats(play([on_day(4, :retry)], scripted(:declined, steps)))[1..].map(beat => beat.text)
     == [
       "The customer changes to card 2",
       "The customer closes the card",
@@ -68,7 +65,7 @@ test "a blocked retry names the number that was reported, which needn't be the f
   steps = [(1, Move.close_card), (1, Move.same_card), (3, Move.first_card)].map(
     ((days, move)) => Step { move, days, after: :renewal }
   )
-  story = play([1, 2, 3].map(day => on_day(day, :retry)), Customer { ..silent, steps })
+  story = play([1, 2, 3].map(day => on_day(day, :retry)), scripted(:declined, steps))
   expect beats(story).filter(beat => beat.symbol is :blocked).map(beat => beat.text) == [
     "No retry, since card 2 was reported as closed",
     "No retry, since card 1 is the same as card 2, which was reported as closed",

@@ -1,12 +1,9 @@
-import ../rules/clause { Action, Clause, Days, Span }
-import ../rules/customer { Customer, Step }
+import ../rules/clause { Clause, Days, Span }
+import ../rules/customer { Customer }
+import ../rules/rule_helpers { move_on_day, on_day, scripted, silent }
 import ../rules/story { play }
 
-const silent = Customer { name: "Nell", plan: :team, reason: :declined }
-
-fn on_day(days: Days, action: Action) -> Clause { Clause { action, trigger: :calendar, days } }
-
-fn last_day(clauses: [Clause]) -> Int { axis_for([play(clauses, silent)]).last_day }
+fn last_day(clauses: [Clause]) -> Int { axis_for([play(clauses, silent(:declined))]).last_day }
 
 test "the axis is whole weeks, and reaches past the last thing that happens" {
   expect axis_for([]).last_day == 14
@@ -25,7 +22,7 @@ test "a late warning or card change among endless retries is on the axis" {
   expect last_day([weekly, on_day(45, :warn)]) == 49
 
   // The new card is first tried on day 56.
-  swapper = Customer { ..silent, steps: [Step { move: :empty_card, days: 50, after: :renewal }] }
+  swapper = scripted(:declined, [move_on_day(50, :empty_card)])
   expect axis_for([play([weekly], swapper)]).last_day == 63
 }
 
@@ -36,12 +33,12 @@ test "the axis has room for what was canceled, and stops at 13 weeks" {
 }
 
 test "a mark on the last day of the axis is drawn, and a later one isn't" {
-  story = play([on_day(14, :remind), on_day(15, :warn)], silent)
+  story = play([on_day(14, :remind), on_day(15, :warn)], silent(:declined))
   expect marks(beats.beats(story), Axis { last_day: 14 }).map(mark => mark.beat.day) == [0, 14]
 }
 
 test "nothing is drawn after a write-off" {
-  invoice = play([on_day(4, :suspend), on_day(9, :write_off)], silent).invoice
+  invoice = play([on_day(4, :suspend), on_day(9, :write_off)], silent(:declined)).invoice
   expect stretches(invoice, Axis { last_day: 14 }) == [
     Stretch { standing: :overdue, from: 0, to: 4 },
     Stretch { standing: :suspended, from: 4, to: 9 },
@@ -49,11 +46,11 @@ test "nothing is drawn after a write-off" {
 }
 
 test "marks that would cover each other are fanned out, or if they're notices, stacked" {
-  swap = Step { move: :empty_card, days: 5, after: :renewal }
-  story = play([on_day(3, :retry), on_day(3, :remind), on_day(3, :warn)], Customer {
-    ..silent,
-    steps: [swap, swap],
-  })
+  swap = move_on_day(5, :empty_card)
+  story = play([on_day(3, :retry), on_day(3, :remind), on_day(3, :warn)], scripted(:declined, [
+    swap,
+    swap,
+  ]))
 
   found = marks(beats.beats(story), Axis { last_day: 14 })
   expect found.map(mark => (mark.beat.symbol, mark.place, mark.crowd, mark.tier(:wide))) == [
@@ -67,14 +64,14 @@ test "marks that would cover each other are fanned out, or if they're notices, s
 }
 
 test "notices on nearby days are only stacked where there's no room for them side by side" {
-  story = play([on_day(3, :remind), on_day(5, :warn), on_day(6, :suspend)], silent)
+  story = play([on_day(3, :remind), on_day(5, :warn), on_day(6, :suspend)], silent(:declined))
   found = marks(beats.beats(story), Axis { last_day: 28 })[1..]
   expect Width.all.map(width => found.map(mark => mark.tier(width)))
     == [[0, 1, 0], [0, 0, 1], [0, 0, 0]]
 }
 
 test "a run of daily attempts is squeezed, all but the last" {
-  story = play([on_day(1, :retry), on_day(2, :retry), on_day(3, :remind)], silent)
+  story = play([on_day(1, :retry), on_day(2, :retry), on_day(3, :remind)], silent(:declined))
   expect marks(beats.beats(story), Axis { last_day: 14 }).map(mark => mark.is_squeezed)
     == [true, true, false, false]
 }

@@ -1,16 +1,13 @@
-import ../rules/clause { Action, Clause, Days }
+import ../rules/clause { Clause }
+import ../rules/rule_helpers { on_day, silent }
 import ../rules/run { run }
 
-const silent = Customer { name: "Nell", plan: :team, reason: :declined }
-
-fn on_day(days: Days, action: Action) -> Clause { Clause { action, trigger: :calendar, days } }
-
 fn details(clauses: [Clause]) -> List<Text> {
-  played = run(clauses, silent, 3)
+  played = run(clauses, silent(:declined), 3)
   played.flags.map(flag => flag_detail(flag, played.story.invoice))
 }
 
-expect script(Customer { ..silent, payday: :every_second, money_days: 1 })
+expect script(Customer { ..silent(:declined), payday: :every_second, money_days: 1 })
   == "Gets paid every other Friday, and it lasts 1 day."
 
 test "a suspended customer isn't said to be getting service for free" {
