@@ -1,5 +1,6 @@
 // Compares `play` with a slow model that has no queue. Each day the model looks back over all that
 // has happened, and asks of every clause whether it comes due. It shares no code with `play`.
+// The model comes first, then the generators, and then the tests.
 import ./clause { Action, Clause, Days, Span, Trigger }
 import ./comparison { Grade, Harm, compare }
 import ./customer { Cue, Customer, Move, MoneyDays, Payday, Step }
@@ -10,65 +11,7 @@ import ./run { run, totals }
 import ./story { Story, play }
 import ./terms { Plan, Reason, Weekday }
 
-// The numbers are small, so that things often fall on the same day.
-type Few = Int where 0 <= it <= 9
-
-// Every number of days is multiplied by this, so that things still fall together late in a story.
-type Pace = Int where 1 <= it <= 12
-
-fn paced(days: Int, pace: Pace) -> Days { min(days * pace, 60) }
-
-data Sketch {
-  action: Action,
-  trigger: Trigger,
-  days: Few,
-  weekday: Weekday?,
-  left_out: (Reason?, Plan?),
-  attempts: (Few, Few)?,
-  overdue: (Few, Few)?,
-}
-
-fn span(bounds: (Few, Few)?, pace: Pace) -> Span {
-  (from, more) = bounds else return Span { from: 0 }
-  Span { from: paced(from / 2, pace), to: paced(from / 2 + more, pace) }
-}
-
-fn Sketch.clause(self, pace: Pace) -> Clause {
-  Clause {
-    action: @action,
-    trigger: @trigger,
-    days: paced(@days, pace),
-    weekday: @weekday,
-    reasons: Reason.all.filter(reason => reason != @left_out.0),
-    plans: Plan.all.filter(plan => plan != @left_out.1),
-    attempts: span(@attempts, 1),
-    overdue: span(@overdue, pace),
-  }
-}
-
-data Scene {
-  sketches: List<Sketch>,
-  retry_gap: Few?,
-  who: (Plan, Reason, Weekday, Payday, MoneyDays),
-  script: List<(Move, Few, Cue)>,
-}
-
-fn Scene.clauses(self, pace: Pace) -> List<Clause> {
-  var clauses = @sketches.map(sketch => sketch.clause(pace))
-
-  // Random clauses seldom keep a story going for long.
-  if @retry_gap is some(days) {
-    clauses.push(Clause { action: :retry, trigger: :failure, days: paced(days, pace) })
-  }
-
-  clauses
-}
-
-fn Scene.customer(self, pace: Pace) -> Customer {
-  (plan, reason, due_on, payday, money_days) = @who
-  steps = @script.map(((move, days, after)) => Step { move, days: paced(days + 1, pace), after })
-  Customer { name: "Sam", plan, reason, due_on, payday, money_days, steps }
-}
+// ---- The model
 
 // The state of things when a clause might have been set off.
 data Occasion { trigger: Trigger, day: Int, reason: Reason, attempts: Int }
@@ -279,6 +222,111 @@ fn Model.still_to_come(self, clauses: [Clause]) -> List<(Int, Int)> {
   found
 }
 
+fn Model.has_paid(self) -> Bool {
+  @events.any(((_, event)) => event is :charged(_) | :transferred)
+}
+
+fn Model.untried_day(self) -> Int? {
+  if @has_paid() { none } else { @untried.last()?.0 }
+}
+
+fn Model.flagged(self, warning_days: Int) -> List<Harm> {
+  var found = List<Harm>()
+  if @events.first_where(((_, event)) => event is :suspended | :written_off) is some((day, _)) {
+    if (@cue_day(:warning) else day) + warning_days > day { found.push(:unwarned) }
+  }
+
+  if not @is_over { found.push(:overdue_forever) }
+  if @untried_day() is not none { found.push(:card_never_tried) }
+  found
+}
+
+fn modeled_losses(in_force: Model, draft: Model, warning_days: Int) -> List<Harm> {
+  var found = List<Harm>()
+  if in_force.has_paid() and not draft.has_paid() { found.push(:unpaid) }
+  found.append(draft.flagged(warning_days).filter(it => not in_force.flagged(warning_days).has(it)))
+  is_newly_suspended =
+    draft.cue_day(:suspension) is not none and in_force.cue_day(:suspension) is none
+  if in_force.has_paid() and draft.has_paid() and is_newly_suspended {
+    found.push(:suspended_first)
+  }
+
+  found
+}
+
+// ---- The generators
+
+// The numbers are small, so that things often fall on the same day.
+type Few = Int where 0 <= it <= 9
+
+// Every number of days is multiplied by this, so that things still fall together late in a story.
+type Pace = Int where 1 <= it <= 12
+
+fn paced(days: Int, pace: Pace) -> Days { min(days * pace, 60) }
+
+data Sketch {
+  action: Action,
+  trigger: Trigger,
+  days: Few,
+  weekday: Weekday?,
+  left_out: (Reason?, Plan?),
+  attempts: (Few, Few)?,
+  overdue: (Few, Few)?,
+}
+
+fn span(bounds: (Few, Few)?, pace: Pace) -> Span {
+  (from, more) = bounds else return Span { from: 0 }
+  Span { from: paced(from / 2, pace), to: paced(from / 2 + more, pace) }
+}
+
+fn Sketch.clause(self, pace: Pace) -> Clause {
+  Clause {
+    action: @action,
+    trigger: @trigger,
+    days: paced(@days, pace),
+    weekday: @weekday,
+    reasons: Reason.all.filter(reason => reason != @left_out.0),
+    plans: Plan.all.filter(plan => plan != @left_out.1),
+    attempts: span(@attempts, 1),
+    overdue: span(@overdue, pace),
+  }
+}
+
+data Scene {
+  sketches: List<Sketch>,
+  retry_gap: Few?,
+  who: (Plan, Reason, Weekday, Payday, MoneyDays),
+  script: List<(Move, Few, Cue)>,
+}
+
+fn Scene.clauses(self, pace: Pace) -> List<Clause> {
+  var clauses = @sketches.map(sketch => sketch.clause(pace))
+
+  // Random clauses seldom keep a story going for long.
+  if @retry_gap is some(days) {
+    clauses.push(Clause { action: :retry, trigger: :failure, days: paced(days, pace) })
+  }
+
+  clauses
+}
+
+fn Scene.customer(self, pace: Pace) -> Customer {
+  (plan, reason, due_on, payday, money_days) = @who
+  steps = @script.map(((move, days, after)) => Step { move, days: paced(days + 1, pace), after })
+  Customer { name: "Sam", plan, reason, due_on, payday, money_days, steps }
+}
+
+// A scene seldom has several cards and few retries, so the tests of untried cards draw this
+// instead.
+fn card_changer(reason: Reason, changes: [(Few, Few)]) -> Customer {
+  moves = [Move.good_card, Move.empty_card, Move.first_card, Move.same_card, Move.close_card]
+  steps =
+    changes.map(((move, day)) => Step { move: moves[move % 5], days: day + 1, after: :renewal })
+  Customer { name: "Sam", plan: :team, reason, steps }
+}
+
+// ---- The tests
+
 fn expect_as_modeled(story: Story, clauses: [Clause], customer: Customer, last_day: Int) {
   model = modeled(clauses, customer, last_day)
   invoice = story.invoice
@@ -291,6 +339,14 @@ fn expect_as_modeled(story: Story, clauses: [Clause], customer: Customer, last_d
   bookings = if model.is_over { invoice.canceled } else { invoice.pending }
   expect Set.of(bookings.map(it => (it.day, Int(it.action))))
     == Set.of(model.still_to_come(clauses))
+}
+
+fn flagged_day(clauses: [Clause], customer: Customer) -> Int? {
+  for flag in run(clauses, customer, 3).flags {
+    if flag is :card_never_tried(day) { return day }
+  }
+
+  none
 }
 
 test "a story is what the slow model says" (scene: Scene) {
@@ -353,22 +409,6 @@ test "a card with several numbers is what the slow model says" {
   }
 }
 
-// A scene seldom has several cards and few retries, so the next two tests draw their own.
-fn card_changer(reason: Reason, changes: [(Few, Few)]) -> Customer {
-  moves = [Move.good_card, Move.empty_card, Move.first_card, Move.same_card, Move.close_card]
-  steps =
-    changes.map(((move, day)) => Step { move: moves[move % 5], days: day + 1, after: :renewal })
-  Customer { name: "Sam", plan: :team, reason, steps }
-}
-
-fn flagged_day(clauses: [Clause], customer: Customer) -> Int? {
-  for flag in run(clauses, customer, 3).flags {
-    if flag is :card_never_tried(day) { return day }
-  }
-
-  none
-}
-
 test "a new card that's never tried, and its day, are what the slow model says" (
   reason: Reason,
   changes: List<(Few, Few)>,
@@ -406,38 +446,6 @@ test "attempts, notices and days of unpaid service are what the slow model says"
 
   sum = totals([run(clauses, customer, 3)])
   expect (sum.attempts, sum.notices, sum.unpaid_days) == (attempts, notices, unpaid_days)
-}
-
-fn Model.has_paid(self) -> Bool {
-  @events.any(((_, event)) => event is :charged(_) | :transferred)
-}
-
-fn Model.untried_day(self) -> Int? {
-  if @has_paid() { none } else { @untried.last()?.0 }
-}
-
-fn Model.flagged(self, warning_days: Int) -> List<Harm> {
-  var found = List<Harm>()
-  if @events.first_where(((_, event)) => event is :suspended | :written_off) is some((day, _)) {
-    if (@cue_day(:warning) else day) + warning_days > day { found.push(:unwarned) }
-  }
-
-  if not @is_over { found.push(:overdue_forever) }
-  if @untried_day() is not none { found.push(:card_never_tried) }
-  found
-}
-
-fn modeled_losses(in_force: Model, draft: Model, warning_days: Int) -> List<Harm> {
-  var found = List<Harm>()
-  if in_force.has_paid() and not draft.has_paid() { found.push(:unpaid) }
-  found.append(draft.flagged(warning_days).filter(it => not in_force.flagged(warning_days).has(it)))
-  is_newly_suspended =
-    draft.cue_day(:suspension) is not none and in_force.cue_day(:suspension) is none
-  if in_force.has_paid() and draft.has_paid() and is_newly_suspended {
-    found.push(:suspended_first)
-  }
-
-  found
 }
 
 // The draft is the scene's policy with a few clauses added and removed, as a real one would be.
