@@ -1,5 +1,5 @@
-import test_tabs { css, in_row, open_tab, wait }
-import ./views/page_helpers { choose, open_marked }
+import test_tabs { css, open_tab, wait }
+import ./views/page_helpers { choose, open_diary, open_marked, sentences }
 
 with test_tabs
 
@@ -7,7 +7,7 @@ test "the first draft is listed in words, under its three headings" {
   tab = open_tab("/")
   expect tab.texts(css(".clause-group h3")) == ["Retries", "Notices", "Cut-offs"]
   expect tab.texts(css(".clause .tag")) == ["R1", "N1", "N2", "N3", "C1", "C2"]
-  expect tab.texts(css(".clause .sentence")) == [
+  expect sentences(tab) == [
     "Retry the card 3 days after a failed attempt",
     "Send a reminder 1 day after a failed attempt",
     "Ask for a new card on the day of a failed attempt",
@@ -55,7 +55,7 @@ test "a comparison fits a phone, and a square's two stories open in sight" {
   choose(tab, "Strict")
   tab.resize(360, 740)
   tab.click("Read the rules in force")
-  tab.click(in_row("Theo", "Day by day"))
+  open_diary(tab, "Theo")
   expect not tab.overflows_horizontally(css("html"))
   tab.click("Stress test")
   tab.click("Grades")

@@ -1,6 +1,5 @@
-import json
-import test_tabs { BrowserTab, css, open_blank_tab, open_tab, wait }
-import ./views/page_helpers { choose, click_clause, outcome }
+import test_tabs { BrowserTab, css, open_tab, wait }
+import ./views/page_helpers { choose, click_clause, names, open_with, outcome, stored_work }
 
 with test_tabs
 
@@ -68,11 +67,11 @@ test "a tab that has missed a save catches up and says so, and doesn't write ove
   tab = open_tab("/")
   miss_a_save(tab)
   tab.click("Follow R1")
-  expect tab.texts(css(".lane h3")) == ["Ines"] and tab.is_disabled("Undo")
+  expect names(tab) == ["Ines"] and tab.is_disabled("Undo")
   expect tab.has_text(css(".toast"), "Another tab got there first")
   tab.click("Add a retry")
   tab.reload()
-  expect tab.texts(css(".lane h3")) == ["Ines"] and tab.count(css(".clause")) == 1
+  expect names(tab) == ["Ines"] and tab.count(css(".clause")) == 1
 }
 
 // Each of these ends in a click that would save something.
@@ -101,11 +100,10 @@ test "no way of saving writes over a save that was missed, or says that it has w
   wait(10s)
   tab.click("Undo")
   miss_a_save(tab)
-  theirs = tab.stored(:local, "workspace") else panic("it has just been stored")
+  theirs = stored_work(tab)
   for target in clicks { tab.click(target) }
 
-  ours = tab.stored(:local, "workspace") else panic("nothing removes it")
-  expect json.decode<Workspace>(ours) == json.decode<Workspace>(theirs)
+  expect stored_work(tab) == theirs
   expect tab.count(css(".toast")) == 1 and tab.has_text(css(".toast"), "Another tab")
   expect tab.count(css(".editor")) == 0
 }
@@ -117,7 +115,7 @@ test "a customer who couldn't be saved over a missed save is still there to save
   miss_a_save(tab)
   tab.click("Save")
   tab.click("Save")
-  expect tab.texts(css(".lane h3")) == ["Ines", "Kit"]
+  expect names(tab) == ["Ines", "Kit"]
 }
 
 test "changes add up, and can be undone, while storage is full" {
@@ -143,17 +141,11 @@ table keys_for(field: Field) -> (Str, List<Text>) {
   :overdue  => ("Days overdue, from", ["0", "6", "60"])
 }
 
-fn stored_work(tab: BrowserTab) -> Workspace {
-  json.decode<Workspace>(tab.stored(:local, "workspace") else panic("something has been saved"))
-}
-
 // The model is a list of versions, each of which differs from the one before it.
 fn expect_steps_as_modeled(gestures: [Gesture]) {
   // Timelines would only slow this down.
   start = Workspace { ..Workspace.example(), customers: [] }
-  tab = open_blank_tab()
-  tab.store(:local, "workspace", json.encode(start))
-  tab.visit("/")
+  tab = open_with(start)
   var versions: List<Workspace> = [start], at = 0
   var previous: Field? = none
   for gesture in gestures {

@@ -1,11 +1,10 @@
-import json
 import test_tabs { BrowserTab, css, open_tab }
 import ../rules/workspace { Workspace }
-import ./page_helpers { click_clause, flag_titles, in_lane, outcome }
+import ./page_helpers {
+  choose, click_clause, flag_titles, in_lane, outcome, save_elsewhere, sentences, stored_work,
+}
 
 with test_tabs
-
-fn sentences(tab: BrowserTab) -> List<Text> { tab.texts(css(".clause .sentence")) }
 
 fn open_conditions(tab: BrowserTab) -> List<Text> {
   tab.texts(css(".clause.open .conditions > span"))
@@ -140,8 +139,7 @@ test "undoing a new clause closes its form" {
 
 test "with no rules, everyone is overdue forever and each heading says why" {
   tab = open_tab("/")
-  tab.click("Examples")
-  tab.click("No rules")
+  choose(tab, "No rules")
   expect tab.count(css(".none-yet")) == 3
   expect tab.texts(css(".scorecard dt + dd")) == ["$0", "0", "6", "1"]
 }
@@ -176,7 +174,7 @@ test "a slider that's dragged with the pointer is one step to undo" {
 fn open_retry(attempts: Span, overdue: Span) -> BrowserTab {
   retry = Clause { action: :retry, trigger: :failure, days: 1, attempts, overdue }
   tab = open_tab("/")
-  tab.store(:local, "workspace", json.encode(Workspace { clauses: [retry], customers: [] }))
+  save_elsewhere(tab, Workspace { clauses: [retry], customers: [] })
   click_clause(tab, "R1")
   tab
 }
@@ -204,7 +202,6 @@ test "moving one end of a slider leaves the other as it was" {
   tab = open_retry(Span { from, to }, Span { from, to })
   tab.type("Attempts so far, {thumb}", "7")
   tab.type("Days overdue, {thumb}", "7")
-  stored = tab.stored(:local, "workspace") else panic("open_retry stored it")
-  clause = json.decode<Workspace>(stored).clauses[0]
+  clause = stored_work(tab).clauses[0]
   expect clause.attempts == moved and clause.overdue == moved
 }

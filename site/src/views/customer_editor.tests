@@ -1,9 +1,7 @@
 import test_tabs { BrowserTab, css, open_tab }
-import ./page_helpers { in_lane, outcome }
+import ./page_helpers { in_lane, names, outcome }
 
 with test_tabs
-
-fn names(tab: BrowserTab) -> List<Text> { tab.texts(css(".lane h3")) }
 
 test "a new customer is previewed as they're scripted, and then gets a timeline" {
   tab = open_tab("/")

@@ -1,11 +1,11 @@
 import test_tabs { css, in_row, open_tab }
-import ./page_helpers { click_clause, in_lane, marks }
+import ./page_helpers { click_clause, in_lane, marks, open_diary }
 
 with test_tabs
 
 test "the diary tells a story in order, and leads to the clause behind a line" {
   tab = open_tab("/")
-  tab.click(in_row("Priya", "Day by day"))
+  open_diary(tab, "Priya")
   expect tab.texts(css(".diary .date"))
     == ["Day 0 Mon", "Day 1 Tue", "Day 3 Thu", "Day 6 Sun", "Day 9 Wed", "Day 10 Thu", "Day 11 Fri"]
   expect tab.texts(css(".diary .line"))[4..] == [
@@ -36,7 +36,7 @@ test "a clause that reaches nobody says so" {
 
 test "the diary stops where the timelines do" {
   tab = open_tab("/")
-  tab.click(in_row("Priya", "Day by day"))
+  open_diary(tab, "Priya")
   tab.type("Stop at day", "2")
   expect tab.texts(css(".diary .line"))[1..] == ["A reminder is sent", "A retry is scheduled"]
 }
@@ -46,7 +46,7 @@ test "a year of daily retries is cut to 60 lines, and the rest are counted" {
   click_clause(tab, "R1")
   tab.type("Days to wait", "1")
   tab.type("Attempts so far, to", "20")
-  tab.click(in_row("Viktor", "Day by day"))
+  open_diary(tab, "Viktor")
 
   // There are 366 attempts, a reminder, a warning and tomorrow's retry.
   expect tab.count(css(".diary .line")) == 60 and tab.is_visible("…and 309 more.")

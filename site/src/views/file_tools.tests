@@ -1,5 +1,5 @@
 import test_tabs { BrowserTab, css, open_tab, wait }
-import ./page_helpers { choose, marks, open_marked, open_text, outcome }
+import ./page_helpers { choose, download_work, marks, names, open_marked, open_text, outcome }
 
 with test_tabs
 
@@ -8,12 +8,10 @@ test "a download brings back its rules and customers after starting over" {
   tab.click("Follow R1")
   tab.click("Edit Nell")
   tab.click("Remove")
-  tab.click("Export")
-  tab.click("Download rules and customers")
-  tab.click("Examples")
-  tab.click("Start over")
+  file = download_work(tab)
+  choose(tab, "Start over")
   expect tab.count(css(".lane")) == 6 and outcome(tab, "Omar") == "Paid on day 6"
-  open_text(tab, tab.downloads()[0].body)
+  open_text(tab, file)
   expect tab.count(css(".lane")) == 5 and outcome(tab, "Omar") == "Written off on day 25"
 }
 
@@ -32,12 +30,6 @@ test "a file that isn't valid changes nothing, and says so" {
   open_text(tab, text)
   expect tab.has_text(css(".toast"), "That isn't a file of retry rules")
   expect tab.count(css(".clause")) == 6 and tab.is_disabled("Undo")
-}
-
-fn downloaded(tab: BrowserTab) -> Text {
-  tab.click("Export")
-  tab.click("Download rules and customers")
-  tab.downloads()[0].body.utf8() else panic("a download is text")
 }
 
 // Changes the first `old_text` that comes after `landmark`.
@@ -67,7 +59,7 @@ test "a file with a misspelled name is refused, and the message gives the name" 
     (`"clauses"`, "action", "verb"),
   )
   tab = open_tab("/")
-  text = changed_after(downloaded(tab), landmark, "\"{name}\"", "\"{misspelled}\"")
+  text = changed_after(download_work(tab), landmark, "\"{name}\"", "\"{misspelled}\"")
   expect_refused(tab, text, misspelled)
   expect c1_limits(tab) == ["Starter or Team"]
 }
@@ -87,12 +79,12 @@ test "a name that belongs elsewhere is refused in every kind of place, even if i
   }
 
   open_text(tab, text)
-  expect tab.texts(css(".lane h3")) == ["Sam"]
+  expect names(tab) == ["Sam"]
 }
 
 test "a name that's left out of a file takes its default" {
   tab = open_tab("/")
-  text = json.normalize(downloaded(tab))
+  text = json.normalize(download_work(tab))
   open_text(tab, changed_after(text, `"suspend"`, `"plans":["starter","team"],`, ""))
   expect tab.has_text(css(".toast"), "Opened") and c1_limits(tab) == []
 }
@@ -101,7 +93,7 @@ test "a file still opens after another tool has written it in its own way" {
   sam = `{"name":"Sam","plan":"team","reason":"closed","steps":null}`
   tab = open_tab("/")
   open_text(tab, "\u{feff}" + `{"warning_days":9.0,"clauses":[],"customers":[` + sam + `]}`)
-  expect tab.value("Flag a cut-off unless warned") == "9" and tab.texts(css(".lane h3")) == ["Sam"]
+  expect tab.value("Flag a cut-off unless warned") == "9" and names(tab) == ["Sam"]
 }
 
 test "work that's saved in the browser is read, though it has a name that the page doesn't know" {

@@ -1,21 +1,13 @@
 // What the page says after a fix, about the customers on the timelines.
 import test_tabs { BrowserTab, css, open_tab, wait }
-import ./page_helpers { choose, in_lane, outcome }
+import ./page_helpers { choose, in_lane, outcome, renewal, script_customer }
 
 with test_tabs
 
-// Under the first draft, nothing cuts this customer off before they pay.
-fn script_late_payer(tab: BrowserTab, name: Str) {
-  tab.click("Script a customer")
-  tab.type("Name", name)
-  tab.type("Plan", "Enterprise, $1,200")
-  tab.type("Renewal fails for", "Bank block")
-  tab.click("Add a step")
-  tab.type("Step 1, move", "Pays by bank transfer")
-  tab.type("Step 1, days", "30")
-  tab.type("Step 1, after", "the renewal fails")
-  tab.click("Save")
-}
+const enterprise = "Enterprise, $1,200"
+
+// Under the first draft, nothing cuts an Enterprise customer off before they pay like this.
+const pays_late = [("Pays by bank transfer", 30, renewal)]
 
 // Presses Viktor's fix, whose message has to be of this kind and say this of the timelines.
 fn expect_viktors_fix(tab: BrowserTab, kind: Str, sentence: Str) {
@@ -37,7 +29,7 @@ test "a fix warns of a loss on the timelines, whatever is in force" {
     choose(tab, "First draft")
   }
 
-  script_late_payer(tab, "Ines")
+  script_customer(tab, "Ines", "Bank block", pays_late, plan: enterprise)
   expect outcome(tab, "Ines") == "Paid on day 30"
   expect_viktors_fix(tab, "warning", "It gave 1 of your 7 customers a loss: Ines.")
   expect outcome(tab, "Ines") == "Written off on day 28"
@@ -54,13 +46,17 @@ test "a fix names the first three that it gave a loss" {
     (4, "It gave 4 of your 10 customers a loss: Ines, Abe, Zoe and 1 more."),
   )
   tab = open_tab("/")
-  for name in ["Ines", "Abe", "Zoe", "Kit"][..count] { script_late_payer(tab, name) }
+  for name in ["Ines", "Abe", "Zoe", "Kit"][..count] {
+    script_customer(tab, name, "Bank block", pays_late, plan: enterprise)
+  }
+
   expect_viktors_fix(tab, "warning", sentence)
 }
 
 test "a long name with no spaces fits the message on a phone" {
+  name = "accounts.payable.international.holdings@subsidiary.example"
   tab = open_tab("/")
-  script_late_payer(tab, "accounts.payable.international.holdings@subsidiary.example")
+  script_customer(tab, name, "Bank block", pays_late, plan: enterprise)
   tab.resize(360, 740)
   tab.click(in_lane("Viktor", ".fix"))
   box = tab.bounding_box(css(".toast"))

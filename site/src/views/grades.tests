@@ -1,6 +1,8 @@
 // The owner's cases for comparing a draft with the rules in force.
 import test_tabs { BrowserTab, css, open_tab }
-import ./page_helpers { choose, click_clause, edit_clause, open_marked, open_text }
+import ./page_helpers {
+  choose, click_clause, download_work, edit_clause, open_marked, open_text, sentences,
+}
 
 with test_tabs
 
@@ -75,11 +77,10 @@ test "a later retry is graded the same after a reload, or a download that's open
   match each("as it is", "reloaded", "downloaded", "undone") {
     "reloaded" => tab.reload()
     "downloaded" => {
-      tab.click("Export")
-      tab.click("Download rules and customers")
+      file = download_work(tab)
       choose(tab, "Start over")
       expect counts(tab) == ""
-      open_text(tab, tab.downloads()[0].body)
+      open_text(tab, file)
     }
     "undone" => {
       open_text(tab, `{"clauses":[],"customers":[],"warning_days":3}`)
@@ -103,10 +104,10 @@ test "both policies are judged by today's length of warning, which going back le
   expect tab.texts(css("dt + dd"))[1] == "126"
   expect tab.texts(css(".against"))[2] == "126 in force, no change"
   tab.click("Go back to the rules in force")
-  expect tab.texts(css(".clause .sentence"))[4] == "Suspend service on day 14"
+  expect sentences(tab)[4] == "Suspend service on day 14"
   expect tab.value("Flag a cut-off unless warned") == "5" and counts(tab) == "0, 0, 0, 0, 273"
   tab.click("Undo")
-  expect tab.texts(css(".clause .sentence"))[4] == "Suspend service on day 12"
+  expect sentences(tab)[4] == "Suspend service on day 12"
 }
 
 test "an earlier suspension is a loss for those who go on to pay" {

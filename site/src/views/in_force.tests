@@ -1,8 +1,9 @@
-import json
-import test_tabs { BrowserTab, css, open_blank_tab, open_tab }
+import test_tabs { BrowserTab, css, open_tab }
 import ../rules/examples { Preset }
 import ../rules/workspace { Workspace }
-import ./page_helpers { choose, click_clause, edit_clause, open_marked, open_text }
+import ./page_helpers {
+  choose, click_clause, edit_clause, open_marked, open_text, open_with, sentences, stored_work,
+}
 
 with test_tabs
 
@@ -13,14 +14,12 @@ fn read_copy(tab: BrowserTab) -> List<Text> {
   tab.texts(css(".copy .sentence"))
 }
 
-fn draft(tab: BrowserTab) -> List<Text> { tab.texts(css(".clause .sentence")) }
-
 test "the copy can be read but not edited, and outlasts changes to the draft" {
   tab = open_tab("/")
   expect not is_comparing(tab)
   tab.click("Follow N1")
   tab.click("Mark as in force")
-  marked = draft(tab)
+  marked = sentences(tab)
   tab.click("Add a warning")
   choose(tab, "Strict")
   edit_clause(tab, "R1", "Days to wait", "9")
@@ -29,7 +28,7 @@ test "the copy can be read but not edited, and outlasts changes to the draft" {
   expect tab.texts(css(".copy li:has(.badge) .tag")) == ["N1"]
   expect tab.count(css(".copy :is(button, input, select)")) == 0
   tab.click("Go back to the rules in force")
-  expect draft(tab) == marked and tab.texts(css(".clause.off .tag")) == ["N1"]
+  expect sentences(tab) == marked and tab.texts(css(".clause.off .tag")) == ["N1"]
   expect tab.count(css(".editor")) == 0
 }
 
@@ -54,7 +53,7 @@ test "the copy is shared between tabs, and one that's dropped is gone from both"
 
 test "Start over and an older file have no rules in force, and Undo brings them back" {
   tab = open_marked()
-  marked = draft(tab)
+  marked = sentences(tab)
   if each(true, false) {
     choose(tab, "Start over")
   } else {
@@ -93,9 +92,7 @@ type Gestures = List<Gesture> where it.size <= 6
 fn expect_as_modeled(gestures: [Gesture]) {
   // Timelines would only slow this down.
   var versions: List<Workspace> = [Workspace { ..Workspace.example(), customers: [] }]
-  tab = open_blank_tab()
-  tab.store(:local, "workspace", json.encode(versions[0]))
-  tab.visit("/")
+  tab = open_with(versions[0])
   for gesture in gestures {
     var next = copy versions[versions.size - 1]
     match gesture {
@@ -133,8 +130,7 @@ fn expect_as_modeled(gestures: [Gesture]) {
     }
 
     if next != versions[versions.size - 1] { versions.push(next) }
-    stored = tab.stored(:local, "workspace") else panic("it was stored at the start")
-    expect json.decode<Workspace>(stored) == next
+    expect stored_work(tab) == next
     expect tab.is_disabled("Undo") == (versions.size == 1)
     expect is_comparing(tab) == (next.in_force is not none)
   }

@@ -1,6 +1,6 @@
-import test_tabs { BrowserTab, css, in_row, open_tab }
+import test_tabs { BrowserTab, css, open_tab }
 import ./page_helpers {
-  choose, click_clause, edit_clause, flag_titles, in_lane, marks, open_marked, outcome,
+  choose, click_clause, edit_clause, flag_titles, in_lane, marks, open_diary, open_marked, outcome,
 }
 
 with test_tabs
@@ -108,7 +108,7 @@ test "the diary tells either story, with that policy's names, and only opens the
   tab = open_marked()
   click_clause(tab, "N1")
   tab.click("Delete")
-  tab.click(in_row("Priya", "Day by day"))
+  open_diary(tab, "Priya")
   expect tab.texts(css(".diary button.tag")) == ["R1", "R1", "R1", "N2"]
   tab.click("In force")
   expect tab.texts(css(".diary .tag")) == ["N1", "R1", "R1", "R1", "N3"]
@@ -124,7 +124,7 @@ test "a story in force that's being read follows when a shorter policy is put in
   tab = open_tab("/")
   choose(tab, "Patient")
   tab.click("Mark as in force")
-  tab.click(in_row("Viktor", "Day by day"))
+  open_diary(tab, "Viktor")
   tab.click("In force")
   if each(true, false) { tab.type("Stop at day", "10") }
   expect tab.texts(css(".diary .tag")).last() == "C3"

@@ -1,5 +1,7 @@
 // Drives a page and reads it back, for the page tests.
-import test_tabs { BrowserTab, css, open_tab }
+import json
+import test_tabs { BrowserTab, css, in_row, open_blank_tab, open_tab }
+import ../rules/workspace { Workspace }
 
 pub fn in_lane(name: Str, selector: Str) -> Text { css(".lane[aria-label='{name}'] {selector}") }
 
@@ -42,10 +44,75 @@ pub fn edit_clause(tab: BrowserTab, tag: Str, field: Str, text: Str) {
   tab.type(field, text)
 }
 
+pub fn names(tab: BrowserTab) -> List<Text> { tab.texts(css(".lane h3")) }
+
+// The draft's clauses, without their limits.
+pub fn sentences(tab: BrowserTab) -> List<Text> { tab.texts(css(".clause .sentence")) }
+
+pub fn stored_work(tab: BrowserTab) -> Workspace {
+  json.decode<Workspace>(tab.stored(:local, "workspace") else panic("something has been saved"))
+}
+
+// Saves this work as another tab would. A tab that's asleep doesn't hear of that.
+pub fn save_elsewhere(tab: BrowserTab, work: Workspace, is_heard: Bool = true) {
+  tab.store(:local, "workspace", json.encode(work), is_heard: is_heard)
+}
+
+// A page that starts with this work saved.
+pub fn open_with(work: Workspace) -> BrowserTab {
+  tab = open_blank_tab()
+  save_elsewhere(tab, work)
+  tab.visit("/")
+  tab
+}
+
+// Downloads the work, and returns what the file holds.
+pub fn download_work(tab: BrowserTab) -> Text {
+  tab.click("Export")
+  tab.click("Download rules and customers")
+  tab.downloads().last()?.body.utf8() else panic("a text file has been downloaded")
+}
+
+// The cue for a step that's taken on a set day.
+pub const renewal = "the renewal fails"
+
+// Adds a customer through the dialog. A step is a move, its days and its cue.
+pub fn script_customer(
+  tab: BrowserTab,
+  name: Str,
+  reason: Str,
+  steps: [(Str, Int, Str)],
+  plan: Str = "Starter, $19",
+  payday: Str = "No payday",
+) {
+  tab.click("Script a customer")
+  tab.type("Name", name)
+  tab.type("Plan", plan)
+  tab.type("Renewal fails for", reason)
+  tab.type("Gets paid", payday)
+  for i, (move, days, after) in steps {
+    tab.click("Add a step")
+    tab.type("Step {i + 1}, move", move)
+    tab.type("Step {i + 1}, days", "{days}")
+    tab.type("Step {i + 1}, after", after)
+  }
+
+  tab.click("Save")
+}
+
 // Whether a fix's message says just this, with `hurt` as how many of the 273 it gave a loss.
 pub fn says_added(tab: BrowserTab, clauses: Str, hurt: Str = "none") -> Bool {
   tab.is_visible(
     "Added: {clauses} It gave none of your 6 customers a loss. "
       + "It gave {hurt} of the stress test's 273 customers a loss."
   )
+}
+
+pub fn open_diary(tab: BrowserTab, name: Str) { tab.click(in_row(name, "Day by day")) }
+
+// Each line of the diary that's open, after its day.
+pub fn diary(tab: BrowserTab) -> List<Text> {
+  days = tab.texts(css(".diary .date b"))
+  lines = tab.texts(css(".diary .line"))
+  List.filled_by(lines.size, i => "{days[i]}: {lines[i]}")
 }

@@ -1,36 +1,13 @@
 // The owner's cases for a customer who enters the same card again.
-import test_tabs { BrowserTab, css, in_row, open_tab }
-import ./page_helpers { choose, flag_titles, in_lane, marks, open_text, outcome }
+import test_tabs { BrowserTab, css, open_tab }
+import ./page_helpers {
+  choose, diary, download_work, flag_titles, in_lane, marks, open_diary, open_text, outcome,
+  renewal, script_customer,
+}
 
 with test_tabs
 
 const same_card = "Enters the same card again"
-const renewal = "the renewal fails"
-
-// Scripts Sam, who's on Starter, and opens their diary. A step is a move, its days and its cue.
-fn script_sam(tab: BrowserTab, reason: Str, steps: [(Str, Int, Str)], payday: Str = "No payday") {
-  tab.click("Script a customer")
-  tab.type("Name", "Sam")
-  tab.type("Plan", "Starter, $19")
-  tab.type("Renewal fails for", reason)
-  tab.type("Gets paid", payday)
-  for i, (move, days, after) in steps {
-    tab.click("Add a step")
-    tab.type("Step {i + 1}, move", move)
-    tab.type("Step {i + 1}, days", "{days}")
-    tab.type("Step {i + 1}, after", after)
-  }
-
-  tab.click("Save")
-  tab.click(in_row("Sam", "Day by day"))
-}
-
-// Each line of the diary that's open, after its day.
-fn diary(tab: BrowserTab) -> List<Text> {
-  days = tab.texts(css(".diary .date b"))
-  lines = tab.texts(css(".diary .line"))
-  List.filled_by(lines.size, i => "{days[i]}: {lines[i]}")
-}
 
 fn expect_expired_story(tab: BrowserTab) {
   expect tab.texts(in_lane("Sam", ".script"))
@@ -52,19 +29,19 @@ fn expect_expired_story(tab: BrowserTab) {
 
 test "an expired card that's entered again uses up the retries, and the step is kept" {
   tab = open_tab("/")
-  script_sam(tab, "Card expired", [(same_card, 2, "being asked for a card")])
+  script_customer(tab, "Sam", "Card expired", [(same_card, 2, "being asked for a card")])
+  open_diary(tab, "Sam")
   expect_expired_story(tab)
 
   tab.reload()
-  tab.click(in_row("Sam", "Day by day"))
+  open_diary(tab, "Sam")
   expect_expired_story(tab)
 
-  tab.click("Export")
-  tab.click("Download rules and customers")
+  file = download_work(tab)
   choose(tab, "Start over")
   expect tab.count(css(".lane")) == 6
-  open_text(tab, tab.downloads()[0].body)
-  tab.click(in_row("Sam", "Day by day"))
+  open_text(tab, file)
+  open_diary(tab, "Sam")
   expect_expired_story(tab)
 
   tab.click("Stress test")
@@ -73,7 +50,8 @@ test "an expired card that's entered again uses up the retries, and the step is 
 
 test "it sets off a retry on the day of a card change, which brings the warning forward" {
   tab = open_tab("/")
-  script_sam(tab, "Card expired", [(same_card, 2, "being asked for a card")])
+  script_customer(tab, "Sam", "Card expired", [(same_card, 2, "being asked for a card")])
+  open_diary(tab, "Sam")
   tab.click("Mark as in force")
   tab.click(css(".clause-group button", text: "Add a retry"))
   tab.type("When", "After a card change")
@@ -92,7 +70,8 @@ test "it sets off a retry on the day of a card change, which brings the warning 
 test "a card with no funds that's entered again on payday pays" {
   tab = open_tab("/")
   choose(tab, "Strict")
-  script_sam(tab, "No funds", [(same_card, 4, renewal)], payday: "Every Friday")
+  script_customer(tab, "Sam", "No funds", [(same_card, 4, renewal)], payday: "Every Friday")
+  open_diary(tab, "Sam")
   expect diary(tab)[6..] == [
     "Day 4: The customer enters card 1 again, as card 2",
     "Day 4: Attempt 5 collects the payment from card 2",
@@ -104,7 +83,8 @@ test "a card with no funds that's entered again on payday pays" {
 test "it fails if it's entered once the money has gone" {
   tab = open_tab("/")
   choose(tab, "Strict")
-  script_sam(tab, "No funds", [(same_card, 6, renewal)], payday: "Every Friday")
+  script_customer(tab, "Sam", "No funds", [(same_card, 6, renewal)], payday: "Every Friday")
+  open_diary(tab, "Sam")
   expect diary(tab)[7..] == [
     "Day 6: The customer enters card 1 again, as card 2",
     "Day 6: Attempt 5 fails on card 2: no funds",
@@ -114,11 +94,12 @@ test "it fails if it's entered once the money has gone" {
 
 test "a block that's lifted under one number is lifted under the first too" {
   tab = open_tab("/")
-  script_sam(tab, "Bank block", [
+  script_customer(tab, "Sam", "Bank block", [
     (same_card, 2, renewal),
     ("Sorts it out with the bank", 4, renewal),
     ("Goes back to the first card", 5, renewal),
   ])
+  open_diary(tab, "Sam")
   expect diary(tab)[2..7] == [
     "Day 2: The customer enters card 1 again, as card 2",
     "Day 3: Attempt 2 fails on card 2: a bank block",
@@ -130,7 +111,8 @@ test "a block that's lifted under one number is lifted under the first too" {
 
 test "a card that's entered again after its last retry is flagged, and the fix clears the flag" {
   tab = open_tab("/")
-  script_sam(tab, "Card expired", [(same_card, 1, "being suspended")])
+  script_customer(tab, "Sam", "Card expired", [(same_card, 1, "being suspended")])
+  open_diary(tab, "Sam")
   expect tab.texts(in_lane("Sam", ".flag p"))
     == ["New card never tried. A card is added on day 15, and no retry reaches it."]
   tab.click(in_lane("Sam", ".fix"))
@@ -143,11 +125,12 @@ test "a card that's entered again after its last retry is flagged, and the fix c
 
 test "a working card that's entered twice more on one day still works" {
   tab = open_tab("/")
-  script_sam(tab, "Card expired", [
+  script_customer(tab, "Sam", "Card expired", [
     ("Adds a working card", 1, renewal),
     (same_card, 2, renewal),
     (same_card, 2, renewal),
   ])
+  open_diary(tab, "Sam")
   expect diary(tab)[2..6] == [
     "Day 1: The customer changes to card 2",
     "Day 2: The customer enters card 2 again, as card 3",
@@ -159,7 +142,8 @@ test "a working card that's entered twice more on one day still works" {
 test "a closed card that's entered again is neither retried nor flagged" {
   tab = open_tab("/")
   choose(tab, "Strict")
-  script_sam(tab, "Card closed", [(same_card, 3, renewal)])
+  script_customer(tab, "Sam", "Card closed", [(same_card, 3, renewal)])
+  open_diary(tab, "Sam")
   expect diary(tab)[2..6] == [
     "Day 1: No retry, since card 1 was reported as closed",
     "Day 2: A warning of suspension is sent",
@@ -181,11 +165,12 @@ fn add_suggested_retry(tab: BrowserTab) {
 
 test "the flag names a working card, and not a closed one that's entered again after it" {
   tab = open_tab("/")
-  script_sam(tab, "Card closed", [
+  script_customer(tab, "Sam", "Card closed", [
     ("Adds a working card", 5, renewal),
     ("Goes back to the first card", 6, renewal),
     (same_card, 7, renewal),
   ])
+  open_diary(tab, "Sam")
   expect untried_notes(tab) == [untried_on(5)]
   add_suggested_retry(tab)
   expect outcome(tab, "Sam") == "Paid on day 5"
@@ -193,7 +178,8 @@ test "the flag names a working card, and not a closed one that's entered again a
 
 test "a closed card that's entered again blocks the retry that was waiting, and adds no flag" {
   tab = open_tab("/")
-  script_sam(tab, "Card closed", [(same_card, 2, renewal)])
+  script_customer(tab, "Sam", "Card closed", [(same_card, 2, renewal)])
+  open_diary(tab, "Sam")
   expect diary(tab)[3]
     == "Day 3: No retry, since card 2 is the same as card 1, which was reported as closed"
   expect flag_titles(tab, "Sam") == ["Suspended without warning."]
@@ -201,10 +187,11 @@ test "a closed card that's entered again blocks the retry that was waiting, and 
 
 test "a closed card that's entered again doesn't keep a fix from a later card" {
   tab = open_tab("/")
-  script_sam(tab, "Card closed", [
+  script_customer(tab, "Sam", "Card closed", [
     (same_card, 2, renewal),
     ("Adds a card with no funds", 15, renewal),
   ])
+  open_diary(tab, "Sam")
   expect untried_notes(tab) == [untried_on(15)]
   add_suggested_retry(tab)
   expect diary(tab).filter(line => line.contains("Attempt")) == [
@@ -219,7 +206,8 @@ test "a card that's retried under a later number isn't flagged" {
   (first_move, reason) =
     each((same_card, "an expired card"), ("Adds a card with no funds", "no funds"))
   tab = open_tab("/")
-  script_sam(tab, "Card expired", [(first_move, 1, renewal), (same_card, 2, renewal)])
+  script_customer(tab, "Sam", "Card expired", [(first_move, 1, renewal), (same_card, 2, renewal)])
+  open_diary(tab, "Sam")
   expect diary(tab).filter(line => line.contains("Attempt")) == [
     "Day 3: Attempt 2 fails on card 3: {reason}",
     "Day 6: Attempt 3 fails on card 3: {reason}",

@@ -1,11 +1,11 @@
 import test_tabs { css, open_tab }
-import ./page_helpers { choose, click_clause, in_lane, outcome, says_added }
+import ./page_helpers { choose, click_clause, in_lane, names, outcome, says_added }
 
 with test_tabs
 
 test "the first draft's outcomes, flags and totals are those worked out by hand" {
   tab = open_tab("/")
-  expect tab.texts(css(".lane h3")) == ["Maya", "Omar", "Nell", "Viktor", "Priya", "Theo"]
+  expect names(tab) == ["Maya", "Omar", "Nell", "Viktor", "Priya", "Theo"]
   expect tab.texts(css(".outcome")) == [
     "Written off on day 25",
     "Paid on day 6",

@@ -1,9 +1,8 @@
-import json
 import test_tabs { BoundingBox, BrowserTab, css, open_tab, wait }
 import ../rules/clause { Action, Span }
 import ../rules/customer { Customer }
 import ../rules/workspace { Workspace }
-import ./page_helpers { choose, in_lane, marks, open_marked }
+import ./page_helpers { choose, in_lane, marks, open_marked, save_elsewhere }
 
 with test_tabs
 
@@ -21,8 +20,7 @@ test "a payment shows what it canceled" {
 
 test "a card payment shows the retry that it called off" {
   tab = open_tab("/")
-  tab.click("Examples")
-  tab.click("Strict")
+  choose(tab, "Strict")
   tab.click("Add a retry")
   tab.type("When", "On a set day overdue")
   tab.type("Day", "8")
@@ -129,7 +127,7 @@ fn expect_each_notice_seen(tab: BrowserTab, within: Str) {
 test "on the longest timeline no notice covers another, and each is above its day" {
   set_time_limit(120s)
   tab = open_tab("/")
-  tab.store(:local, "workspace", json.encode(crowded_work()))
+  save_elsewhere(tab, crowded_work())
   expect tab.texts(css(".ticks > span")).last() == "91"
 
   // The timeline is then at its narrowest, and just wide enough for each of the other layouts.

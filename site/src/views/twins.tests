@@ -1,10 +1,9 @@
 // Editing one of several identical customers, while another tab changes the timelines.
-import json
-import test_tabs { BrowserTab, css, in_row, open_blank_tab, open_tab }
+import test_tabs { BrowserTab, css, in_row, open_tab }
 import ../rules/customer { Customer }
 import ../rules/terms { Plan }
 import ../rules/workspace { Workspace }
-import ./page_helpers { choose }
+import ./page_helpers { choose, open_with, save_elsewhere, stored_work }
 
 with test_tabs
 
@@ -66,9 +65,9 @@ test "if another tab only changes the rules, the twin who's open is saved in pla
 
 test "if a twin was changed in a save that this tab missed, the other isn't saved over" {
   tab = open_first_twin()
-  var work = json.decode<Workspace>(tab.stored(:local, "workspace") else panic("it was saved"))
+  var work = stored_work(tab)
   work.customers[6].plan = :enterprise
-  tab.store(:local, "workspace", json.encode(work), is_heard: false)
+  save_elsewhere(tab, work, is_heard: false)
   tab.click("Save")
   expect tab.is_visible(notice)
   tab.click("Save")
@@ -86,9 +85,8 @@ type Plans = List<Plan> where 1 <= it.size <= 4
 
 fn Person.customer(self) -> Customer { Customer { name: "Sam", plan: @plan, reason: :closed } }
 
-fn save_elsewhere(tab: BrowserTab, people: [Person]) {
-  work = Workspace { clauses: [], customers: people.map(it => it.customer()) }
-  tab.store(:local, "workspace", json.encode(work))
+fn work_with(people: [Person]) -> Workspace {
+  Workspace { clauses: [], customers: people.map(it => it.customer()) }
 }
 
 // The last of the versions is the current one, and the rest are the other tab's Undo.
@@ -113,9 +111,7 @@ test "whatever another tab does, saving or removing touches only the customer wh
   set_time_limit(120s)
   var people = List.filled_by(plans.size, id => Person { id, plan: plans[id] })
   mine = copy people[opened % plans.size]
-  tab = open_blank_tab()
-  save_elsewhere(tab, people)
-  tab.visit("/")
+  tab = open_with(work_with(people))
   edit_lane(tab, mine.id)
   tab.type("Name", "Ines")
 
@@ -125,7 +121,7 @@ test "whatever another tab does, saving or removing touches only the customer wh
     now = versions[versions.size - 1]
     if people.any(it => it.plan == mine.plan and not now.has(it)) { has_twin_gone = true }
     people = now
-    save_elsewhere(tab, people)
+    save_elsewhere(tab, work_with(people))
   }
 
   var expected = people.map(it => it.customer())
@@ -143,6 +139,5 @@ test "whatever another tab does, saving or removing touches only the customer wh
     if removes { _ = expected.remove(position) } else { expected[position] = edited }
   }
 
-  stored = tab.stored(:local, "workspace") else panic("something has been saved")
-  expect json.decode<Workspace>(stored).customers == expected
+  expect stored_work(tab).customers == expected
 }
