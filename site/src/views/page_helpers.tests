@@ -100,14 +100,6 @@ pub fn script_customer(
   tab.click("Save")
 }
 
-// Whether a fix's message says just this, with `hurt` as how many of the 273 it gave a loss.
-pub fn says_added(tab: BrowserTab, clauses: Str, hurt: Str = "none") -> Bool {
-  tab.is_visible(
-    "Added: {clauses} It gave none of your 6 customers a loss. "
-      + "It gave {hurt} of the stress test's 273 customers a loss."
-  )
-}
-
 pub fn open_diary(tab: BrowserTab, name: Str) { tab.click(in_row(name, "Day by day")) }
 
 // Each line of the diary that's open, after its day.

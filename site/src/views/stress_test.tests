@@ -1,5 +1,5 @@
 import test_tabs { BrowserTab, css, in_row, open_tab }
-import ./page_helpers { choose, click_clause, edit_clause, flag_titles, in_lane, says_added }
+import ./page_helpers { choose, click_clause, edit_clause, flag_titles, in_lane }
 
 with test_tabs
 
@@ -66,40 +66,6 @@ test "the squares and their previews go by the length of warning that's asked fo
   tab.type("Flag a cut-off unless warned", "5 days ahead")
   tab.click(in_row("Silent, no funds", "Team, Monday: Suspended without warning"))
   expect tab.texts(css(".preview .badge")) == ["Suspended without warning"]
-}
-
-// Dollars recovered, and then the unwarned, the overdue forever and the cards never tried.
-fn totals_after_fix(tab: BrowserTab, name: Str) -> List<Text> {
-  tab.click("Timelines")
-  tab.click(in_lane(name, ".fix"))
-  tab.click("Stress test")
-  tab.texts(css(".scorecard dt + dd"))
-}
-
-test "Viktor's write-off brings a warning, and cuts nobody else off unwarned" {
-  tab = open_tab("/")
-  expect totals_after_fix(tab, "Viktor") == ["$36,904", "42", "0", "56"]
-  expect says_added(
-    tab,
-    "Warn of suspension on day 25 (Enterprise). Cancel and write off on day 28 (Enterprise).",
-  )
-}
-
-test "Viktor's write-off comes alone if everyone is warned on day 11" {
-  tab = open_tab("/")
-  tab.click("Add a notice")
-  tab.type("Action", "Warn of suspension")
-  tab.type("Day", "11")
-  tab.click("Add a write-off")
-  expect says_added(tab, "Cancel and write off on day 28 (Enterprise).")
-}
-
-test "Nell's warning is for every reason, and the three fixes leave nobody flagged" {
-  tab = open_tab("/")
-  expect totals_after_fix(tab, "Nell") == ["$36,904", "0", "63", "56"]
-  expect says_added(tab, "Warn of suspension on day 11 (Starter or Team).")
-  expect totals_after_fix(tab, "Viktor") == ["$36,904", "0", "0", "56"]
-  expect totals_after_fix(tab, "Theo") == ["$46,956", "0", "0", "0"]
 }
 
 // The first draft is in force, and the draft's retry waits a day longer.

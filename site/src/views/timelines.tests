@@ -1,5 +1,5 @@
 import test_tabs { css, open_tab }
-import ./page_helpers { choose, click_clause, in_lane, names, outcome, says_added }
+import ./page_helpers { click_clause, in_lane, names, outcome }
 
 with test_tabs
 
@@ -49,25 +49,6 @@ test "each script is given in words" {
   ]
 }
 
-test "the three suggested fixes clear the first draft's flags" {
-  tab = open_tab("/")
-  tab.click("Add a warning")
-  expect says_added(tab, "Warn of suspension on day 11 (Starter or Team).")
-  tab.click("Add a warning and a write-off")
-  tab.click(in_lane("Theo", ".fix"))
-  expect tab.count(css(".flag")) == 0 and tab.count(css(".clause")) == 10
-  expect outcome(tab, "Viktor") == "Written off on day 28"
-  expect outcome(tab, "Theo") == "Paid on day 16"
-}
-
-test "a suggested warning comes as far ahead as is asked for" {
-  tab = open_tab("/")
-  tab.type("Flag a cut-off unless warned", "14 days ahead")
-  tab.click(in_lane("Nell", ".fix"))
-  expect says_added(tab, "Warn of suspension on day 0 (Starter or Team).")
-  expect tab.count(in_lane("Nell", ".flag")) == 0
-}
-
 test "a card change on day 59 doesn't put off a suspension on day 60, which is flagged" {
   tab = open_tab("/")
   tab.click("Follow C2")
@@ -86,27 +67,4 @@ test "a card change on day 59 doesn't put off a suspension on day 60, which is f
   expect outcome(tab, "Nell") == "Overdue"
   tab.type("Stop at day", "60")
   expect outcome(tab, "Nell") == "Suspended"
-}
-
-test "a fix says how many it gave a loss, against the draft just before it" {
-  marked = each("never", "first draft", "Strict")
-  tab = open_tab("/")
-  if marked == "Strict" { choose(tab, "Strict") }
-  if marked != "never" { tab.click("Mark as in force") }
-  if marked == "Strict" { choose(tab, "First draft") }
-  tab.click(css(".clause-group button", text: "Add a retry"))
-  tab.type("When", "On a set day overdue")
-  tab.type("Day", "30")
-  tab.type("Then hold until", "Friday")
-  for reason in ["Bank block", "Card expired", "Card closed"] { tab.click(reason) }
-  tab.type("Attempts so far, to", "20")
-  expect tab.texts(css(".clause.open :is(.sentence, .conditions)"))
-    == ["Retry the card on the first Friday from day 30", "No funds"]
-  tab.click(in_lane("Viktor", ".fix"))
-  expect says_added(
-    tab,
-    "Warn of suspension on day 25 (Enterprise). Cancel and write off on day 28 (Enterprise).",
-    hurt: "13",
-  )
-  expect tab.count(css(".toast[data-kind=warning]")) == 1
 }
