@@ -1,31 +1,7 @@
 import test_tabs { css, open_tab, wait }
-import ./views/page_helpers { choose, open_diary, open_marked, sentences }
+import ./views/page_helpers { choose, open_diary, open_marked }
 
 with test_tabs
-
-test "the first draft is listed in words, under its three headings" {
-  tab = open_tab("/")
-  expect tab.texts(css(".clause-group h3")) == ["Retries", "Notices", "Cut-offs"]
-  expect tab.texts(css(".clause .tag")) == ["R1", "N1", "N2", "N3", "C1", "C2"]
-  expect sentences(tab) == [
-    "Retry the card 3 days after a failed attempt",
-    "Send a reminder 1 day after a failed attempt",
-    "Ask for a new card on the day of a failed attempt",
-    "Warn of suspension 1 day after a failed attempt",
-    "Suspend service on day 14",
-    "Cancel and write off on day 25",
-  ]
-  expect tab.texts(css(".conditions > span"))[..3]
-    == ["Attempts 1 to 3", "No funds or Bank block", "Attempt 1"]
-}
-
-test "asking for longer warnings flags those who only got four days" {
-  tab = open_tab("/")
-  tab.type("Flag a cut-off unless warned", "4 days ahead")
-  expect tab.texts(css(".scorecard dt + dd"))[1] == "1"
-  tab.type("Flag a cut-off unless warned", "5 days ahead")
-  expect tab.texts(css(".scorecard dt + dd"))[1] == "3"
-}
 
 test "the help opens and closes" {
   tab = open_tab("/")

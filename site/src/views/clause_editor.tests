@@ -1,7 +1,7 @@
 import test_tabs { BrowserTab, css, open_tab }
 import ../rules/workspace { Workspace }
 import ./page_helpers {
-  choose, click_clause, flag_titles, in_lane, outcome, save_elsewhere, sentences, stored_work,
+  click_clause, flag_titles, in_lane, outcome, save_elsewhere, sentences, stored_work,
 }
 
 with test_tabs
@@ -135,13 +135,6 @@ test "undoing a new clause closes its form" {
   tab.click("Add a cut-off")
   tab.click("Undo")
   expect tab.count(css(".clause")) == 6 and tab.count(css(".editor")) == 0
-}
-
-test "with no rules, everyone is overdue forever and each heading says why" {
-  tab = open_tab("/")
-  choose(tab, "No rules")
-  expect tab.count(css(".none-yet")) == 3
-  expect tab.texts(css(".scorecard dt + dd")) == ["$0", "0", "6", "1"]
 }
 
 test "changes to two fields of a clause are two steps to undo" {

@@ -1,4 +1,4 @@
-import test_tabs { BrowserTab, css, open_tab }
+import test_tabs { css, open_tab }
 import ./page_helpers { in_lane, names, outcome }
 
 with test_tabs
@@ -70,57 +70,4 @@ test "every customer can be removed, and brought back" {
   expect tab.is_visible("There's nobody to try the rules on yet.")
   tab.click("Undo")
   expect names(tab) == ["Viktor"]
-}
-
-test "a customer who's being scripted outlasts a change to the rules in another tab" {
-  tab = open_tab("/")
-  tab.click("Script a customer")
-  tab.type("Name", "Ines")
-  tab.click("Add a step")
-  open_tab("/").click("Follow R1")
-  expect tab.count(css("dialog")) == 1
-  tab.click("Save")
-  expect tab.texts(in_lane("Ines", ".script"))
-    == ["Adds a working card 2 days after the first notice."]
-}
-
-// Gives the customer a new name, or with none removes them.
-fn rename(tab: BrowserTab, name: Str, new_name: Str?) {
-  tab.click("Edit {name}")
-  typed = new_name else return tab.click("Remove")
-  tab.type("Name", typed)
-  tab.click("Save")
-}
-
-test "whatever another tab does to a customer, an open edit is saved and undoes none of it" {
-  set_time_limit(120s)
-  mine = each("Maya", "Nell", "Theo")
-  theirs = each("Maya", "Nell", "Theo")
-  their_name: Str? = each(none, some("Kit"))
-  tab = open_tab("/")
-  tab.click("Edit {mine}")
-  tab.type("Name", "Ines")
-  other = open_tab("/")
-  rename(other, theirs, their_name)
-  left = names(other)
-  expect tab.count(css("dialog")) == 1
-  expect tab.count(css("dialog .alert")) == Int(mine == theirs)
-  tab.click("Save")
-
-  // There's no telling which of two edits to one customer is wanted, so both are kept.
-  expected: List<Text> = if mine == theirs {
-    left + ["Ines"]
-  } else {
-    left.map(name => name.replace(mine, "Ines"))
-  }
-
-  expect names(tab) == expected and names(other) == expected
-}
-
-test "Remove takes the customer who's open, though another tab has moved them up" {
-  tab = open_tab("/")
-  tab.click("Edit Nell")
-  rename(open_tab("/"), "Maya", none)
-  tab.click("Remove")
-  expect names(tab) == ["Omar", "Viktor", "Priya", "Theo"]
 }

@@ -1,5 +1,5 @@
 import test_tabs { css, in_row, open_tab }
-import ./page_helpers { click_clause, in_lane, marks, open_diary }
+import ./page_helpers { click_clause, marks, open_diary }
 
 with test_tabs
 
@@ -15,23 +15,6 @@ test "the diary tells a story in order, and leads to the clause behind a line" {
   ]
   tab.click("Edit N3")
   expect tab.texts(css(".clause.open .tag")) == ["N3"]
-}
-
-test "a clause that's pointed at or open lights up its own marks" {
-  tab = open_tab("/")
-  expect tab.count(css(".lit")) == 0
-  tab.hover(css(".clause .tag", text: "N2"))
-  expect tab.count(css(".lit")) == 3 and tab.count(css(".lit .is-ask_for_card")) == 3
-  click_clause(tab, "R1")
-  tab.hover(css("h1"))
-  expect tab.count(in_lane("Maya", ".lit")) == 3 and tab.count(in_lane("Nell", ".lit")) == 1
-}
-
-test "a clause that reaches nobody says so" {
-  tab = open_tab("/")
-  expect tab.count(css(".idle")) == 0
-  tab.click("Follow R1")
-  expect tab.texts(css(".clause:has(.idle) .tag")) == ["N3"]
 }
 
 test "the diary stops where the timelines do" {

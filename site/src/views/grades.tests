@@ -1,4 +1,4 @@
-// The owner's cases for comparing a draft with the rules in force.
+// The counts of grades, and the totals beside them, on the timelines and in the stress test.
 import test_tabs { BrowserTab, css, open_tab }
 import ./page_helpers {
   choose, click_clause, download_work, edit_clause, open_marked, open_text, sentences,

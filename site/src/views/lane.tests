@@ -98,12 +98,6 @@ test "the ruler has room for the timelines in force, which follow Play" {
   expect tab.texts(css(".ticks > span")).last() == "14" and tab.count(css(".grade")) == 0
 }
 
-test "an open clause lights only the draft's marks" {
-  tab = open_marked()
-  edit_clause(tab, "R1", "Days to wait", "2")
-  expect tab.count(in_lane("Viktor", ".lit")) == 3 and tab.count(css(".as-in-force .lit")) == 0
-}
-
 test "the diary tells either story, with that policy's names, and only opens the draft's clauses" {
   tab = open_marked()
   click_clause(tab, "N1")

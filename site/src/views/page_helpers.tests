@@ -73,6 +73,8 @@ pub fn download_work(tab: BrowserTab) -> Text {
   tab.downloads().last()?.body.utf8() else panic("a text file has been downloaded")
 }
 
+pub const same_card = "Enters the same card again"
+
 // The cue for a step that's taken on a set day.
 pub const renewal = "the renewal fails"
 

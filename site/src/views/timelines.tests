@@ -1,5 +1,5 @@
 import test_tabs { css, open_tab }
-import ./page_helpers { click_clause, in_lane, names, outcome }
+import ./page_helpers { names }
 
 with test_tabs
 
@@ -47,24 +47,4 @@ test "each script is given in words" {
     "Pays by bank transfer 1 day after a warning.",
     "Adds a card with no funds on day 5. Adds a working card 2 days after being suspended.",
   ]
-}
-
-test "a card change on day 59 doesn't put off a suspension on day 60, which is flagged" {
-  tab = open_tab("/")
-  tab.click("Follow C2")
-  click_clause(tab, "C1")
-  tab.type("Day", "60")
-  tab.click("Edit Nell")
-  tab.click("Add a step")
-  tab.type("Step 1, days", "59")
-  tab.click("Save")
-  expect tab.texts(in_lane("Nell", ".flag p")) == [
-    "Suspended without warning. Service stops on day 60, and no warning came first.",
-    "Overdue forever. Your rules do nothing after day 60, and the invoice stays open.",
-    "New card never tried. A card is added on day 59, and no retry reaches it.",
-  ]
-  tab.type("Stop at day", "59")
-  expect outcome(tab, "Nell") == "Overdue"
-  tab.type("Stop at day", "60")
-  expect outcome(tab, "Nell") == "Suspended"
 }

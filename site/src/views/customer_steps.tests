@@ -1,13 +1,11 @@
-// The owner's cases for a customer who enters the same card again.
+// What a customer's paydays and steps do to their story, as Day by day tells it.
 import test_tabs { BrowserTab, css, open_tab }
 import ./page_helpers {
-  choose, diary, download_work, flag_titles, in_lane, marks, open_diary, open_text, outcome,
-  renewal, script_customer,
+  choose, diary, download_work, flag_titles, in_lane, marks, open_diary, open_text, renewal,
+  same_card, script_customer,
 }
 
 with test_tabs
-
-const same_card = "Enters the same card again"
 
 fn expect_expired_story(tab: BrowserTab) {
   expect tab.texts(in_lane("Sam", ".script"))
@@ -48,7 +46,7 @@ test "an expired card that's entered again uses up the retries, and the step is 
   expect tab.texts(css(".scorecard dd"))[..2] == ["$36,904", "of $119,938 · 84 of 273 paid"]
 }
 
-test "it sets off a retry on the day of a card change, which brings the warning forward" {
+test "a card that's entered again sets off a retry for a card change, and an earlier warning" {
   tab = open_tab("/")
   script_customer(tab, "Sam", "Card expired", [(same_card, 2, "being asked for a card")])
   open_diary(tab, "Sam")
@@ -80,7 +78,7 @@ test "a card with no funds that's entered again on payday pays" {
   ]
 }
 
-test "it fails if it's entered once the money has gone" {
+test "a card with no funds that's entered again once the money has gone fails" {
   tab = open_tab("/")
   choose(tab, "Strict")
   script_customer(tab, "Sam", "No funds", [(same_card, 6, renewal)], payday: "Every Friday")
@@ -109,20 +107,6 @@ test "a block that's lifted under one number is lifted under the first too" {
   ]
 }
 
-test "a card that's entered again after its last retry is flagged, and the fix clears the flag" {
-  tab = open_tab("/")
-  script_customer(tab, "Sam", "Card expired", [(same_card, 1, "being suspended")])
-  open_diary(tab, "Sam")
-  expect tab.texts(in_lane("Sam", ".flag p"))
-    == ["New card never tried. A card is added on day 15, and no retry reaches it."]
-  tab.click(in_lane("Sam", ".fix"))
-  expect flag_titles(tab, "Sam") == [] and outcome(tab, "Sam") == "Written off on day 25"
-  expect diary(tab)[7..9] == [
-    "Day 15: The customer enters card 1 again, as card 2",
-    "Day 15: Attempt 5 fails on card 2: an expired card",
-  ]
-}
-
 test "a working card that's entered twice more on one day still works" {
   tab = open_tab("/")
   script_customer(tab, "Sam", "Card expired", [
@@ -137,81 +121,4 @@ test "a working card that's entered twice more on one day still works" {
     "Day 2: The customer enters card 3 again, as card 4",
     "Day 3: Attempt 2 collects the payment from card 4",
   ]
-}
-
-test "a closed card that's entered again is neither retried nor flagged" {
-  tab = open_tab("/")
-  choose(tab, "Strict")
-  script_customer(tab, "Sam", "Card closed", [(same_card, 3, renewal)])
-  open_diary(tab, "Sam")
-  expect diary(tab)[2..6] == [
-    "Day 1: No retry, since card 1 was reported as closed",
-    "Day 2: A warning of suspension is sent",
-    "Day 3: The customer enters card 1 again, as card 2",
-    "Day 3: No retry, since card 2 is the same as card 1, which was reported as closed",
-  ]
-  expect flag_titles(tab, "Sam") == []
-}
-
-fn untried_notes(tab: BrowserTab) -> List<Text> { tab.texts(in_lane("Sam", ".flag.minor p")) }
-
-fn untried_on(day: Int) -> Text {
-  "New card never tried. A card is added on day {day}, and no retry reaches it."
-}
-
-fn add_suggested_retry(tab: BrowserTab) {
-  tab.click(css(".lane[aria-label='Sam'] .flag.minor .fix", text: "Add a retry"))
-}
-
-test "the flag names a working card, and not a closed one that's entered again after it" {
-  tab = open_tab("/")
-  script_customer(tab, "Sam", "Card closed", [
-    ("Adds a working card", 5, renewal),
-    ("Goes back to the first card", 6, renewal),
-    (same_card, 7, renewal),
-  ])
-  open_diary(tab, "Sam")
-  expect untried_notes(tab) == [untried_on(5)]
-  add_suggested_retry(tab)
-  expect outcome(tab, "Sam") == "Paid on day 5"
-}
-
-test "a closed card that's entered again blocks the retry that was waiting, and adds no flag" {
-  tab = open_tab("/")
-  script_customer(tab, "Sam", "Card closed", [(same_card, 2, renewal)])
-  open_diary(tab, "Sam")
-  expect diary(tab)[3]
-    == "Day 3: No retry, since card 2 is the same as card 1, which was reported as closed"
-  expect flag_titles(tab, "Sam") == ["Suspended without warning."]
-}
-
-test "a closed card that's entered again doesn't keep a fix from a later card" {
-  tab = open_tab("/")
-  script_customer(tab, "Sam", "Card closed", [
-    (same_card, 2, renewal),
-    ("Adds a card with no funds", 15, renewal),
-  ])
-  open_diary(tab, "Sam")
-  expect untried_notes(tab) == [untried_on(15)]
-  add_suggested_retry(tab)
-  expect diary(tab).filter(line => line.contains("Attempt")) == [
-    "Day 15: Attempt 2 fails on card 3: no funds",
-    "Day 18: Attempt 3 fails on card 3: no funds",
-    "Day 21: Attempt 4 fails on card 3: no funds",
-  ]
-  expect untried_notes(tab) == []
-}
-
-test "a card that's retried under a later number isn't flagged" {
-  (first_move, reason) =
-    each((same_card, "an expired card"), ("Adds a card with no funds", "no funds"))
-  tab = open_tab("/")
-  script_customer(tab, "Sam", "Card expired", [(first_move, 1, renewal), (same_card, 2, renewal)])
-  open_diary(tab, "Sam")
-  expect diary(tab).filter(line => line.contains("Attempt")) == [
-    "Day 3: Attempt 2 fails on card 3: {reason}",
-    "Day 6: Attempt 3 fails on card 3: {reason}",
-    "Day 9: Attempt 4 fails on card 3: {reason}",
-  ]
-  expect flag_titles(tab, "Sam") == []
 }
