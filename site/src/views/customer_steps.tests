@@ -1,8 +1,8 @@
 // What a customer's paydays and steps do to their story, as Day by day tells it.
 import test_tabs { BrowserTab, css, open_tab }
 import ./page_helpers {
-  choose, diary, download_work, flag_titles, in_lane, marks, open_diary, open_text, renewal,
-  same_card, script_customer,
+  choose, diary, download_work, flag_titles, in_lane, marks, open_diary, open_text, outcome,
+  renewal, same_card, script_customer,
 }
 
 with test_tabs
@@ -121,4 +121,60 @@ test "a working card that's entered twice more on one day still works" {
     "Day 2: The customer enters card 3 again, as card 4",
     "Day 3: Attempt 2 collects the payment from card 4",
   ]
+}
+
+test "wages that come on the day of the renewal don't count, whatever it failed for" {
+  tab = open_tab("/")
+  choose(tab, "Strict")
+  steps = [("Adds a card with no funds", 1, renewal)]
+  script_customer(tab, "Sam", "Card expired", steps, due_on: "Friday", payday: "Every Friday")
+  expect tab.has_text(in_lane("Sam", ".script"), "Gets paid on Fridays, and it lasts 2 days.")
+  open_diary(tab, "Sam")
+  expect diary(tab).filter(line => line.contains("Attempt")) == [
+    "Day 1: Attempt 2 fails on card 2: no funds",
+    "Day 2: Attempt 3 fails on card 2: no funds",
+    "Day 3: Attempt 4 fails on card 2: no funds",
+  ]
+  expect outcome(tab, "Sam") == "Written off on day 10"
+}
+
+test "a transfer that's due after a write-off is dropped" {
+  tab = open_tab("/")
+  script_customer(tab, "Sam", "Bank block", [("Pays by bank transfer", 30, renewal)])
+  open_diary(tab, "Sam")
+  expect diary(tab).last() == "Day 25: The subscription is canceled, and the invoice written off"
+  expect not diary(tab).any(line => line.contains("transfer"))
+}
+
+test "a transfer that's due after a card payment is dropped" {
+  tab = open_tab("/")
+  script_customer(tab, "Sam", "Bank block", [
+    ("Sorts it out with the bank", 1, renewal),
+    ("Pays by bank transfer", 4, renewal),
+  ])
+  open_diary(tab, "Sam")
+  expect diary(tab).has("Day 3: Attempt 2 collects the payment from card 1")
+  expect not diary(tab).any(line => line.contains("transfer"))
+}
+
+test "sorting it out with the bank gives funds to the card that's on file" {
+  tab = open_tab("/")
+  script_customer(tab, "Sam", "Bank block", [
+    ("Adds a card with no funds", 1, renewal),
+    ("Sorts it out with the bank", 2, renewal),
+  ])
+  open_diary(tab, "Sam")
+  expect diary(tab).filter(line => line.contains("bank") or line.contains("Attempt")) == [
+    "Day 0: The renewal fails: a bank block",
+    "Day 2: The customer sorts it out with the bank",
+    "Day 3: Attempt 2 collects the payment from card 2",
+  ]
+}
+
+test "sorting it out with the bank does nothing for an expired card, and has no line" {
+  tab = open_tab("/")
+  script_customer(tab, "Sam", "Card expired", [("Sorts it out with the bank", 2, renewal)])
+  open_diary(tab, "Sam")
+  expect not diary(tab).any(line => line.contains("bank"))
+  expect diary(tab).last() == "Day 25: The subscription is canceled, and the invoice written off"
 }

@@ -1,5 +1,7 @@
 import test_tabs { BrowserTab, css, open_tab, wait }
-import ./page_helpers { choose, download_work, marks, names, open_marked, open_text, outcome }
+import ./page_helpers {
+  add_sample, choose, download_work, marks, names, open_marked, open_text, outcome,
+}
 
 with test_tabs
 
@@ -216,4 +218,24 @@ test "the comparison that's copied has the clauses, the totals and the nine who 
     Paid fortnightly, Enterprise, Saturday (Worse): Stops paying.
 
     """
+}
+
+test "the comparison that's copied gives the customers on the timelines by name alone" {
+  tab = open_marked()
+  choose(tab, "Strict")
+  for day in ["Saturday", "Sunday"] {
+    add_sample(tab, "Paid on Fridays", "Starter, {day}: Written off on day 10")
+  }
+
+  tab.click("Export")
+  tab.click("Copy the comparison as text")
+  text = tab.copied() else panic("it has just been copied")
+  expect text.contains("""
+    Grades: 3 Better, 2 Worse, 0 Mixed, 3 Changed, 0 Same
+    Worse or Mixed:
+    Paid on Fridays (Worse): Stops paying.
+    Paid on Fridays (Worse): Stops paying.
+
+    Stress test, 273 customers:
+    """)
 }

@@ -85,12 +85,14 @@ pub fn script_customer(
   reason: Str,
   steps: [(Str, Int, Str)],
   plan: Str = "Starter, $19",
+  due_on: Str = "Monday",
   payday: Str = "No payday",
 ) {
   tab.click("Script a customer")
   tab.type("Name", name)
   tab.type("Plan", plan)
   tab.type("Renewal fails for", reason)
+  tab.type("Renewal falls on", due_on)
   tab.type("Gets paid", payday)
   for i, (move, days, after) in steps {
     tab.click("Add a step")
@@ -109,4 +111,20 @@ pub fn diary(tab: BrowserTab) -> List<Text> {
   days = tab.texts(css(".diary .date b"))
   lines = tab.texts(css(".diary .line"))
   List.filled_by(lines.size, i => "{days[i]}: {lines[i]}")
+}
+
+// Adds a retry for any attempt, on the first Friday from this day, and leaves it open.
+pub fn add_friday_retry(tab: BrowserTab, day: Int) {
+  tab.click(css(".clause-group button", text: "Add a retry"))
+  tab.type("When", "On a set day overdue")
+  tab.type("Day", "{day}")
+  tab.type("Then hold until", "Friday")
+  tab.type("Attempts so far, to", "20")
+}
+
+// Adds a square of the stress test to the timelines.
+pub fn add_sample(tab: BrowserTab, script: Str, square: Str) {
+  tab.click("Stress test")
+  tab.click(in_row(script, square))
+  tab.click("Add to the timelines")
 }

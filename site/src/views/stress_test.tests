@@ -1,5 +1,7 @@
 import test_tabs { BrowserTab, css, in_row, open_tab }
-import ./page_helpers { choose, click_clause, edit_clause, flag_titles, in_lane }
+import ./page_helpers {
+  add_friday_retry, choose, click_clause, edit_clause, flag_titles, in_lane, open_marked,
+}
 
 with test_tabs
 
@@ -12,6 +14,9 @@ fn open_stress_test() -> BrowserTab {
 fn column(tab: BrowserTab, number: Int) -> List<Text> {
   tab.texts(css("tbody tr > :nth-child({number})"))
 }
+
+// The plan and the weekday of the customer who's in the dialog.
+fn opened(tab: BrowserTab) -> List<Text> { [tab.value("Plan"), tab.value("Renewal falls on")] }
 
 test "the first draft's counts are those worked out by hand" {
   tab = open_stress_test()
@@ -47,6 +52,27 @@ test "a script's name opens its worst case" {
   tab = open_stress_test()
   tab.click("Silent, bank block")
   expect tab.texts(css(".preview h3")) == ["Under your rules: Never settled"]
+}
+
+test "a row keeps its own squares and its worst case when the table is sorted" {
+  tab = open_stress_test()
+  tab.click(css("th button", text: "Flagged"))
+  expect column(tab, 6) == ["0", "0", "0", "2", "5", "7", "7", "7", "21", "21", "21", "21", "21"]
+  expect tab.texts(css(".script-name"))[0] == "Calls the bank"
+  expect tab.count(css("tbody tr:first-child .square")) == 21
+  expect tab.count(css("tbody tr:first-child .square.is-paid")) == 21
+  tab.click("Paid on Fridays")
+  expect opened(tab) == ["enterprise", "monday"]
+  expect tab.texts(css(".preview h3")) == ["Under your rules: Never settled"]
+}
+
+test "one retry on the first Friday collects from all who are paid fortnightly, as from the weekly" {
+  tab = open_stress_test()
+  choose(tab, "No rules")
+  add_friday_retry(tab, 1)
+  expect tab.texts(css(".scorecard dd"))[..2] == ["$18,452", "of $119,938 · 42 of 273 paid"]
+  expect tab.texts(css(".script-name"))[..2] == ["Paid on Fridays", "Paid fortnightly"]
+  expect column(tab, 5)[..2] == ["21", "21"]
 }
 
 test "daily retries that never end are played out for everyone" {
@@ -109,4 +135,19 @@ test "while grades show, a script's name opens someone who's Worse, if anyone is
   choose(tab, "Strict")
   tab.click("Paid on Fridays")
   expect tab.texts(css(".preview .grade-note > *")) == ["Worse", "Loss: Stops paying"]
+}
+
+test "while grades show, a name opens the first who's Worse, or with no loss the first who's Better" {
+  tab = open_marked()
+  choose(tab, "Strict")
+  tab.click("Stress test")
+  tab.click("Grades")
+  tab.click("Paid on Fridays")
+  expect opened(tab) == ["starter", "saturday"] and tab.texts(css(".preview .grade")) == ["Worse"]
+  expect tab.texts(css(".preview h3"))
+    == ["Draft: Written off on day 10", "In force: Paid on day 6"]
+  tab.click("Cancel")
+  tab.click("Silent, bank block")
+  expect opened(tab) == ["enterprise", "monday"]
+  expect tab.texts(css(".preview .grade-note > *")) == ["Better", "Gain: No longer overdue forever"]
 }

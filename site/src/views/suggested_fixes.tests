@@ -1,6 +1,6 @@
 // The buttons that clear a flag: what each adds, and what the page then says of it.
 import test_tabs { BrowserTab, css, open_tab, wait }
-import ./page_helpers { choose, in_lane, outcome, renewal, script_customer }
+import ./page_helpers { add_friday_retry, choose, in_lane, outcome, renewal, script_customer }
 
 with test_tabs
 
@@ -124,22 +124,32 @@ test "a fix names the first three that it gave a loss" {
   expect_message(tab, viktors_fix, kind: "warning", own: sentence)
 }
 
+// This collects from some on Enterprise, though only after Viktor's fix would write them off.
+fn add_late_retry(tab: BrowserTab) {
+  add_friday_retry(tab, 30)
+  for reason in ["Bank block", "Card expired", "Card closed"] { tab.click(reason) }
+  expect tab.texts(css(".clause.open :is(.sentence, .conditions)"))
+    == ["Retry the card on the first Friday from day 30", "No funds"]
+}
+
 test "a fix says how many it gave a loss, against the draft just before it" {
   marked = each("never", "first draft", "Strict")
   tab = open_tab("/")
   if marked == "Strict" { choose(tab, "Strict") }
   if marked != "never" { tab.click("Mark as in force") }
   if marked == "Strict" { choose(tab, "First draft") }
-  tab.click(css(".clause-group button", text: "Add a retry"))
-  tab.type("When", "On a set day overdue")
-  tab.type("Day", "30")
-  tab.type("Then hold until", "Friday")
-  for reason in ["Bank block", "Card expired", "Card closed"] { tab.click(reason) }
-  tab.type("Attempts so far, to", "20")
-  expect tab.texts(css(".clause.open :is(.sentence, .conditions)"))
-    == ["Retry the card on the first Friday from day 30", "No funds"]
+  add_late_retry(tab)
   press_fix(tab, "Viktor")
   expect_message(tab, viktors_fix, kind: "warning", others: "13")
+}
+
+test "a fix that gives both groups a loss counts each" {
+  tab = open_tab("/")
+  add_late_retry(tab)
+  script_customer(tab, "Ines", "Bank block", pays_late, plan: enterprise)
+  press_fix(tab, "Viktor")
+  own = "It gave 1 of your 7 customers a loss: Ines."
+  expect_message(tab, viktors_fix, kind: "warning", own: own, others: "13")
 }
 
 test "a long name with no spaces fits the message on a phone" {

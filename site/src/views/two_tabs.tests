@@ -1,9 +1,9 @@
 // Editing a customer while another tab changes the work. Identical customers are called twins.
-import test_tabs { BrowserTab, css, in_row, open_tab }
+import test_tabs { BrowserTab, css, open_tab }
 import ../rules/customer { Customer }
 import ../rules/terms { Plan }
 import ../rules/workspace { Workspace }
-import ./page_helpers { choose, in_lane, names, open_with, save_elsewhere, stored_work }
+import ./page_helpers { add_sample, choose, in_lane, names, open_with, save_elsewhere, stored_work }
 
 with test_tabs
 
@@ -66,14 +66,26 @@ test "Remove takes the customer who's open, though another tab has moved them up
   expect names(tab) == ["Omar", "Viktor", "Priya", "Theo"]
 }
 
+test "a customer whom another tab removes and then brings back is saved in their own place" {
+  tab = open_tab("/")
+  tab.click("Edit Nell")
+  tab.type("Name", "Ines")
+  other = open_tab("/")
+  rename(other, "Nell", none)
+  expect tab.is_visible(notice) and not tab.is_visible("Remove")
+  other.click("Undo")
+  expect not tab.is_visible(notice) and tab.is_visible("Remove")
+  tab.click("Save")
+  expect names(tab) == ["Maya", "Omar", "Ines", "Viktor", "Priya", "Theo"]
+  expect names(other) == names(tab)
+}
+
 // The first of two identical customers is open, with Team chosen and not yet saved.
 fn open_first_twin() -> BrowserTab {
   tab = open_tab("/")
   choose(tab, "Strict")
   for _ in 0..2 {
-    tab.click("Stress test")
-    tab.click(in_row("Paid on Fridays", "Starter, Monday: Written off on day 10"))
-    tab.click("Add to the timelines")
+    add_sample(tab, "Paid on Fridays", "Starter, Monday: Written off on day 10")
   }
 
   edit_lane(tab, 6)
