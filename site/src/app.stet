@@ -2,6 +2,7 @@ import widgets/shortcuts { Command }
 import widgets/tabs
 import widgets/toasts
 import widgets/tooltips
+import ./bench
 import ./desk
 import ./views/clause_list { ClauseList }
 import ./views/customer_editor { CustomerEditor }
@@ -82,7 +83,7 @@ view Page() {
 }
 
 view JumpBar() {
-  live flags = desk.runs.sum(run => run.flags.size)
+  live flags = bench.timelines.runs.sum(run => run.flags.size)
 
   <nav class="jump-bar" aria-label="Go to">
     <button class="ghost" on.click={Window.scroll_to("rules")}>"Rules"</button>

@@ -5,10 +5,8 @@ import extra/undo { History }
 import widgets/toasts
 import ./rules/bookmark { Bookmark }
 import ./rules/clause { Clause }
-import ./rules/comparison { compare_all }
 import ./rules/customer { Customer }
 import ./rules/flags { WarningDays }
-import ./rules/run { run }
 import ./rules/workspace { Workspace }
 
 live saved = storage.slot("workspace", Workspace.example(), on.outside_change: forget_history())
@@ -39,12 +37,6 @@ pub live clauses = @workspace.clauses
 pub live in_force = @workspace.in_force
 pub live customers = @workspace.customers
 pub live warning_days = @workspace.warning_days
-pub live runs = @customers.map(customer => run(@clauses, customer, @warning_days))
-
-pub live runs_in_force =
-  @in_force.map(clauses => @customers.map(customer => run(clauses, customer, @warning_days)))
-
-pub live comparisons = @runs_in_force.map(before => compare_all(before, @runs))
 pub live can_undo = @burst_is_step or @history.can_undo()
 pub live can_redo = not @burst_is_step and @history.can_redo()
 pub live is_unreadable = @saved.is_unreadable

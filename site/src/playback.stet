@@ -1,6 +1,8 @@
 // Plays the timelines out a day at a time.
-import ./desk
-import ./rules/story { Story }
+import ./bench
+import ./rules/clause { Clause }
+import ./rules/run { Run }
+import ./rules/story { Story, play }
 import ./words/chart
 
 const day_length = 400ms
@@ -8,26 +10,22 @@ const day_length = 400ms
 var chosen_day: Size? = none
 pub var is_playing = false
 
-// A customer who's Same has no timeline in force, so theirs needs no room on the axis.
-live drawn_in_force: List<Story> = match (desk.runs_in_force, desk.comparisons) {
-  (some(runs), some(comparisons)) => {
-    var stories = List<Story>()
-    for i, run in runs {
-      if comparisons[i].grade is not :same { stories.push(run.story) }
-    }
-
-    stories
-  }
-  else => []
-}
-
-pub live axis = chart.axis_for(desk.runs.map(run => run.story) + @drawn_in_force)
+// The axis has room for every timeline that's drawn.
+pub live axis = chart.axis_for(
+  bench.timelines.runs.map(run => run.story)
+    + bench.timelines.trials.filter_map(trial => trial.second_timeline()?.run.story)
+)
 
 // The day that the timelines are stopped at. At the end of the axis it's none, and they show all.
 pub live day: Size? = if @chosen_day is some(chosen) and chosen < @axis.last_day {
   chosen
 } else {
   none
+}
+
+// The story of a run under these clauses, as far as the timelines have been played.
+pub fn so_far(whole: Run, clauses: [Clause]) -> Story {
+  play(clauses, whole.story.customer, last_day: @day else return whole.story)
 }
 
 task advance {

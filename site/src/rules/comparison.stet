@@ -27,32 +27,24 @@ pub type Comparison {
 
 pub fn Comparison.has_loss(self) -> Bool { not @losses.is_empty() }
 
-pub fn compare(in_force: Run, draft: Run) -> Comparison {
-  require in_force.story.customer == draft.story.customer
-  claim every harm: Harm { result.losses.has(harm) == is_loss(harm, in_force, draft) }
-  claim every harm: Harm { result.gains.has(harm) == is_loss(harm, draft, in_force) }
+// `before` is the run under the rules in force, and `after` is the run under the draft.
+pub fn compare(before: Run, after: Run) -> Comparison {
+  require before.story.customer == after.story.customer
+  claim every harm: Harm { result.losses.has(harm) == is_loss(harm, before, after) }
+  claim every harm: Harm { result.gains.has(harm) == is_loss(harm, after, before) }
   claim (result.grade is :same)
-    == (result.gains.is_empty() and result.losses.is_empty() and is_one_story(in_force, draft))
+    == (result.gains.is_empty() and result.losses.is_empty() and is_one_story(before, after))
 
-  gains = harms_only_in(in_force, draft)
-  losses = harms_only_in(draft, in_force)
+  gains = harms_only_in(before, after)
+  losses = harms_only_in(after, before)
   grade: Grade = match (gains.is_empty(), losses.is_empty()) {
     (false, true) => :better
     (true, false) => :worse
     (false, false) => :mixed
-    (true, true) => if has_same_events(in_force, draft) { :same } else { :changed }
+    (true, true) => if has_same_events(before, after) { :same } else { :changed }
   }
 
   Comparison { grade, gains, losses }
-}
-
-// Both lists have the same customers, in the same order.
-pub fn compare_all(in_force: [Run], draft: [Run]) -> List<Comparison> {
-  require in_force.size == draft.size
-  claim result.size == draft.size
-  claim every i in 0..draft.size { result[i] == compare(in_force[i], draft[i]) }
-
-  List.filled_by(draft.size, i => compare(in_force[i], draft[i]))
 }
 
 fn harms_only_in(played: Run, other: Run) -> List<Harm> {
@@ -93,17 +85,16 @@ spec fn is_suspended(played: Run) -> Bool {
   played.story.invoice.log.any(entry => entry.event is :suspended)
 }
 
-spec fn is_loss(harm: Harm, in_force: Run, draft: Run) -> Bool {
+spec fn is_loss(harm: Harm, before: Run, after: Run) -> Bool {
   match harm {
-    :unpaid => pays(in_force) and not pays(draft)
-    :unwarned => draft.flags.any(it => it is :unwarned(_, _))
-      and not in_force.flags.any(it => it is :unwarned(_, _))
-    :overdue_forever =>
-      draft.flags.has(:overdue_forever) and not in_force.flags.has(:overdue_forever)
-    :card_never_tried => draft.flags.any(it => it is :card_never_tried(_))
-      and not in_force.flags.any(it => it is :card_never_tried(_))
+    :unpaid => pays(before) and not pays(after)
+    :unwarned => after.flags.any(it => it is :unwarned(_, _))
+      and not before.flags.any(it => it is :unwarned(_, _))
+    :overdue_forever => after.flags.has(:overdue_forever) and not before.flags.has(:overdue_forever)
+    :card_never_tried => after.flags.any(it => it is :card_never_tried(_))
+      and not before.flags.any(it => it is :card_never_tried(_))
     :suspended_first =>
-      pays(in_force) and pays(draft) and is_suspended(draft) and not is_suspended(in_force)
+      pays(before) and pays(after) and is_suspended(after) and not is_suspended(before)
   }
 }
 

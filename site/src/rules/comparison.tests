@@ -2,6 +2,7 @@ import ./clause { Days }
 import ./examples { Preset }
 import ./rule_helpers { move_on_day, on_day, scripted, silent }
 import ./stress
+import ./trial { play_both }
 
 fn with_days(preset: Preset, position: Size, days: Days) -> List<Clause> {
   var clauses = preset.clauses()
@@ -11,8 +12,8 @@ fn with_days(preset: Preset, position: Size, days: Days) -> List<Clause> {
 
 // The stress test's counts of Better, Worse, Mixed, Changed and Same.
 fn counts(in_force: [Clause], draft: [Clause], warning_days: WarningDays = 3) -> List<Int> {
-  all = compare_all(stress.all_runs(in_force, warning_days), stress.all_runs(draft, warning_days))
-  Grade.all.map(grade => all.count(it => it.grade == grade))
+  trials = play_both(in_force, draft, stress.customers(), warning_days)
+  Grade.all.map(grade => trials.count(trial => trial.comparison()?.grade == grade))
 }
 
 test "the stress test's grades are the owner's" {

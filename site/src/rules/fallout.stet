@@ -4,6 +4,7 @@ import ./comparison { compare }
 import ./customer { Customer }
 import ./run { run }
 import ./stress
+import ./trial { play_both }
 import ./workspace { Workspace }
 
 // The customers who have a loss, in their order on the page.
@@ -26,18 +27,8 @@ pub fn fallout(work: Workspace, added: [Clause]) -> Fallout {
 fn hurt(customers: [Customer], work: Workspace, added: [Clause]) -> List<Customer> {
   claim result.is_empty() == every customer in customers { not has_loss(customer, work, added) }
 
-  amended = work.clauses + added
-  var found = List<Customer>()
-  for i, customer in customers {
-    invariant found.is_empty() == every done in 0..i { not has_loss(customers[done], work, added) }
-
-    before = run(work.clauses, customer, work.warning_days)
-    if compare(before, run(amended, customer, work.warning_days)).has_loss() {
-      found.push(customer)
-    }
-  }
-
-  found
+  trials = play_both(work.clauses, work.clauses + added, customers, work.warning_days)
+  trials.filter(trial => trial.has_loss()).map(trial => trial.run.story.customer)
 }
 
 spec fn has_loss(customer: Customer, work: Workspace, added: [Clause]) -> Bool {

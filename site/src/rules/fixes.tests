@@ -1,5 +1,6 @@
 import ./clause { Span }
 import ./rule_helpers { move_on_day, on_day, scripted, silent }
+import ./run { run_all }
 import ./stress
 
 // What's suggested for the first flag.
@@ -94,9 +95,7 @@ test "a suggested write-off takes nobody by surprise, however the flagged custom
     :overdue_forever,
     warning_days,
   ) else panic("there's a fix for each of these")
-  for base in stress.scripts {
-    for played in stress.variations(clauses + added, base, warning_days) {
-      expect not played.flags.any(flag => flag is :unwarned(_, _))
-    }
+  for played in run_all(clauses + added, stress.customers(), warning_days) {
+    expect not played.flags.any(flag => flag is :unwarned(_, _))
   }
 }

@@ -241,15 +241,13 @@ fn Model.flagged(self, warning_days: Int) -> List<Harm> {
   found
 }
 
-fn modeled_losses(in_force: Model, draft: Model, warning_days: Int) -> List<Harm> {
+fn modeled_losses(before: Model, after: Model, warning_days: Int) -> List<Harm> {
   var found = List<Harm>()
-  if in_force.has_paid() and not draft.has_paid() { found.push(:unpaid) }
-  found.append(draft.flagged(warning_days).filter(it => not in_force.flagged(warning_days).has(it)))
+  if before.has_paid() and not after.has_paid() { found.push(:unpaid) }
+  found.append(after.flagged(warning_days).filter(it => not before.flagged(warning_days).has(it)))
   is_newly_suspended =
-    draft.cue_day(:suspension) is not none and in_force.cue_day(:suspension) is none
-  if in_force.has_paid() and draft.has_paid() and is_newly_suspended {
-    found.push(:suspended_first)
-  }
+    after.cue_day(:suspension) is not none and before.cue_day(:suspension) is none
+  if before.has_paid() and after.has_paid() and is_newly_suspended { found.push(:suspended_first) }
 
   found
 }

@@ -25,6 +25,10 @@ pub fn run(clauses: [Clause], customer: Customer, warning_days: WarningDays) -> 
   Run { story, flags: found }
 }
 
+pub fn run_all(clauses: [Clause], customers: [Customer], warning_days: WarningDays) -> List<Run> {
+  customers.map(customer => run(clauses, customer, warning_days))
+}
+
 pub fn Run.is_paid(self) -> Bool { @story.invoice.status is :paid }
 
 pub fn Run.notices(self) -> Int {

@@ -1,9 +1,8 @@
 // The stress test: each of a set of scripts, on every plan, with the renewal on every weekday. A
 // policy that suits a handful of customers can still fail the one whose renewal is a day later.
-import ./clause { Clause }
 import ./customer { Cue, Customer, Delay, Move, Name, Step }
-import ./flags { WarningDays }
-import ./run { Run, run }
+import ./flags
+import ./run { Run }
 import ./terms { Plan, Reason, Weekday }
 
 fn script(name: Name, reason: Reason, steps: [Step] = []) -> Customer {
@@ -38,12 +37,10 @@ fn customers_for(base: Customer) -> List<Customer> {
 // Everyone, a script at a time.
 pub fn customers() -> List<Customer> { scripts.flat_map(customers_for) }
 
-pub fn variations(clauses: [Clause], base: Customer, warning_days: WarningDays) -> List<Run> {
-  customers_for(base).map(customer => run(clauses, customer, warning_days))
-}
-
-pub fn all_runs(clauses: [Clause], warning_days: WarningDays) -> List<Run> {
-  customers().map(customer => run(clauses, customer, warning_days))
+// Splits a list that has an item for each of `customers`, in their order, into one for each script.
+pub fn by_script<T: Copy + Owned>(everyone: [T]) -> List<List<T>> {
+  each_has = Plan.all.size * Weekday.all.size
+  List.filled_by(scripts.size, i => copy everyone[i * each_has..(i + 1) * each_has])
 }
 
 pub table Verdict  | label: Str {

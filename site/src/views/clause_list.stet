@@ -1,5 +1,6 @@
 // The policy, as a card for each clause.
 import icons { Icon }
+import ../bench
 import ../desk
 import ../rules/clause { Clause, Kind }
 import ../rules/policy
@@ -38,7 +39,7 @@ pub view ClauseList() {
 view ClauseCard(position: Size, clause: Clause) {
   live tag = policy.tag(desk.clauses, position)
   live is_open = desk.open_clause == position
-  live is_idle = clause.is_on and not desk.runs.any(run => run.involves(position))
+  live is_idle = clause.is_on and not bench.timelines.runs.any(run => run.involves(position))
 
   fn close() {
     desk.close_clause()

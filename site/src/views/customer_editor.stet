@@ -1,10 +1,10 @@
 // The dialog in which a customer is scripted, with a preview of what the rules would do to them.
 import icons { Icon }
 import widgets/dialog
+import ../bench { bench }
 import ../desk { Subject }
-import ../rules/comparison { compare }
 import ../rules/customer { Cue, Customer, Move, Name, Payday, Step }
-import ../rules/run { Run, run }
+import ../rules/run { Run }
 import ../rules/terms { Plan, Reason, Weekday }
 import ../words/chart
 import ../words/story_words
@@ -150,21 +150,24 @@ view Steps(edit steps: List<Step>) {
   </section>
 }
 
+// Unlike a timeline, it shows both stories even if they're Same.
 view Preview(customer: Customer) {
-  live played = run(desk.clauses, customer, desk.warning_days)
-  live in_force = desk.in_force.map(clauses => run(clauses, customer, desk.warning_days))
+  live alone = bench([customer])
+  live trial = @alone.trials[0]
   live axis = chart.axis_for(
-    if @in_force is some(before) { [@played.story, before.story] } else { [@played.story] }
+    if @trial.baseline is some(it) { [@trial.run.story, it.run.story] } else { [@trial.run.story] }
   )
 
+  label = if @trial.baseline is none { "Under your rules" } else { "Draft" }
+
   <section class="preview" aria-label="Preview">
-    if @in_force is some(before) { <GradeNote comparison={compare(before, @played)}/> }
-    <Outcome label={if @in_force is none { "Under your rules" } else { "Draft" }} played={@played}/>
-    <Track story={@played.story} axis={@axis} clauses={desk.clauses}/>
-    if @in_force is some(before) and desk.in_force is some(clauses) {
+    if @trial.comparison() is some(comparison) { <GradeNote comparison={comparison}/> }
+    <Outcome label={label} played={@trial.run}/>
+    <Track story={@trial.run.story} axis={@axis} clauses={desk.clauses}/>
+    if @trial.baseline is some(before) {
       <div class="as-in-force">
-        <Outcome label="In force" played={before}/>
-        <Track story={before.story} axis={@axis} clauses={clauses} is_in_force={true}/>
+        <Outcome label="In force" played={before.run}/>
+        <Track story={before.run.story} axis={@axis} clauses={before.clauses} is_in_force={true}/>
       </div>
     }
   </section>

@@ -1,8 +1,10 @@
 // A story in words, with the clause that's behind each line.
 import ../desk
+import ../playback
 import ../rules/clause { Clause }
 import ../rules/policy
 import ../rules/story { Story }
+import ../rules/trial { Baseline }
 import ../words/beats { beats }
 import ../words/clause_words
 import ./track { Glyph }
@@ -11,10 +13,10 @@ import ./track { Glyph }
 const first_lines = 60
 
 // While there are rules in force, it can tell the story under either policy.
-pub view Diaries(draft: Story, in_force: Story?, clauses_in_force: [Clause]) {
+pub view Diaries(draft: Story, baseline: Baseline?) {
   var tells_in_force = false
 
-  if in_force is not none {
+  if baseline is not none {
     <div class="segmented" role="group" aria-label="Which story">
       <button class="small" aria-pressed={not @tells_in_force} on.click={@tells_in_force = false}>
         "Draft"
@@ -24,10 +26,11 @@ pub view Diaries(draft: Story, in_force: Story?, clauses_in_force: [Clause]) {
       </button>
     </div>
   }
-  if @tells_in_force and in_force is some(story) {
+  if @tells_in_force and baseline is some(before) {
+    story = playback.so_far(before.run, before.clauses)
     <Diary story={story} label="{story.customer.name} in force, day by day">
       view source(position) {
-        <ClauseName clauses={clauses_in_force} position={position}/>
+        <ClauseName clauses={before.clauses} position={position}/>
       }
     </Diary>
   } else {

@@ -5,12 +5,12 @@ import ../desk
 import ../playback
 import ../rules/bookmark { Bookmark }
 import ../rules/clause { Clause }
-import ../rules/comparison { compare }
 import ../rules/fallout { fallout }
 import ../rules/fixes
 import ../rules/flags { Flag }
 import ../rules/run { Run }
-import ../rules/story { Story, play }
+import ../rules/story { Story }
+import ../rules/trial { Trial }
 import ../words/clause_words
 import ../words/comparison_words
 import ../words/story_words
@@ -18,26 +18,19 @@ import ./diary { Diaries }
 import ./grades { GradeNote }
 import ./track { Track }
 
-// The story as far as the timelines have been played.
-fn played_to(day: Size?, whole: Run, clauses: [Clause]) -> Story {
-  play(clauses, whole.story.customer, last_day: day else return whole.story)
-}
-
 fn standing(story: Story, day: Size?) -> Text {
   if day is none { story_words.outcome(story.invoice) } else { story_words.so_far(story.invoice) }
 }
 
-pub view Lane(position: Size, run: Run, in_force: Run?) {
+pub view Lane(position: Size, trial: Trial) {
   var shows_diary = false
 
-  live story = played_to(playback.day, run, desk.clauses)
-  live clauses_in_force: List<Clause> = desk.in_force else []
-  live story_in_force = in_force.map(whole => played_to(playback.day, whole, @clauses_in_force))
-  live comparison = in_force.map(before => compare(before, run))
+  live story = playback.so_far(trial.run, desk.clauses)
 
+  run = trial.run
   customer = run.story.customer
   invoice = @story.invoice
-  shows_both = @comparison is some(found) and found.grade is not :same
+  second_timeline = trial.second_timeline()
 
   <article id="lane-{position}" class="lane" aria-label={customer.name} tabindex="-1">
     <header class="who">
@@ -65,28 +58,32 @@ pub view Lane(position: Size, run: Run, in_force: Run?) {
       </div>
     </header>
     <div class="happenings">
-      if @comparison is some(comparison) { <GradeNote comparison={comparison}/> }
-      if shows_both { <h4><b>"Draft:"</b>" {standing(@story, playback.day)}"</h4> }
+      if trial.comparison() is some(comparison) { <GradeNote comparison={comparison}/> }
+      if second_timeline is not none { <h4><b>"Draft:"</b>" {standing(@story, playback.day)}"</h4> }
       <Track story={@story} axis={playback.axis} clauses={desk.clauses} today={playback.day}/>
-      if shows_both and @story_in_force is some(before) {
-        <div class="as-in-force">
-          <h4><b>"In force:"</b>" {standing(before, playback.day)}"</h4>
-          <Track
-            story={before}
-            axis={playback.axis}
-            clauses={@clauses_in_force}
-            today={playback.day}
-            is_in_force={true}
-          />
-        </div>
+      if second_timeline is some(baseline) {
+        <TimelineInForce clauses={baseline.clauses} run={baseline.run}/>
         if not run.flags.is_empty() { <h4><b>"Flags under the draft"</b></h4> }
       }
       for i, flag in run.flags key i { <FlagNote flag={flag} run={run}/> }
-      if @shows_diary {
-        <Diaries draft={@story} in_force={@story_in_force} clauses_in_force={@clauses_in_force}/>
-      }
+      if @shows_diary { <Diaries draft={@story} baseline={trial.baseline}/> }
     </div>
   </article>
+}
+
+view TimelineInForce(clauses: [Clause], run: Run) {
+  live story = playback.so_far(run, clauses)
+
+  <div class="as-in-force">
+    <h4><b>"In force:"</b>" {standing(@story, playback.day)}"</h4>
+    <Track
+      story={@story}
+      axis={playback.axis}
+      clauses={clauses}
+      today={playback.day}
+      is_in_force={true}
+    />
+  </div>
 }
 
 view FlagNote(flag: Flag, run: Run) {

@@ -1,15 +1,22 @@
 // What a set of stories adds up to, and what it would under the rules in force.
+import ../bench { bench }
 import ../rules/run { Totals }
 import ../words/comparison_words { Measure }
+import ./grades { GradeCounts }
 
-pub view Scorecard(totals: Totals, in_force: Totals?) {
+pub view Summary(bench: bench) {
+  <Scorecard totals={bench.draft_totals} totals_in_force={bench.totals_in_force}/>
+  if bench.comparisons is some(comparisons) { <GradeCounts comparisons={comparisons}/> }
+}
+
+view Scorecard(totals: Totals, totals_in_force: Totals?) {
   <dl class="scorecard">
     <div>
       <dt>{Measure.dollars_paid.label}</dt>
       <dd>{Measure.dollars_paid.figure(totals)}</dd>
       <dd>"of ${totals.dollars_due.with_commas()} · {totals.paid} of {totals.customers} paid"</dd>
-      <Against measure={:dollars_paid} in_force={in_force} draft={totals}/>
-      <Against measure={:paid} in_force={in_force} draft={totals}/>
+      <Against measure={:dollars_paid} totals={totals} totals_in_force={totals_in_force}/>
+      <Against measure={:paid} totals={totals} totals_in_force={totals_in_force}/>
     </div>
     for measure in [Measure.unwarned, Measure.overdue_forever, Measure.cards_never_tried] {
       count = measure.amount(totals)
@@ -17,7 +24,7 @@ pub view Scorecard(totals: Totals, in_force: Totals?) {
       <div class.bad={count > 0 and not is_minor} class.caution={count > 0 and is_minor}>
         <dt>{measure.label}</dt>
         <Count count={count}/>
-        <Against measure={measure} in_force={in_force} draft={totals}/>
+        <Against measure={measure} totals={totals} totals_in_force={totals_in_force}/>
       </div>
     }
   </dl>
@@ -26,7 +33,7 @@ pub view Scorecard(totals: Totals, in_force: Totals?) {
       <div>
         <dt>{measure.label}</dt>
         <dd>{measure.figure(totals)}</dd>
-        <Against measure={measure} in_force={in_force} draft={totals}/>
+        <Against measure={measure} totals={totals} totals_in_force={totals_in_force}/>
       </div>
     }
   </dl>
@@ -39,13 +46,13 @@ view Count(count: Int) {
   </dd>
 }
 
-view Against(measure: Measure, in_force: Totals?, draft: Totals) {
-  before = in_force else return
+view Against(measure: Measure, totals: Totals, totals_in_force: Totals?) {
+  before = totals_in_force else return
 
   <dd class="against">
     "{measure.figure(before)}{if measure is :paid { " paid" } else { "" }} in force, "
-    <b class.moved={measure.amount(before) != measure.amount(draft)}>
-      {measure.difference(before, draft)}
+    <b class.moved={measure.amount(before) != measure.amount(totals)}>
+      {measure.difference(before, totals)}
     </b>
   </dd>
 }

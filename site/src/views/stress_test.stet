@@ -1,52 +1,49 @@
 // The stress test, as a square for each customer.
 import fields
 import extra/data_table
+import ../bench { bench }
 import ../desk
-import ../rules/comparison { Comparison, Grade, compare_all }
+import ../rules/comparison { Grade }
 import ../rules/customer { Customer }
-import ../rules/run { Run, totals }
+import ../rules/run
 import ../rules/stress { Verdict }
 import ../rules/terms { Plan }
+import ../rules/trial { Trial }
 import ../words/comparison_words
 import ../words/story_words
-import ./grades { GradeCounts, GradeShape }
-import ./scorecard { Scorecard }
+import ./grades { GradeShape }
+import ./scorecard { Summary }
 
 // A square with a grade shows that, in place of its verdict.
 data Square { customer: Customer, verdict: Verdict, grade: Grade?, summary: Text }
 
-data Line { name: Text, paid: Int, flagged: Int }
+// A row of the table. It keeps its position in `stress.scripts`, however the rows are sorted.
+data Line { script: Size, name: Text, paid: Int, flagged: Int }
 Line is fields.Fields
 
 var prefers_grades = false
 
 pub view StressTest() {
-  live by_script =
-    stress.scripts.map(base => stress.variations(desk.clauses, base, desk.warning_days))
-  live everyone = @by_script.flat_map(runs => runs)
-  live sum = totals(@everyone)
-  live in_force = desk.in_force.map(clauses => stress.all_runs(clauses, desk.warning_days))
-  live sum_in_force = @in_force.map(runs => totals(runs))
-  live comparisons = @in_force.map(before => compare_all(before, @everyone))
-  live shown_grades = if @prefers_grades { @comparisons } else { none }
-  live squares =
-    List.filled_by(@everyone.size, i => square_for(@everyone[i], @shown_grades?.get(i)))
-  live lines = List.filled_by(@by_script.size, position => line_for(position, @by_script[position]))
+  live crowd = bench(stress.customers())
+  live is_comparing = desk.in_force is not none
+  live shows_grades = @prefers_grades and @is_comparing
+  live by_script = stress.by_script(@crowd.trials)
+  live squares = @by_script.map(trials => trials.map(trial => square_for(trial, @shows_grades)))
+  live lines = List.filled_by(@by_script.size, script => line_for(script, @by_script[script]))
   live columns = [data_table.column("name", "Customer")]
     + Plan.all.map(plan => data_table.column(plan.name, plan.label, has_data: false))
     + [data_table.column("paid", "Paid"), data_table.column("flagged", "Flagged")]
   live table = data_table.table(@lines, line => line.name, @columns)
 
-  <Scorecard totals={@sum} in_force={@sum_in_force}/>
-  if @comparisons is some(comparisons) { <GradeCounts comparisons={comparisons}/> }
+  <Summary bench={@crowd}/>
   <p class="muted lead">
-    "Your rules against {@sum.customers} customers: {stress.scripts.size} scripts on each plan, "
+    "Your rules against {@crowd.draft_totals.customers} customers: {stress.scripts.size} scripts on each plan, "
     "with the renewal on each day from Monday to Sunday. A square shows "
-    if @shown_grades is none { "the worst that happens. " } else { "the customer's grade. " }
-    if @comparisons is none { "Pick one for its story." } else { "Pick one for both stories." }
+    if @shows_grades { "the customer's grade. " } else { "the worst that happens. " }
+    if @is_comparing { "Pick one for both stories." } else { "Pick one for its story." }
   </p>
   <div class="row">
-    if @comparisons is not none {
+    if @is_comparing {
       <div class="segmented" role="group" aria-label="Squares show">
         <button class="small" aria-pressed={not @prefers_grades} on.click={@prefers_grades = false}>
           "Verdicts"
@@ -57,7 +54,7 @@ pub view StressTest() {
       </div>
     }
     <ul class="verdicts" aria-label="Key">
-      if @shown_grades is none {
+      if not @shows_grades {
         for verdict in Verdict.all {
           <li><span class="square is-{verdict.name}"></span>{verdict.label}</li>
         }
@@ -68,7 +65,7 @@ pub view StressTest() {
   </div>
   <data_table.Table table={@table} label="Stress test" class="sheet">
     view cell(line, field) {
-      own = @squares.filter(square => square.customer.name == line.name)
+      own = @squares[line.script]
       if Plan.from_name(field) is some(plan) {
         <Week squares={own.filter(square => square.customer.plan == plan)}/>
       } else if field == "name" {
@@ -80,15 +77,18 @@ pub view StressTest() {
   </data_table.Table>
 }
 
-fn line_for(position: Size, runs: [Run]) -> Line {
+fn line_for(script: Size, trials: [Trial]) -> Line {
   Line {
-    name: stress.scripts[position].name,
-    paid: runs.count(run => run.is_paid()),
-    flagged: runs.count(run => not run.flags.is_empty()),
+    script,
+    name: stress.scripts[script].name,
+    paid: trials.count(trial => trial.run.is_paid()),
+    flagged: trials.count(trial => not trial.run.flags.is_empty()),
   }
 }
 
-fn square_for(run: Run, comparison: Comparison?) -> Square {
+fn square_for(trial: Trial, shows_grades: Bool) -> Square {
+  run = trial.run
+  comparison = if shows_grades { trial.comparison() } else { none }
   verdict = stress.verdict(run)
   summary = if comparison is some(found) {
     comparison_words.summary(found)

@@ -1,25 +1,19 @@
 // The scripted customers, side by side.
 import icons { Icon }
+import ../bench
 import ../desk
-import ../rules/run { totals }
-import ./grades { GradeCounts }
+import ../rules/run
 import ./lane { Lane }
 import ./ruler { Ruler }
-import ./scorecard { Scorecard }
+import ./scorecard { Summary }
 import ./track { Legend }
 
 pub view Timelines() {
-  <Scorecard totals={totals(desk.runs)} in_force={desk.runs_in_force.map(runs => totals(runs))}/>
-  if desk.comparisons is some(comparisons) { <GradeCounts comparisons={comparisons}/> }
+  <Summary bench={bench.timelines}/>
   <div class="board">
     <Ruler/>
-    for position, run in desk.runs key position {
-      <Lane
-        key={run.story.customer.name}
-        position={position}
-        run={run}
-        in_force={desk.runs_in_force?.get(position)}
-      />
+    for position, trial in bench.timelines.trials key position {
+      <Lane key={trial.run.story.customer.name} position={position} trial={trial}/>
     }
     <footer>
       <button class="small" on.click={desk.edit_customer(:newcomer)}>

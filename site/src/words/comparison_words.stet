@@ -83,8 +83,8 @@ fn Measure.written(self, amount: Int) -> Text {
 pub fn Measure.figure(self, totals: Totals) -> Text { @written(@amount(totals)) }
 
 // As in "up $7,908", from the rules in force to the draft.
-pub fn Measure.difference(self, in_force: Totals, draft: Totals) -> Text {
-  rise = @amount(draft) - @amount(in_force)
+pub fn Measure.difference(self, before: Totals, after: Totals) -> Text {
+  rise = @amount(after) - @amount(before)
   if rise == 0 { return "no change" }
   "{if rise > 0 { "up" } else { "down" }} {@written(rise.abs())}"
 }

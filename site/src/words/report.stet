@@ -1,9 +1,10 @@
 // The whole comparison, for pasting into a request for approval.
 import ../rules/clause { Clause }
-import ../rules/comparison { Grade, compare_all }
+import ../rules/comparison { Grade }
 import ../rules/customer { Customer }
-import ../rules/run { Run, run, totals }
+import ../rules/run { totals }
 import ../rules/stress
+import ../rules/trial { Trial, play_both }
 import ../rules/workspace { Workspace }
 import ./clause_words
 import ./comparison_words { Measure, as_loss }
@@ -19,14 +20,12 @@ pub fn report(workspace: Workspace) -> Text? {
     listed("Clauses removed", only_in(in_force, draft)),
     results(
       "Timelines",
-      workspace.customers.map(customer => run(in_force, customer, warning_days)),
-      workspace.customers.map(customer => run(draft, customer, warning_days)),
+      play_both(in_force, draft, workspace.customers, warning_days),
       customer => customer.name,
     ),
     results(
       "Stress test",
-      stress.all_runs(in_force, warning_days),
-      stress.all_runs(draft, warning_days),
+      play_both(in_force, draft, stress.customers(), warning_days),
       customer => "{customer.name}, {customer.plan.label}, {customer.due_on.label}",
     ),
   ]
@@ -41,22 +40,24 @@ fn listed(title: Str, lines: [Text]) -> Text {
   if lines.is_empty() { "{title}: none\n" } else { "{title}:\n{lines.join("\n")}\n" }
 }
 
-fn results(title: Str, in_force: [Run], draft: [Run], name_of: fn(Customer) -> Text) -> Text {
-  (before, after) = (totals(in_force), totals(draft))
+fn results(title: Str, trials: [Trial], name_of: fn(Customer) -> Text) -> Text {
+  baselines = trials.filter_map(trial => trial.baseline)
+  (before, after) = (totals(baselines.map(it => it.run)), totals(trials.map(it => it.run)))
   figures = Measure.all.map(it => {
     "{it.label}: {it.figure(after)} ({it.figure(before)} in force, {it.difference(before, after)})"
   })
 
-  comparisons = compare_all(in_force, draft)
-  counts = Grade.all.map(grade => "{comparisons.count(it => it.grade == grade)} {grade.label}")
+  counts =
+    Grade.all.map(grade => "{baselines.count(it => it.comparison.grade == grade)} {grade.label}")
   var hurt = List<Text>()
-  for i, comparison in comparisons {
+  for baseline in baselines {
+    comparison = baseline.comparison
     if not comparison.has_loss() { continue }
     losses = comparison.losses.map(harm => "{as_loss(harm)}.").join(" ")
-    hurt.push("{name_of(draft[i].story.customer)} ({comparison.grade.label}): {losses}")
+    hurt.push("{name_of(baseline.run.story.customer)} ({comparison.grade.label}): {losses}")
   }
 
-  listed("{title}, {draft.size.with_noun("customer", "customers")}", figures)
+  listed("{title}, {trials.size.with_noun("customer", "customers")}", figures)
     + "Grades: {counts.join(", ")}\n"
     + listed("Worse or Mixed", hurt)
 }
