@@ -8,12 +8,13 @@ import ./run { Run, run }
 // force do.
 pub type Harm = unpaid | unwarned | overdue_forever | card_never_tried | suspended_first
 
-pub table Grade | label: Str {
-  better        | "Better"
-  worse         | "Worse"
-  mixed         | "Mixed"
-  changed       | "Changed"
-  same          | "Same"
+// `concern` is how much a customer with this grade needs looking at, as it is for a Verdict.
+pub table Grade | label: Str | concern: Int {
+  better        | "Better"   | 2
+  worse         | "Worse"    | 4
+  mixed         | "Mixed"    | 3
+  changed       | "Changed"  | 1
+  same          | "Same"     | 0
 }
 
 // Only `compare` makes one, so the page can't show a grade that hides a loss.

@@ -43,12 +43,13 @@ pub fn by_script<T: Copy + Owned>(everyone: [T]) -> List<List<T>> {
   List.filled_by(scripts.size, i => copy everyone[i * each_has..(i + 1) * each_has])
 }
 
-pub table Verdict  | label: Str {
-  paid             | "Paid"
-  written_off      | "Written off"
-  card_never_tried | "New card never tried"
-  overdue_forever  | "Overdue forever"
-  unwarned         | "Suspended without warning"
+// Of a script's customers, the one with the most `concern` is the one that its name opens.
+pub table Verdict  | label: Str                  | concern: Int {
+  paid             | "Paid"                      | 0
+  written_off      | "Written off"               | 1
+  card_never_tried | "New card never tried"      | 2
+  overdue_forever  | "Overdue forever"           | 3
+  unwarned         | "Suspended without warning" | 4
 }
 
 // The worst thing that happened. Flags are listed with the worst first.

@@ -101,16 +101,9 @@ fn square_for(trial: Trial, shows_grades: Bool) -> Square {
   Square { customer: run.story.customer, verdict, grade: comparison?.grade, summary }
 }
 
-table concern(grade: Grade) -> Int {
-  :worse   => 4
-  :mixed   => 3
-  :better  => 2
-  :changed => 1
-  :same    => 0
-}
-
+// The first of those whose squares show the most concern.
 fn most_telling(squares: [Square]) -> Customer {
-  worst = squares.min_by(square => -(square.grade.map(concern) else Int(square.verdict)))
+  worst = squares.max_by(square => square.grade?.concern else square.verdict.concern)
     else panic("a script has its variations")
   worst.customer
 }
