@@ -2,7 +2,7 @@
 // it's offered.
 import ./clause { Clause, Days, max_days }
 import ./customer { Customer }
-import ./flags { Flag, WarningDays, is_cut_off, is_same_kind, severity }
+import ./flags { Flag, WarningDays, is_cut_off, severity }
 import ./invoice { Booking }
 import ./run { Run, run }
 import ./story { Story, play }
@@ -44,8 +44,8 @@ pub fn suggest(
   }
 
   is_cleared = run(amended, flagged.story.customer, warning_days).flags.all(
-    left => not is_same_kind(left, flag)
-      and flagged.flags.any(earlier => is_same_kind(earlier, left))
+    left => left.kind() != flag.kind()
+      and flagged.flags.any(earlier => earlier.kind() == left.kind())
   )
   if is_cleared { added } else { none }
 }

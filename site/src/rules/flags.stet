@@ -11,11 +11,19 @@ pub type Flag =
   | overdue_forever
   | card_never_tried(changed_on: Int)
 
-pub table is_same_kind(a: Flag, b: Flag) -> Bool {
-  :unwarned(_, _)      | :unwarned(_, _)      => true
-  :overdue_forever     | :overdue_forever     => true
-  :card_never_tried(_) | :card_never_tried(_) => true
-  _                    | _                    => false
+// A minor flag is shown as a caution, and the others as faults.
+pub table FlagKind | title: Str                  | is_minor: Bool {
+  unwarned         | "Suspended without warning" | false
+  overdue_forever  | "Overdue forever"           | false
+  card_never_tried | "New card never tried"      | true
+}
+
+pub fn Flag.kind(self) -> FlagKind {
+  match self {
+    :unwarned(_, _) => :unwarned
+    :overdue_forever => :overdue_forever
+    :card_never_tried(_) => :card_never_tried
+  }
 }
 
 // A write-off ends the subscription, so it cuts off anyone who wasn't suspended already.
@@ -137,7 +145,7 @@ fn untried_card(invoice: Invoice) -> Int? {
   none
 }
 
-// Suggested fixes go by `is_same_kind`, and their claim by `severity`, so the two have to agree.
+// Suggested fixes go by `kind`, and their claim by `severity`, so the two have to agree.
 pub proof fn kinds_agree(a: Flag, b: Flag) {
-  claim is_same_kind(a, b) == (severity(a) == severity(b))
+  claim (a.kind() == b.kind()) == (severity(a) == severity(b))
 }

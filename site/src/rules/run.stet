@@ -65,7 +65,7 @@ pub data Totals {
   dollars_paid: Int = 0,
   unwarned: Int = 0,
   overdue_forever: Int = 0,
-  cards_never_tried: Int = 0,
+  card_never_tried: Int = 0,
   attempts: Int = 0,
   notices: Int = 0,
   unpaid_days: Int = 0,
@@ -84,7 +84,7 @@ pub fn totals(runs: [Run]) -> Totals {
   // These count customers, and not flags.
   claim result.unwarned == runs.count(run => is_unwarned(run.flags))
   claim result.overdue_forever == runs.count(run => run.story.invoice.status is :overdue)
-  claim result.cards_never_tried == runs.count(run => is_never_tried(run.flags))
+  claim result.card_never_tried == runs.count(run => is_never_tried(run.flags))
 
   claim result.attempts == runs.sum(run => run.story.invoice.log.count(is_attempt))
   claim result.notices == runs.sum(run => run.story.invoice.log.count(is_notice))
@@ -95,7 +95,7 @@ pub fn totals(runs: [Run]) -> Totals {
     // Each count is right for the runs so far.
     invariant sum.attempts == runs[..i].sum(it => it.story.invoice.log.count(is_attempt))
     invariant sum.notices == runs[..i].sum(it => it.story.invoice.log.count(is_notice))
-    invariant sum.cards_never_tried == runs[..i].count(it => is_never_tried(it.flags))
+    invariant sum.card_never_tried == runs[..i].count(it => is_never_tried(it.flags))
     invariant sum.unwarned == runs[..i].count(it => is_unwarned(it.flags))
     invariant sum.overdue_forever == runs[..i].count(it => it.story.invoice.status is :overdue)
 
@@ -108,7 +108,7 @@ pub fn totals(runs: [Run]) -> Totals {
 pub fn Totals.add(edit self, run: Run) {
   claim @unwarned == old @unwarned + Int(is_unwarned(run.flags))
   claim @overdue_forever == old @overdue_forever + Int(run.flags.has(:overdue_forever))
-  claim @cards_never_tried == old @cards_never_tried + Int(is_never_tried(run.flags))
+  claim @card_never_tried == old @card_never_tried + Int(is_never_tried(run.flags))
   claim @attempts == old @attempts + run.story.invoice.log.count(is_attempt)
   claim @notices == old @notices + run.story.invoice.log.count(is_notice)
 
@@ -127,7 +127,7 @@ pub fn Totals.add(edit self, run: Run) {
     match flag {
       :unwarned(_, _) => @unwarned += 1
       :overdue_forever => @overdue_forever += 1
-      :card_never_tried(_) => @cards_never_tried += 1
+      :card_never_tried(_) => @card_never_tried += 1
     }
   }
 }

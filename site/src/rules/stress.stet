@@ -1,7 +1,7 @@
 // The stress test: each of a set of scripts, on every plan, with the renewal on every weekday. A
 // policy that suits a handful of customers can still fail the one whose renewal is a day later.
 import ./customer { Cue, Customer, Delay, Move, Name, Step }
-import ./flags
+import ./flags { FlagKind }
 import ./run { Run }
 import ./terms { Plan, Reason, Weekday }
 
@@ -44,12 +44,12 @@ pub fn by_script<T: Copy + Owned>(everyone: [T]) -> List<List<T>> {
 }
 
 // Of a script's customers, the one with the most `concern` is the one that its name opens.
-pub table Verdict  | label: Str                  | concern: Int {
-  paid             | "Paid"                      | 0
-  written_off      | "Written off"               | 1
-  card_never_tried | "New card never tried"      | 2
-  overdue_forever  | "Overdue forever"           | 3
-  unwarned         | "Suspended without warning" | 4
+pub table Verdict  | label: Str                      | concern: Int {
+  paid             | "Paid"                          | 0
+  written_off      | "Written off"                   | 1
+  card_never_tried | FlagKind.card_never_tried.title | 2
+  overdue_forever  | FlagKind.overdue_forever.title  | 3
+  unwarned         | FlagKind.unwarned.title         | 4
 }
 
 // The worst thing that happened. Flags are listed with the worst first.

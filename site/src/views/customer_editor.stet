@@ -177,7 +177,7 @@ view Outcome(label: Str, played: Run) {
   <div class="row">
     <h3>"{label}: {story_words.outcome(played.story.invoice)}"</h3>
     for i, flag in played.flags key i {
-      <span class="badge danger">{story_words.flag_title(flag)}</span>
+      <span class="badge danger">{flag.kind().title}</span>
     }
   </div>
 }

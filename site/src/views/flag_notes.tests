@@ -125,3 +125,10 @@ test "a card that's retried under a later number isn't flagged" {
   ]
   expect flag_titles(tab, "Sam") == []
 }
+
+test "only a card that's never tried is a minor flag, on its timeline and on the scorecard" {
+  tab = open_tab("/")
+  expect tab.texts(css(".flag.minor strong")) == ["New card never tried."]
+  expect tab.texts(css(".scorecard .caution dt")) == ["New card never tried"]
+  expect tab.texts(css(".scorecard .bad dt")) == ["Suspended without warning", "Overdue forever"]
+}

@@ -1,4 +1,5 @@
 import widgets/dialog
+import ../rules/flags { FlagKind }
 
 pub view Help(on.close) {
   <dialog.Dialog class="help" aria-label="How it works" on.close={on.close()}>
@@ -42,16 +43,16 @@ pub view Help(on.close) {
       <h3>"Flags"</h3>
       <ul>
         <li>
-          <strong>"Suspended without warning:"</strong>
+          <strong>"{FlagKind.unwarned.title}:"</strong>
           " service was suspended or canceled, and no warning came far enough ahead. A reminder "
           "doesn't count."
         </li>
         <li>
-          <strong>"Overdue forever:"</strong>
+          <strong>"{FlagKind.overdue_forever.title}:"</strong>
           " a year on, the invoice is neither paid nor written off."
         </li>
         <li>
-          <strong>"New card never tried:"</strong>
+          <strong>"{FlagKind.card_never_tried.title}:"</strong>
           " the invoice went unpaid, and a card that the customer added or entered again wasn't "
           "tried afterwards, under any of its numbers. One that had been reported as closed doesn't "
           "count."

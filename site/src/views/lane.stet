@@ -89,10 +89,10 @@ view TimelineInForce(clauses: [Clause], run: Run) {
 view FlagNote(flag: Flag, run: Run) {
   live fix = fixes.suggest(desk.clauses, run, flag, desk.warning_days)
 
-  <div class="flag" class.minor={flag is :card_never_tried(_)}>
+  <div class="flag" class.minor={flag.kind().is_minor}>
     <Icon name={icons.flag}/>
     <p>
-      <strong>"{story_words.flag_title(flag)}."</strong>
+      <strong>"{flag.kind().title}."</strong>
       " {story_words.flag_detail(flag, run.story.invoice)}"
     </p>
     if @fix is some(added) {

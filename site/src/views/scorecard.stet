@@ -1,7 +1,8 @@
 // What a set of stories adds up to, and what it would under the rules in force.
 import ../bench { bench }
+import ../rules/flags { FlagKind }
 import ../rules/run { Totals }
-import ../words/comparison_words { Measure }
+import ../words/comparison_words { Measure, measure_of }
 import ./grades { GradeCounts }
 
 pub view Summary(bench: bench) {
@@ -18,10 +19,10 @@ view Scorecard(totals: Totals, totals_in_force: Totals?) {
       <Against measure={:dollars_paid} totals={totals} totals_in_force={totals_in_force}/>
       <Against measure={:paid} totals={totals} totals_in_force={totals_in_force}/>
     </div>
-    for measure in [Measure.unwarned, Measure.overdue_forever, Measure.cards_never_tried] {
+    for kind in FlagKind.all {
+      measure = measure_of(kind)
       count = measure.amount(totals)
-      is_minor = measure is :cards_never_tried
-      <div class.bad={count > 0 and not is_minor} class.caution={count > 0 and is_minor}>
+      <div class.bad={count > 0 and not kind.is_minor} class.caution={count > 0 and kind.is_minor}>
         <dt>{measure.label}</dt>
         <Count count={count}/>
         <Against measure={measure} totals={totals} totals_in_force={totals_in_force}/>

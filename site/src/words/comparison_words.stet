@@ -2,6 +2,7 @@
 import ../rules/comparison { Comparison, Harm }
 import ../rules/customer { Customer }
 import ../rules/fallout { Fallout }
+import ../rules/flags { FlagKind }
 import ../rules/run { Totals }
 import ../rules/stress
 
@@ -52,15 +53,22 @@ fn first_names(customers: [Customer]) -> Text {
 }
 
 // The totals that depend on the rules.
-pub table Measure   | label: Str {
-  dollars_paid      | "Recovered"
-  paid              | "Paid"
-  unwarned          | "Suspended without warning"
-  overdue_forever   | "Overdue forever"
-  cards_never_tried | "New card never tried"
-  attempts          | "Attempts"
-  notices           | "Notices sent"
-  unpaid_days       | "Days of unpaid service"
+pub table Measure  | label: Str {
+  dollars_paid     | "Recovered"
+  paid             | "Paid"
+  unwarned         | FlagKind.unwarned.title
+  overdue_forever  | FlagKind.overdue_forever.title
+  card_never_tried | FlagKind.card_never_tried.title
+  attempts         | "Attempts"
+  notices          | "Notices sent"
+  unpaid_days      | "Days of unpaid service"
+}
+
+// The total that counts the customers who have this kind of flag.
+pub table measure_of(kind: FlagKind) -> Measure {
+  :unwarned         => :unwarned
+  :overdue_forever  => :overdue_forever
+  :card_never_tried => :card_never_tried
 }
 
 pub fn Measure.amount(self, totals: Totals) -> Int {
@@ -69,7 +77,7 @@ pub fn Measure.amount(self, totals: Totals) -> Int {
     :paid => totals.paid
     :unwarned => totals.unwarned
     :overdue_forever => totals.overdue_forever
-    :cards_never_tried => totals.cards_never_tried
+    :card_never_tried => totals.card_never_tried
     :attempts => totals.attempts
     :notices => totals.notices
     :unpaid_days => totals.unpaid_days

@@ -33,14 +33,6 @@ pub fn so_far(invoice: Invoice) -> Text {
   if invoice.is_suspended { "Suspended" } else { "Overdue" }
 }
 
-pub fn flag_title(flag: Flag) -> Str {
-  match flag {
-    :unwarned(_, _) => "Suspended without warning"
-    :overdue_forever => "Overdue forever"
-    :card_never_tried(_) => "New card never tried"
-  }
-}
-
 pub fn flag_detail(flag: Flag, invoice: Invoice) -> Text {
   match flag {
     :unwarned(day, none) => "Service stops on day {day}, and no warning came first."
