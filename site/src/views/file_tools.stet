@@ -25,24 +25,25 @@ action open_file(file: File) {
   toasts.show("Opened. Undo brings back what you had.", kind: :success)
 }
 
-action copy_as_text() {
+action copy_rules() {
   skip if running
 
-  if await Clipboard.write(clause_words.as_document(desk.clauses)) {
-    toasts.show("The rules are on the clipboard.", kind: :success)
-  } else {
-    toasts.show("This browser wouldn't copy the rules.", kind: :error)
-  }
+  await copy_out(clause_words.as_document(desk.clauses), "rules", "are")
 }
 
 action copy_comparison() {
   skip if running
 
   text = report(desk.workspace) else return
+  await copy_out(text, "comparison", "is")
+}
+
+// Puts text on the clipboard, and says whether that worked. The verb has to agree with the noun.
+fn copy_out(text: Text, noun: Str, verb: Str) {
   if await Clipboard.write(text) {
-    toasts.show("The comparison is on the clipboard.", kind: :success)
+    toasts.show("The {noun} {verb} on the clipboard.", kind: :success)
   } else {
-    toasts.show("This browser wouldn't copy the comparison.", kind: :error)
+    toasts.show("This browser wouldn't copy the {noun}.", kind: :error)
   }
 }
 
@@ -67,7 +68,7 @@ pub view FileTools() {
       <span class="wide-only">"Export"</span>
     }
     <menus.MenuItem on.click={download()}>"Download rules and customers"</menus.MenuItem>
-    <menus.MenuItem on.click={copy_as_text()}>"Copy the rules as text"</menus.MenuItem>
+    <menus.MenuItem on.click={copy_rules()}>"Copy the rules as text"</menus.MenuItem>
     if desk.in_force is not none {
       <menus.MenuItem on.click={copy_comparison()}>"Copy the comparison as text"</menus.MenuItem>
     }

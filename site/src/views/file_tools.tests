@@ -239,3 +239,14 @@ test "the comparison that's copied gives the customers on the timelines by name 
     Stress test, 273 customers:
     """)
 }
+
+test "the page says what it has copied" {
+  (item, message) = each(
+    ("Copy the rules as text", "The rules are on the clipboard."),
+    ("Copy the comparison as text", "The comparison is on the clipboard."),
+  )
+  tab = open_marked()
+  tab.click("Export")
+  tab.click(item)
+  expect tab.is_visible(message)
+}

@@ -1,12 +1,11 @@
 // The whole comparison, for pasting into a request for approval.
-import ../rules/clause { Clause }
 import ../rules/comparison { Grade }
 import ../rules/customer { Customer }
 import ../rules/run { totals }
 import ../rules/stress
 import ../rules/trial { Trial, play_both }
 import ../rules/workspace { Workspace }
-import ./clause_words
+import ./clause_words { only_in, tagged }
 import ./comparison_words { Measure, as_loss }
 
 // It's none unless there are rules in force.
@@ -16,8 +15,8 @@ pub fn report(workspace: Workspace) -> Text? {
   warning_days = workspace.warning_days
   parts: List<Text> = [
     "The draft, compared with the rules in force. Warnings have to come {clause_words.days(warning_days)} ahead.\n",
-    listed("Clauses added", only_in(draft, in_force)),
-    listed("Clauses removed", only_in(in_force, draft)),
+    listed("Clauses added", only_in(draft, in_force).map(at => tagged(draft, at))),
+    listed("Clauses removed", only_in(in_force, draft).map(at => tagged(in_force, at))),
     results(
       "Timelines",
       play_both(in_force, draft, workspace.customers, warning_days),
@@ -30,10 +29,6 @@ pub fn report(workspace: Workspace) -> Text? {
     ),
   ]
   parts.join("\n")
-}
-
-fn only_in(clauses: [Clause], others: [Clause]) -> List<Text> {
-  clause_words.only_in(clauses, others).map(position => clause_words.tagged(clauses, position))
 }
 
 fn listed(title: Str, lines: [Text]) -> Text {
