@@ -1,5 +1,5 @@
-// What the billing manager is working on. Every change goes through `change`, which saves it and
-// makes it a step that can be undone.
+// What the billing manager is working on. Only `save` writes it. An edit gets there through `change`,
+// which makes it a step that can be undone, and Undo and Redo get there through `restore`.
 import storage
 import extra/undo { History }
 import widgets/toasts
@@ -41,21 +41,23 @@ pub live can_undo = @burst_is_step or @history.can_undo()
 pub live can_redo = not @burst_is_step and @history.can_redo()
 pub live is_unreadable = @saved.is_unreadable
 
-// Where the customer who's being edited is now. It's none if another tab has changed or removed
-// them, or may have.
-pub live open_position: Size? = match @open_customer {
-  some(:existing(bookmark)) => bookmark.following(@customers).position()
+// The bookmark of the customer who's being edited, in the list as it is now. It's a live value so
+// that it's never behind the list, as it could be if it waited for the task below to run.
+live bookmark: Bookmark? = match @open_customer {
+  some(:existing(kept)) => kept.following(@customers)
   else => none
 }
 
-// A bookmark that sees each change can tell its customer from an identical one who comes later.
-task move_bookmark {
+// A live value has no memory, so this keeps each move for the next one to start from. Otherwise the
+// removal of the customer and the addition of a twin would look like no change at all.
+task keep_bookmark {
   restart on @customers
 
-  if @open_customer is some(:existing(bookmark)) {
-    @open_customer = :existing(bookmark.following(@customers))
-  }
+  if @bookmark is some(moved) { @open_customer = :existing(moved) }
 }
+
+// It's none if another tab has changed or removed the customer who's being edited, or may have.
+pub live open_position: Size? = @bookmark?.position()
 
 // With a `field`, a run of changes to that field is a single step, as when a slider is dragged.
 // Like the functions that call it, it returns false if `save` refuses.
