@@ -1,5 +1,6 @@
-// What the billing manager is working on. Only `save` writes it. An edit gets there through `change`,
-// which makes it a step that can be undone, and Undo and Redo get there through `restore`.
+// What the billing manager is working on. Only `save` writes it. An edit gets there through
+// `change`, which makes it a step that can be undone, and Undo and Redo get there through
+// `restore`.
 import storage
 import extra/undo { History }
 import widgets/toasts

@@ -20,7 +20,3 @@ input:invalid { border-color: var(--bad); outline-color: var(--bad) }
 }
 
 .choices legend { margin-bottom: 0.375rem; padding: 0; font-size: inherit; font-weight: 500 }
-
-.span-field { display: grid; grid-template-columns: 1fr auto; gap: 0.25rem; font-weight: 500 }
-.span-field output { color: var(--muted-foreground); font-weight: 400 }
-.span-field > :global(:last-child) { grid-column: 1 / -1 }

@@ -1,11 +1,10 @@
 // The form inside an open clause. Each change takes effect at once, so that the timelines follow.
-import browser
 import icons { Icon }
-import widgets/range_slider { Range }
 import ../desk { Field }
-import ../rules/clause { Action, Clause, Days, Span, Trigger, max_attempts, max_days }
+import ../rules/clause { Action, Clause, Days, Trigger, max_attempts, max_days }
 import ../rules/terms { Plan, Reason, Weekday }
 import ../words/clause_words
+import ./span_field { SpanField }
 
 pub view ClauseEditor(position: Size, clause: Clause, on.done) {
   var days: Days = clause.days
@@ -113,90 +112,4 @@ fn toggled<T: Equal + Copy + Owned>(chosen: [T], item: T, all: [T]) -> List<T> {
 
 view Choice(label: Str, is_chosen: Bool, on.toggle) {
   <label><input type="checkbox" checked={is_chosen} on.change={on.toggle()}/>{label}</label>
-}
-
-fn thumbs(span: Span, least: Days, most: Days) -> Range {
-  Range { low: span.from.clamp(least, most), high: (span.to else most).clamp(least, most) }
-}
-
-// The browser moves a thumb as soon as a finger lands, before it knows whether that finger is
-// scrolling. So the clause only follows once the finger has lifted or gone sideways.
-type Finger = undecided(id: Int, x: F64, y: F64) | scrolling
-
-// A finger that has gone this many pixels further across than up or down isn't scrolling.
-const drag_distance = 16.0
-
-// The top of the slider stands for "no limit".
-view SpanField(label: Str, words: Str, span: Span, least: Days, most: Days, on.slide: Span) {
-  var range = thumbs(span, least, most)
-  var finger: Finger? = none
-
-  // A file may have limits that are beyond the slider, so an end that hasn't moved is kept.
-  fn slide() {
-    before = thumbs(span, least, most)
-    from = if @range.low == before.low { span.from } else { @range.low }
-    to: Days? = if @range.high == before.high {
-      span.to
-    } else if @range.high < most {
-      @range.high
-    } else {
-      none
-    }
-
-    on.slide(Span { from, to })
-  }
-
-  fn press(event: PointerEvent) {
-    is_finger = event.touch or event.pen
-    @finger = if is_finger { :undecided(event.id, event.client_x, event.client_y) } else { none }
-  }
-
-  // A finger that lands while the page is already scrolling sends no pointerdown. The listener is
-  // passive, or the slider could take a swipe that would have scrolled.
-  fn watch_touches(element: HTMLElement) {
-    element.on_touchstart(_ => if @finger is none { @finger = :scrolling }, passive: true)
-  }
-
-  fn follow_finger() {
-    @finger = none
-    slide()
-  }
-
-  fn move(event: PointerEvent) {
-    some(:undecided(id, x, y)) = @finger else return
-    (across, down) = ((event.client_x - x).abs(), (event.client_y - y).abs())
-    if event.id == id and across - down >= drag_distance { follow_finger() }
-  }
-
-  fn put_back() {
-    @finger = :scrolling
-    @range = thumbs(span, least, most)
-  }
-
-  <div
-    class="span-field"
-    on.pointermove={move(event)}
-    on.pointerup={if @finger is some(:undecided(_, _, _)) { follow_finger() }}
-    on.pointercancel={if @finger is not none { put_back() }}
-    on.touchend={if @finger == :scrolling { @finger = none }}
-    on.touchcancel={@finger = none}
-  >
-    <span>{label}</span>
-    <output>{words}</output>
-    <range_slider.Slider
-      aria-label={label}
-      low_label="{label}, from"
-      high_label="{label}, to"
-      min={least}
-      max={most}
-      value={edit @range}
-      on.mount={watch_touches(element)}
-      on.pointerdown={press(event)}
-      on.input={match @finger {
-        none => slide()
-        some(:scrolling) => put_back()
-        some(:undecided(_, _, _)) => {}
-      }}
-    />
-  </div>
 }

@@ -1,14 +1,7 @@
-import test_tabs { BrowserTab, css, open_tab }
-import ../rules/workspace { Workspace }
-import ./page_helpers {
-  click_clause, flag_titles, in_lane, outcome, save_elsewhere, sentences, stored_work,
-}
+import test_tabs { css, open_tab }
+import ./page_helpers { click_clause, flag_titles, in_lane, open_conditions, outcome, sentences }
 
 with test_tabs
-
-fn open_conditions(tab: BrowserTab) -> List<Text> {
-  tab.texts(css(".clause.open .conditions > span"))
-}
 
 test "holding a retry until Friday collects from the customer who's paid then" {
   tab = open_tab("/")
@@ -29,21 +22,6 @@ test "ticking a plan brings its customers under the clause" {
   tab.click("Card closed")
   expect open_conditions(tab) == ["Renewal failed: No funds or Bank block or Card expired"]
   expect outcome(tab, "Nell") == "Never settled"
-}
-
-test "the sliders limit attempts and days overdue, and their top end means no limit" {
-  tab = open_tab("/")
-  click_clause(tab, "R1")
-  tab.type("Attempts so far, to", "20")
-  expect open_conditions(tab) == [] and outcome(tab, "Maya") == "Paid on day 12"
-  expect tab.texts(in_lane("Viktor", ".flag p"))
-    == ["Overdue forever. It's still being chased a year later, after 122 attempts."]
-  tab.type("Days overdue, to", "8")
-  expect open_conditions(tab) == ["0 to 8 days overdue"]
-  expect outcome(tab, "Maya") == "Written off on day 25"
-  tab.type("Attempts so far, from", "2")
-  expect open_conditions(tab) == ["Attempt 2 or later", "0 to 8 days overdue"]
-  expect tab.count(in_lane("Maya", ".is-declined")) == 1
 }
 
 test "a new notice can be made into a warning" {
@@ -161,40 +139,4 @@ test "a slider that's dragged with the pointer is one step to undo" {
   tab.click("Undo")
   expect tab.is_disabled("Undo")
     and tab.count(css(".clause:first-child .conditions > span", text: "0 days overdue")) == 0
-}
-
-// Opens a retry with these limits, as a file might have them.
-fn open_retry(attempts: Span, overdue: Span) -> BrowserTab {
-  retry = Clause { action: :retry, trigger: :failure, days: 1, attempts, overdue }
-  tab = open_tab("/")
-  save_elsewhere(tab, Workspace { clauses: [retry], customers: [] })
-  click_clause(tab, "R1")
-  tab
-}
-
-test "moving a slider's lower end keeps an upper limit that's beyond the slider" {
-  tab = open_retry(Span { from: 1, to: 30 }, Span { from: 0, to: 60 })
-  tab.type("Attempts so far, from", "2")
-  tab.type("Days overdue, from", "2")
-  expect open_conditions(tab) == ["Attempts 2 to 30", "2 to 60 days overdue"]
-}
-
-test "a thumb that's pushed past the other never turns a file's limits back to front" {
-  limits = each(Span { from: 0, to: 0 }, Span { from: 25, to: 30 }, Span { from: 25 })
-  (thumb, key) = each(("from", "end"), ("to", "home"))
-  tab = open_retry(limits, Span { from: 0 })
-  before = open_conditions(tab)
-  tab.press_in("Attempts so far, {thumb}", key)
-  expect open_conditions(tab) == before
-}
-
-test "moving one end of a slider leaves the other as it was" {
-  from: Days = each(0, 3)
-  to: Days? = each(none, some(19), some(20), some(60))
-  (thumb, moved) = each(("from", Span { from: 7, to }), ("to", Span { from, to: 7 }))
-  tab = open_retry(Span { from, to }, Span { from, to })
-  tab.type("Attempts so far, {thumb}", "7")
-  tab.type("Days overdue, {thumb}", "7")
-  clause = stored_work(tab).clauses[0]
-  expect clause.attempts == moved and clause.overdue == moved
 }

@@ -128,3 +128,8 @@ pub fn add_sample(tab: BrowserTab, script: Str, square: Str) {
   tab.click(in_row(script, square))
   tab.click("Add to the timelines")
 }
+
+// The limits of the clause that's open.
+pub fn open_conditions(tab: BrowserTab) -> List<Text> {
+  tab.texts(css(".clause.open .conditions > span"))
+}
