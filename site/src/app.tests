@@ -1,7 +1,36 @@
 import test_tabs { css, open_tab, wait }
-import ./views/page_helpers { choose, open_diary, open_marked }
+import ./views/page_helpers {
+  choose, diary, edit_clause, in_lane, open_diary, open_marked, outcome,
+}
 
 with test_tabs
+
+test "the example in README.md runs as it's shown" {
+  tab = open_tab("/")
+  open_diary(tab, "Maya")
+  expect diary(tab).filter(line => line.contains("Attempt")) == [
+    "Day 3: Attempt 2 fails on card 1: no funds",
+    "Day 6: Attempt 3 fails on card 1: no funds",
+    "Day 9: Attempt 4 fails on card 1: no funds",
+  ]
+  expect outcome(tab, "Maya") == "Written off on day 25"
+  expect tab.texts(css(".lane:has(.flag) h3")) == ["Nell", "Viktor", "Theo"]
+
+  tab.click("Mark as in force")
+  edit_clause(tab, "R1", "Days to wait", "4")
+  expect tab.texts(css(".grade-counts li"))
+    == ["1 Better", "1 Worse", "0 Mixed", "4 Changed", "0 Same"]
+  expect tab.texts(in_lane("Maya", ".grade-note > *")) == ["Better", "Gain: Now pays"]
+  expect outcome(tab, "Maya") == "Paid on day 4"
+  expect tab.texts(in_lane("Theo", ".grade-note > *"))
+    == ["Worse", "Loss: Now suspended without warning"]
+  expect tab.has_text(in_lane("Theo", ".happenings"), "only 1 day after the warning")
+
+  tab.click("Stress test")
+  expect tab.texts(css(".grade-counts li"))[..3] == ["16 Better", "90 Worse", "14 Mixed"]
+  tab.click("Go back to the rules in force")
+  expect tab.texts(css(".grade-counts li")).last() == "273 Same"
+}
 
 test "the help opens and closes" {
   tab = open_tab("/")
