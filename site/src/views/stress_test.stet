@@ -5,7 +5,6 @@ import ../bench { bench }
 import ../desk
 import ../rules/comparison { Grade }
 import ../rules/customer { Customer }
-import ../rules/run
 import ../rules/stress { Verdict }
 import ../rules/terms { Plan }
 import ../rules/trial { Trial }
@@ -37,7 +36,7 @@ pub view StressTest() {
 
   <Summary bench={@crowd}/>
   <p class="muted lead">
-    "Your rules against {@crowd.draft_totals.customers} customers: {stress.scripts.size} scripts on each plan, "
+    "Your rules against {@crowd.runs.size} customers: {stress.scripts.size} scripts on each plan, "
     "with the renewal on each day from Monday to Sunday. A square shows "
     if @shows_grades { "the customer's grade. " } else { "the worst that happens. " }
     if @is_comparing { "Pick one for both stories." } else { "Pick one for its story." }
@@ -54,12 +53,12 @@ pub view StressTest() {
       </div>
     }
     <ul class="verdicts" aria-label="Key">
-      if not @shows_grades {
+      if @shows_grades {
+        for grade in Grade.all { <li><GradeShape grade={grade}/>{grade.label}</li> }
+      } else {
         for verdict in Verdict.all {
           <li><span class="square is-{verdict.name}"></span>{verdict.label}</li>
         }
-      } else {
-        for grade in Grade.all { <li><GradeShape grade={grade}/>{grade.label}</li> }
       }
     </ul>
   </div>
@@ -104,7 +103,7 @@ fn square_for(trial: Trial, shows_grades: Bool) -> Square {
 // The first of those whose squares show the most concern.
 fn most_telling(squares: [Square]) -> Customer {
   worst = squares.max_by(square => square.grade?.concern else square.verdict.concern)
-    else panic("a script has its variations")
+    else panic("every script has customers")
   worst.customer
 }
 

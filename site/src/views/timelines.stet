@@ -2,7 +2,6 @@
 import icons { Icon }
 import ../bench
 import ../desk
-import ../rules/run
 import ./lane { Lane }
 import ./ruler { Ruler }
 import ./scorecard { Summary }
